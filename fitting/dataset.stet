@@ -1,0 +1,50 @@
+// Checks the caller's points, and puts them in standard units, where each dimension has a mean of 0
+// and a variance of 1. Distances and thresholds then don't depend on the caller's units.
+
+import math
+import ./problem { Problem }
+
+// A variance is a squared width, and a group's can be far below that of all the points. Outside
+// these limits, it might not fit in an F64 once it's back in the caller's units.
+const narrowest_span = 1e-130
+const widest_span = 1e130
+
+// A coordinate in the caller's units is origin + scale * the standard one.
+pub data Axis { origin: F64, scale: F64 }
+
+// The points are stored as one column for each dimension, so that loops over them are vectorized.
+pub data Dataset { size: Size, columns: List<List<F64>>, axes: List<Axis> }
+
+pub fn Dataset.new(points: [List<F64>]) -> Dataset {
+  first = points.first() else fail Problem.no_points
+  if first.is_empty() { fail Problem.no_dimensions }
+  for index, point in points {
+    if point.size != first.size { fail Problem.wrong_size(index) }
+    if not point.all(x => x.is_finite()) { fail Problem.not_finite(index) }
+  }
+
+  var columns = List<List<F64>>(), axes = List<Axis>()
+  for dimension in 0..first.size {
+    values = points.map(point => point[dimension])
+    axis = standard_axis(values, dimension)
+    columns.push(values.map(x => (x - axis.origin) / axis.scale))
+    axes.push(axis)
+  }
+
+  Dataset { size: points.size, columns, axes }
+}
+
+fn standard_axis(values: [F64], dimension: Int) -> Axis {
+  var low = F64.infinity(), high = -F64.infinity()
+  for x in values { (low, high) = (min(low, x), max(high, x)) }
+  if low == high { fail Problem.flat(dimension) }
+  if not (narrowest_span <= high - low <= widest_span) { fail Problem.extreme_scale(dimension) }
+
+  // Measuring from the lowest value keeps a large offset from swamping the sum.
+  count = F64(values.size)
+  origin = low + math.sum_of(values, x => x - low) / count
+  variance = math.sum_of(values, x => (x - origin) * (x - origin)) / count
+  Axis { origin, scale: variance.sqrt() }
+}
+
+pub fn Dataset.dimensions(self) -> Size { @columns.size }
