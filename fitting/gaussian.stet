@@ -1,0 +1,127 @@
+// One bell shape in standard units: fitting it to its share of the points, and its density.
+
+import math { tau }
+import ./dataset { Dataset }
+
+// A spread is flat if it's thinner than this in some direction, in standard units. That's far above
+// the rounding that's left when a group sits on copies of one point.
+const thinnest = 1e-9
+
+// It's also flat if it's thinner than this fraction of its own width. A covariance holds the square
+// of the fraction, which is then close to being lost in rounding.
+const thinnest_fraction = 1e-6
+
+// Points are handled in blocks of this many, so that what's worked out for them stays in the cache.
+const block_size = 256
+
+// Why a group has collapsed. A flat one has no spread in that dimension, apart from what the
+// earlier dimensions explain.
+pub type Cause = too_few_points | flat(dimension: Int)
+
+// Row i of the covariance and of its Cholesky factor has only the columns up to i.
+pub type Gaussian {
+  pub readonly center: List<F64>,
+  lower_covariance: List<List<F64>>,
+  factor: List<List<F64>>,
+}
+
+// Returns the likeliest bell shape for the points, where each counts by its share.
+pub fn Gaussian.fit(dataset: Dataset, shares: [F64]) -> Gaussian fails Cause {
+  require shares.size == dataset.size
+
+  // It takes d + 1 points to span d dimensions. Shares are fractions, so their total is rounded.
+  total = math.sum(shares)
+  if total < F64(dataset.dimensions()) + 0.5 { fail Cause.too_few_points }
+
+  center = dataset.columns.map(column => math.dot(column, shares) / total)
+  var covariance = scatter(dataset, shares, center)
+  for edit row in covariance {
+    for edit entry in row { entry /= total }
+  }
+
+  Gaussian { center, factor: cholesky(covariance), lower_covariance: covariance }
+}
+
+// Returns the lower triangle of the sum of share * offset * offset, for offsets from the center.
+simd fn scatter(dataset: Dataset, shares: [F64], center: [F64]) -> List<List<F64>> {
+  var sums = List.filled_by(center.size, i => List.filled(i + 1, 0.0))
+  var offsets = List.filled(center.size, [0.0; block_size]), weighted = [0.0; block_size]
+  for from in 0..dataset.size by block_size {
+    block_shares = shares[from..min(from + block_size, dataset.size)]
+    size = block_shares.size
+    for i, column in dataset.columns {
+      subtract(column[from..from + size], center[i], edit offsets[i][..size])
+      multiply(offsets[i][..size], block_shares, edit weighted[..size])
+      for j in 0..=i { sums[i][j] += math.dot(weighted[..size], offsets[j][..size]) }
+    }
+  }
+
+  sums
+}
+
+fn cholesky(covariance: [List<F64>]) -> List<List<F64>> fails Cause {
+  var factor = List<List<F64>>()
+  for i, entries in covariance {
+    var row = List<F64>()
+    for j, above in factor {
+      row.push((entries[j] - math.dot(row, above[..j])) / above[j])
+    }
+
+    unexplained = entries[i] - math.dot(row, row)
+    least = max(thinnest * thinnest, thinnest_fraction * thinnest_fraction * entries[i])
+    if not (unexplained > least) { fail Cause.flat(i) }
+    row.push(unexplained.sqrt())
+    factor.push(row)
+  }
+
+  factor
+}
+
+pub fn Gaussian.covariance(self, i: Int, j: Int) -> F64 { @lower_covariance[max(i, j)][min(i, j)] }
+
+// Sets `out` to the logarithm of weight * density at each point.
+pub simd fn Gaussian.log_densities(self, dataset: Dataset, weight: F64, edit out: [F64]) {
+  require out.size == dataset.size
+
+  var peak = weight.ln() - 0.5 * F64(@center.size) * tau.ln()
+  for i, row in @factor { peak -= row[i].ln() }
+  out.fill(peak)
+
+  // Solving factor * z = offset gives coordinates in which the bell is round, with a variance of 1.
+  var solved = List.filled(@center.size, [0.0; block_size]), rest = [0.0; block_size]
+  for from in 0..dataset.size by block_size {
+    edit block_out = out[from..min(from + block_size, dataset.size)]
+    size = block_out.size
+    for i, row in @factor {
+      subtract(dataset.columns[i][from..from + size], @center[i], edit rest[..size])
+      for j in 0..i {
+        subtract_multiple(solved[j][..size], row[j], edit rest[..size])
+      }
+
+      edit z = solved[i]
+      reciprocal = 1.0 / row[i]
+      for at in 0..size {
+        z[at] = rest[at] * reciprocal
+        block_out[at] -= 0.5 * z[at] * z[at]
+      }
+    }
+  }
+}
+
+inline fn subtract(values: [F64], amount: F64, edit out: [F64]) {
+  require out.size == values.size
+
+  for at, x in values { out[at] = x - amount }
+}
+
+inline fn multiply(a: [F64], b: [F64], edit out: [F64]) {
+  require b.size == a.size, out.size == a.size
+
+  for at, x in a { out[at] = x * b[at] }
+}
+
+inline fn subtract_multiple(values: [F64], times: F64, edit out: [F64]) {
+  require out.size == values.size
+
+  for at, x in values { out[at] -= times * x }
+}

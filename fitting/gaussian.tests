@@ -1,0 +1,59 @@
+// Takes the points as they are, so that the expected values can be worked out by hand.
+fn unscaled(points: [List<F64>]) -> Dataset {
+  columns = List.filled_by(points[0].size, i => points.map(point => point[i]))
+  Dataset { size: points.size, columns, axes: [] }
+}
+
+fn fit_equally(points: [List<F64>]) -> Gaussian {
+  Gaussian.fit(unscaled(points), List.filled(points.size, 1.0))
+}
+
+const tilted: List<List<F64>> = [[3.0, 3.0], [-1.0, -1.0], [2.0, 0.0], [0.0, 2.0]]
+
+test "each point counts by its share" {
+  bell = Gaussian.fit(unscaled([[0.0], [4.0], [8.0], [99.0]]), [0.5, 1.0, 0.5, 0.0])
+  expect bell.center == [4.0] and bell.covariance(0, 0) == 8.0
+}
+
+test "a tilted bell has the covariance and the density of the textbook" {
+  bell = fit_equally(tilted)
+  expect bell.center == [1.0, 1.0]
+  expect bell.covariance(0, 0) == 2.5 and bell.covariance(1, 1) == 2.5
+  expect bell.covariance(0, 1) == 1.5 and bell.covariance(1, 0) == 1.5
+
+  // The determinant is 4, and the squared distances from the center are 0, 2 and 2.5.
+  var logs = [0.0; 3]
+  bell.log_densities(unscaled([[1.0, 1.0], [3.0, 3.0], [3.0, 1.0]]), 0.25, edit logs)
+  for at, squared in [0.0, 2.0, 2.5] {
+    expect logs[at].exp().is_near(0.25 * (-squared / 2.0).exp() / (2.0 * tau), 1e-15)
+  }
+}
+
+test "points in every block are counted, including a last one that isn't full" {
+  points = List.filled_by(4 * each(63, 64, 65, 129), i => tilted[i % 4])
+  bell = fit_equally(points)
+  expect bell == fit_equally(tilted)
+
+  var logs = List.filled(points.size, 0.0)
+  bell.log_densities(unscaled(points), 1.0, edit logs)
+  for at, log in logs { expect log == logs[at % 4] }
+}
+
+test "a group needs shares that round to one more point than it has dimensions" {
+  expect Gaussian.fit(unscaled(tilted), [1.0, 1.0, 0.5, 0.0]) succeeds
+  expect Gaussian.fit(unscaled(tilted), [1.0, 1.0, 0.49, 0.0]) fails :too_few_points
+  expect Gaussian.fit(unscaled(tilted), [0.0; 4]) fails :too_few_points
+}
+
+test "a group on one point, a line or a plane is flat" {
+  expect fit_equally([[0.1], [0.1], [0.1]]) fails :flat(0)
+  expect fit_equally([[0.1, 0.3], [0.2, 0.6], [0.7, 2.1]]) fails :flat(1)
+  expect fit_equally(tilted.map(point => point + [0.1 * point[0] - 0.7 * point[1]])) fails :flat(2)
+}
+
+test "a thin group isn't flat until it passes a limit" {
+  expect fit_equally([[-2e-9], [2e-9]]) succeeds
+  expect fit_equally([[-0.5e-9], [0.5e-9]]) fails :flat(0)
+  expect fit_equally([[1.0, 1.0], [-1.0, -1.0], [0.0, 2e-6], [0.0, -2e-6]]) succeeds
+  expect fit_equally([[1.0, 1.0], [-1.0, -1.0], [0.0, 0.5e-6], [0.0, -0.5e-6]]) fails :flat(1)
+}
