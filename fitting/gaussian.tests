@@ -1,12 +1,4 @@
-// Takes the points as they are, so that the expected values can be worked out by hand.
-fn unscaled(points: [List<F64>]) -> Dataset {
-  columns = List.filled_by(points[0].size, i => points.map(point => point[i]))
-  Dataset { size: points.size, columns, axes: [] }
-}
-
-fn fit_equally(points: [List<F64>]) -> Gaussian {
-  Gaussian.fit(unscaled(points), List.filled(points.size, 1.0))
-}
+import ./helpers { fit_equally, unscaled }
 
 const tilted: List<List<F64>> = [[3.0, 3.0], [-1.0, -1.0], [2.0, 0.0], [0.0, 2.0]]
 
