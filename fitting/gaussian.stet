@@ -79,6 +79,24 @@ fn cholesky(covariance: [List<F64>]) -> List<List<F64>> fails Cause {
 
 pub fn Gaussian.covariance(self, i: Int, j: Int) -> F64 { @lower_covariance[max(i, j)][min(i, j)] }
 
+// Returns two bells of the same shape, one standard deviation to each side of this one along its
+// widest dimension. The other coordinates follow its tilt.
+pub fn Gaussian.split(self) -> (Gaussian, Gaussian) {
+  var widest = 0
+  for i in 1..@center.size {
+    if @covariance(i, i) > @covariance(widest, widest) { widest = i }
+  }
+
+  width = @covariance(widest, widest).sqrt()
+  var below = copy self, above = copy self
+  for i in 0..@center.size {
+    below.center[i] -= @covariance(i, widest) / width
+    above.center[i] += @covariance(i, widest) / width
+  }
+
+  (below, above)
+}
+
 // Sets `out` to the logarithm of weight * density at each point.
 pub simd fn Gaussian.log_densities(self, dataset: Dataset, weight: F64, edit out: [F64]) {
   require out.size == dataset.size

@@ -49,3 +49,10 @@ test "a thin group isn't flat until it passes a limit" {
   expect fit_equally([[1.0, 1.0], [-1.0, -1.0], [0.0, 2e-6], [0.0, -2e-6]]) succeeds
   expect fit_equally([[1.0, 1.0], [-1.0, -1.0], [0.0, 0.5e-6], [0.0, -0.5e-6]]) fails :flat(1)
 }
+
+test "a split follows the widest dimension and the tilt, and keeps the shape" {
+  bell = fit_equally([[2.0, 2.0], [0.0, 2.0], [0.0, -2.0], [-2.0, -2.0]])
+  (below, above) = bell.split()
+  expect below == Gaussian { ..bell, center: [-1.0, -2.0] }
+  expect above == Gaussian { ..bell, center: [1.0, 2.0] }
+}

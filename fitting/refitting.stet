@@ -1,0 +1,76 @@
+// The maximization step, which refits each group to its shares, and recovers from collapses.
+
+import math
+import ./dataset { Dataset }
+import ./gaussian { Cause, Gaussian }
+import ./sharing { Component }
+
+pub type Action = restarted | removed
+
+// An entry in a fit's log. `group` is the group's id, and iterations are counted from 1.
+pub data Collapse { iteration: Int, group: Int, cause: Cause, action: Action }
+
+pub Collapse is Shown {
+  fn text(self) -> Text {
+    reason = match @cause {
+      :too_few_points => "had too few points"
+      :flat(dimension) => "went flat in dimension {dimension}"
+    }
+
+    "iteration {@iteration}: group {@group} {reason}, and was {@action.name}"
+  }
+}
+
+// What to do when a group collapses. `whole` is the bell of all the points together.
+pub data Recovery { max_restarts: Size, whole: Gaussian }
+
+// Returns the groups that have these ids and shares, in order of id, without those that it removes.
+pub fn refit(
+  dataset: Dataset,
+  ids: [Int],
+  shares: [List<F64>],
+  recovery: Recovery,
+  iteration: Int,
+  edit log: List<Collapse>,
+) -> List<Component> {
+  require ids.size >= 1, shares.size == ids.size
+
+  var components = List<Component>(), collapsed = List<(Int, Cause)>()
+  for at, id in ids {
+    bell = Gaussian.fit(dataset, shares[at]) catch cause {
+      collapsed.push((id, cause))
+      continue
+    }
+
+    components.push(Component { id, weight: math.sum(shares[at]), bell })
+  }
+
+  for (id, cause) in collapsed {
+    restarts = log.count(entry => entry.group == id)
+    action = recover(edit components, id, restarts, recovery)
+    log.push(Collapse { iteration, group: id, cause, action })
+  }
+
+  total = math.sum_of(components, component => component.weight)
+  for edit component in components { component.weight /= total }
+  components.sort_by(component => component.id)
+  components
+}
+
+// Restarts a group as half of the heaviest one, which is the least likely to collapse in turn. If
+// no group is left, it's restarted over all the points, however often it has been restarted before.
+fn recover(edit components: List<Component>, id: Int, restarts: Int, recovery: Recovery) -> Action {
+  at = components.find_max_by(component => component.weight) else {
+    components.push(Component { id, weight: 1.0, bell: recovery.whole })
+    return :restarted
+  }
+
+  if restarts >= recovery.max_restarts { return :removed }
+
+  heaviest = components[at]
+  (below, above) = heaviest.bell.split()
+  weight = heaviest.weight / 2.0
+  components[at] = Component { id: heaviest.id, weight, bell: below }
+  components.push(Component { id, weight, bell: above })
+  :restarted
+}

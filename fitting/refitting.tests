@@ -1,0 +1,45 @@
+import ./helpers { component_at, unscaled }
+
+// Groups 0 and 2 have centers at 1 and 11 and variances of 1, and group 1 sits on copies of 50.
+const points: List<List<F64>> = [[0.0], [2.0], [10.0], [10.0], [12.0], [12.0], [50.0], [50.0]]
+const owners = [0, 0, 2, 2, 2, 2, 1, 1]
+
+fn refit_groups(ids: [Int], max_restarts: Size, edit log: List<Collapse>) -> List<Component> {
+  shares = ids.map(id => owners.map(owner => F64(Int(owner == id))))
+  recovery = Recovery { max_restarts, whole: component_at(20.0, 0, 1.0).bell }
+  refit(unscaled(points), ids, shares, recovery, 7, edit log)
+}
+
+test "sound groups get their own weights and bells, and nothing is logged" {
+  var log = List<Collapse>()
+  components = refit_groups([0, 2], 1, edit log)
+  expect components == [component_at(1.0, 0, 2.0 / 6.0), component_at(11.0, 2, 4.0 / 6.0)]
+  expect log.is_empty()
+}
+
+test "a collapsed group is restarted as half of the heaviest" {
+  var log = List<Collapse>()
+  third = 1.0 / 3.0
+  expect refit_groups([0, 1, 2], 1, edit log)
+    == [component_at(1.0, 0, third), component_at(12.0, 1, third), component_at(10.0, 2, third)]
+  expect log == [Collapse { iteration: 7, group: 1, cause: :flat(0), action: :restarted }]
+  expect "{log[0]}" == "iteration 7: group 1 went flat in dimension 0, and was restarted"
+}
+
+test "a group is removed once it has used up its own restarts" {
+  var log = List<Collapse>()
+  log.push(Collapse { iteration: 1, group: 0, cause: :too_few_points, action: :restarted })
+  for _ in 0..2 { expect refit_groups([0, 1, 2], 2, edit log).size == 3 }
+  expect refit_groups([0, 1, 2], 2, edit log)
+    == [component_at(1.0, 0, 2.0 / 6.0), component_at(11.0, 2, 4.0 / 6.0)]
+  expect log[1..].map(entry => entry.action) == [:restarted, :restarted, :removed]
+}
+
+test "if every group collapses, the first is restarted over all the points" {
+  var log = List<Collapse>()
+  expect refit_groups([1, 3], 0, edit log) == [component_at(20.0, 1, 1.0)]
+  expect log.map(entry => "{entry}") == [
+    "iteration 7: group 1 went flat in dimension 0, and was restarted",
+    "iteration 7: group 3 had too few points, and was removed",
+  ]
+}
