@@ -1,0 +1,88 @@
+// One run of expectation-maximization from one starting guess, and its score.
+
+import math
+import ./dataset { Dataset }
+import ./gaussian { Gaussian }
+import ./refitting { Collapse, Recovery, refit }
+import ./seeding { starting_shares }
+import ./sharing { Component, share }
+
+pub type Count = Int where it >= 1
+pub type Tolerance = F64 where it >= 0.0
+pub type Score = F64 where it.is_finite()
+
+pub data Options {
+  // How many starting guesses are tried for each count of groups.
+  starts: Count = 5,
+  // A fit has converged once an iteration with no collapse changes the mean log-likelihood of the
+  // points by no more than this.
+  tolerance: Tolerance = 1e-6,
+  // A fit that hasn't converged after this many iterations is given up, and can't win.
+  max_iterations: Count = 1000,
+  // How often a group is restarted in one fit. If it collapses again, it's removed.
+  max_restarts: Size = 2,
+}
+
+// How one fit went.
+pub data Attempt {
+  starting_groups: Int,
+  // How many groups it ended with, which is fewer if some were removed.
+  groups: Int,
+  iterations: Int,
+  converged: Bool,
+  log_likelihood: F64,
+  // The Bayesian information criterion. Lower is better.
+  score: Score,
+  collapses: List<Collapse>,
+}
+
+pub data Fit { attempt: Attempt, components: List<Component> }
+
+// Fits one group for each random number. `whole` is the bell of all the points together.
+pub fn run(dataset: Dataset, whole: Gaussian, random_numbers: [F64], options: Options) -> Fit {
+  require random_numbers.size >= 1
+
+  recovery = Recovery { max_restarts: options.max_restarts, whole }
+  var shares = starting_shares(dataset, random_numbers)
+  var ids = List.filled_by(random_numbers.size, id => id), collapses = List<Collapse>()
+  var iterations = 0, previous = 0.0
+  loop {
+    iterations += 1
+    components = refit(dataset, ids, shares, recovery, iterations, edit collapses)
+    current = share(dataset, components, edit shares)
+
+    has_collapsed = collapses.last()?.iteration == iterations
+    has_settled =
+      iterations > 1 and current.is_near(previous, options.tolerance * F64(dataset.size))
+    converged = has_settled and not has_collapsed
+    if converged or iterations == options.max_iterations {
+      log_likelihood = in_original_units(dataset, current)
+      attempt = Attempt {
+        starting_groups: random_numbers.size,
+        groups: components.size,
+        iterations,
+        converged,
+        log_likelihood,
+        score: penalty(components.size, dataset.dimensions(), dataset.size) - 2.0 * log_likelihood,
+        collapses,
+      }
+
+      return Fit { attempt, components }
+    }
+
+    ids = components.map(component => component.id)
+    previous = current
+  }
+}
+
+// Stretching an axis thins the density at every point by the same factor.
+fn in_original_units(dataset: Dataset, log_likelihood: F64) -> F64 {
+  log_likelihood - F64(dataset.size) * math.sum_of(dataset.axes, axis => axis.scale.ln())
+}
+
+// Each group has a weight, a center and a symmetric covariance. The last weight follows from the
+// others.
+fn penalty(groups: Int, dimensions: Int, points: Int) -> F64 {
+  parameters = groups * (1 + dimensions + dimensions * (dimensions + 1) / 2) - 1
+  F64(parameters) * F64(points).ln()
+}
