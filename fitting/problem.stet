@@ -1,5 +1,7 @@
 // The reasons that a fit can be refused. Points and dimensions are numbered from 0.
 
+import ./attempt { Attempt }
+
 pub type Problem =
   | no_points
   | no_dimensions
@@ -7,6 +9,11 @@ pub type Problem =
   | not_finite(point: Int)
   | flat(dimension: Int)
   | extreme_scale(dimension: Int)
+  | too_few_points(needed: Int)
+  | bad_group_range
+  | too_few_random_numbers(needed: i128)
+  | bad_random_number(position: Int)
+  | none_converged(attempts: List<Attempt>)
 
 pub Problem is Shown {
   fn text(self) -> Text {
@@ -17,6 +24,11 @@ pub Problem is Shown {
       :not_finite(point) => "point {point} has a coordinate that isn't finite"
       :flat(dimension) => "dimension {dimension} is constant or follows from the earlier ones"
       :extreme_scale(dimension) => "dimension {dimension} varies too much or too little for an F64"
+      :too_few_points(needed) => "it takes at least {needed} points to span their dimensions"
+      :bad_group_range => "min_groups has to be at least 1, and no more than max_groups"
+      :too_few_random_numbers(needed) => "it takes {needed} random numbers (max_groups * starts)"
+      :bad_random_number(position) => "random number {position} isn't at least 0 and less than 1"
+      :none_converged(_) => "no fit converged, so raise max_iterations or tolerance"
     }
   }
 }

@@ -1,0 +1,90 @@
+import random
+
+fn uniform(seed: Int, count: Size) -> List<F64> {
+  var rng = random.new(seed)
+  List.filled_by(count, _ => rng.float())
+}
+
+// Two squares of side 2, whose corners are each there twice.
+fn squares() -> List<List<F64>> {
+  List.filled_by(16, i => [F64(i / 8 * 100 + i % 2 * 2), F64(i / 8 * 50 + i / 2 % 2 * 2)])
+}
+
+test "two distant squares are two groups" {
+  found = fit(squares(), 1, 2, [0.0, 0.5], Options { starts: 1 })
+  expect found.attempts.map(attempt => attempt.starting_groups) == [1, 2] and found.winner == 1
+  expect found.groups.map(group => (group.id, group.weight)) == [(0, 0.5), (1, 0.5)]
+  for at, group in found.groups {
+    expect group.center[0].is_near(1.0 + 100.0 * F64(at), 1e-12)
+    expect group.center[1].is_near(1.0 + 50.0 * F64(at), 1e-12)
+    for i in 0..2 {
+      for j in 0..2 {
+        expect group.covariance[i][j].is_near(F64(Int(i == j)), 1e-12)
+      }
+    }
+  }
+
+  expect found.memberships.map(member => member.label) == List.filled_by(16, i => i / 8)
+}
+
+test "the best score wins among the attempts that converged, and the earliest in a tie" {
+  expect best_of([]) is none
+  expect best_of([(false, 1.0)]) is none
+  expect best_of([(true, 3.0), (true, -2.0), (true, 1.0)]) == 1
+  expect best_of([(false, 1.0), (true, 3.0), (false, 0.0), (true, 2.0)]) == 3
+  expect best_of([(true, 3.0), (true, 2.0), (true, 2.0)]) == 1
+}
+
+fn best_of(outcomes: [(Bool, F64)]) -> Int? {
+  best_converged(outcomes.map(((converged, score)) => {
+    Attempt {
+      starting_groups: 1,
+      groups: 1,
+      iterations: 2,
+      converged,
+      log_likelihood: 0.0,
+      score,
+      collapses: [],
+    }
+  }))
+}
+
+test "if no fit converges, the failure has the attempts" {
+  _ = fit(squares(), 1, 2, uniform(1, 10), Options { max_iterations: 1 }) catch e {
+    expect e is :none_converged(attempts) and attempts.size == 10
+    return
+  }
+
+  expect false
+}
+
+test "a count gets the same fits whatever range it's part of" {
+  wide = fit(squares(), 1, 4, uniform(2, 20))
+  expect fit(squares(), 3, 3, uniform(2, 15)).attempts == wide.attempts[10..15]
+}
+
+test "more groups than points are tried, and the extra ones are removed" {
+  found = fit([[1.0], [2.0]], 4, 4, uniform(3, 20))
+  expect found.groups.size == 1 and found.groups[0].center == [1.5]
+  expect found.attempts[found.winner].collapses.count(entry => entry.action == :removed) == 3
+}
+
+test "a range without counts is refused" {
+  (low, high) = each((0, 2), (-1, 2), (3, 2), (Int.min_value(), Int.max_value()))
+  expect fit(squares(), low, high, uniform(1, 20)) fails :bad_group_range
+}
+
+test "random numbers that are too few or out of range are refused" {
+  expect fit(squares(), 2, 3, uniform(1, 14)) fails :too_few_random_numbers(15)
+  expect fit(squares(), 1, Int.max_value(), []) fails :too_few_random_numbers(_)
+
+  bad = each(1.0, -1e-300, F64.nan())
+  expect fit(squares(), 1, 1, [0.0, 0.5, bad, 0.5, 0.5]) fails :bad_random_number(2)
+}
+
+test "points that don't span their dimensions are refused" {
+  numbers = uniform(1, 5)
+  expect fit([[1.0, 2.0], [2.0, 1.0]], 1, 1, numbers) fails :too_few_points(3)
+  expect fit([[1.0, 2.0], [2.0, 1.0], [2.0, 2.0]], 1, 1, numbers) succeeds
+  expect fit(squares().map(p => p + [0.3 * p[0] + p[1]]), 1, 1, numbers) fails :flat(2)
+}
