@@ -42,7 +42,7 @@ test "a fit never converges in an iteration with a collapse" {
   values = [
     0.0, 1.0, 2.0, 3.0, 3.5, 4.0, 4.0, 4.5, 4.5, 5.0, 5.0, 5.5, 5.5, 5.5, 6.0, 6.0, 7.0, 9.0,
   ]
-  attempt = run_on(values, [0.3, 0.99], options).attempt
+  attempt = run_on(values, [0.99, 0.5], options).attempt
   expect attempt.collapses.map(entry => entry.iteration) == [2]
   expect attempt.converged and attempt.iterations == 3
 }
@@ -57,11 +57,11 @@ test "a group that keeps shrinking onto repeated points is removed, and isn't pe
 }
 
 test "a restarted group can go on to find a real one" {
-  // The second seed is the last point, which is alone with it.
-  values = List.filled_by(40, i => F64(i % 2) * 20.0 + F64(i % 5)) + [-21.0]
-  fit = run_on(values, [0.0, 0.999])
+  // The first seed is the last point, which is alone with it.
+  values = List.filled_by(40, i => F64(i % 2) * 20.0 + F64(i % 5)) + [-25.0]
+  fit = run_on(values, [0.999, 0.0])
   expect fit.attempt.collapses
-    == [Collapse { iteration: 1, group: 1, cause: :too_few_points, action: :restarted }]
+    == [Collapse { iteration: 1, group: 0, cause: :too_few_points, action: :restarted }]
   expect fit.attempt.converged and fit.components.size == 2
-  expect fit.components[1].weight.is_near(20.0 / 41.0, 0.01)
+  expect fit.components[0].weight.is_near(20.0 / 41.0, 0.01)
 }

@@ -1,6 +1,9 @@
-// Turns the caller's random numbers into a starting guess, by k-means++.
+// Turns the caller's random numbers into a starting guess, by greedy k-means++.
 
+import math
 import ./dataset { Dataset }
+
+const candidates_per_seed = 3
 
 // Picks one point as a seed for each random number, and returns shares[group][point], which gives
 // each point wholly to its nearest seed. Once every distinct point is a seed, the remaining groups
@@ -8,17 +11,32 @@ import ./dataset { Dataset }
 pub fn starting_shares(dataset: Dataset, random_numbers: [F64]) -> List<List<F64>> {
   require random_numbers.size >= 1
 
-  var owners = List.filled(dataset.size, 0), nearest = List.filled(dataset.size, 1.0)
-  for group, random_number in random_numbers {
-    // Any point is as likely to be the first seed. After that, the odds are its squared distance
-    // from the nearest seed.
-    seed = pick(nearest, random_number) else break
+  first = pick(List.filled(dataset.size, 1.0), random_numbers[0]) else panic("there are no points")
+  var owners = List.filled(dataset.size, 0), nearest = squared_distances(dataset, first)
+  for group in 1..random_numbers.size {
+    seed = next_seed(dataset, nearest, random_numbers[group]) else break
     for at, distance in squared_distances(dataset, seed) {
-      if group == 0 or distance < nearest[at] { (owners[at], nearest[at]) = (group, distance) }
+      if distance < nearest[at] { (owners[at], nearest[at]) = (group, distance) }
     }
   }
 
   List.filled_by(random_numbers.size, group => owners.map(owner => F64(Int(owner == group))))
+}
+
+// Draws a few candidates, where a point's odds are its squared distance from the nearest seed, and
+// returns the one that leaves the least distance in all. A single draw too often lands in a group
+// that already has a seed. The draws are evenly spaced, so one random number serves for them all.
+fn next_seed(dataset: Dataset, nearest: [F64], random_number: F64) -> Int? {
+  fractions = List.filled_by(candidates_per_seed, i => {
+    (random_number + F64(i) / F64(candidates_per_seed)).floor_mod(1.0)
+  })
+
+  candidates = fractions.filter_map(fraction => pick(nearest, fraction))
+  remaining = candidates.map(candidate => {
+    math.sum_of_pairs(nearest, squared_distances(dataset, candidate), (a, b) => min(a, b))
+  })
+
+  candidates[try remaining.find_min_by(distance => distance)]
 }
 
 // Returns the position that's the given fraction of the way through the odds, or none if they're

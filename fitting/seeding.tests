@@ -8,13 +8,20 @@ test pick {
   [0.0, 0.0], 0.5                               => none
 }
 
-test "later seeds favor distant points, and each point goes to its nearest seed" {
+test "the first seed may be any point, and each point goes to its nearest seed" {
   dataset = unscaled([[0.0, 0.0], [1.0, 0.0], [0.0, 3.0], [0.0, 4.0]])
-
-  // From the first point, the odds are 0, 1, 9 and 16.
-  expect starting_shares(dataset, [0.0, 0.03]) == [[1.0, 0.0, 1.0, 1.0], [0.0, 1.0, 0.0, 0.0]]
-  expect starting_shares(dataset, [0.0, 0.04]) == [[1.0, 1.0, 0.0, 0.0], [0.0, 0.0, 1.0, 1.0]]
+  expect starting_shares(dataset, [0.49, 0.0]) == [[1.0, 1.0, 0.0, 0.0], [0.0, 0.0, 1.0, 1.0]]
   expect starting_shares(dataset, [0.5, 0.0]) == [[0.0, 0.0, 1.0, 1.0], [1.0, 1.0, 0.0, 0.0]]
+}
+
+test "a later seed is the best of three candidates, which favor distant points" {
+  dataset = unscaled([[0.0], [1.0], [3.0], [4.0], [5.0], [7.0]])
+  nearest = squared_distances(dataset, 0)
+  expect nearest == [0.0, 1.0, 9.0, 16.0, 25.0, 49.0]
+
+  expect next_seed(dataset, nearest, 0.0) == 4  // The candidates are 1, 4 and 5.
+  expect next_seed(dataset, nearest, 0.2) == 3  // They're 3, 5 and 5.
+  expect next_seed(dataset, nearest, 0.6) == 4  // They're 5, 5 and 4.
 }
 
 test "a point midway between two seeds goes to the earlier one" {
