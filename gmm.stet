@@ -54,7 +54,7 @@ pub fn fit(
   if not (1 <= min_groups <= max_groups) { fail Problem.bad_group_range }
   check_random_numbers(random_numbers, i128(max_groups) * i128(options.starts))
   standardized = Dataset.new(points)
-  whole = fit_whole(standardized)
+  whole = fit_whole(standardized, options.min_points)
 
   var fits = List<Fit>()
   for groups in min_groups..=max_groups {
@@ -84,10 +84,10 @@ fn check_random_numbers(random_numbers: [F64], needed: i128) {
 }
 
 // If one group over all the points collapses, then so would every group of every mixture.
-fn fit_whole(points: Dataset) -> Gaussian {
-  Gaussian.fit(points, List.filled(points.size, 1.0)) catch cause {
+fn fit_whole(points: Dataset, min_points: Size) -> Gaussian {
+  Gaussian.fit(points, List.filled(points.size, 1.0), min_points) catch cause {
     match cause {
-      :too_few_points => fail Problem.too_few_points(points.dimensions() + 1)
+      :too_few_points => fail Problem.too_few_points(gaussian.points_needed(points, min_points))
       :flat(dimension) => fail Problem.flat(dimension)
     }
   }

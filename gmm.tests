@@ -88,3 +88,11 @@ test "points that don't span their dimensions are refused" {
   expect fit([[1.0, 2.0], [2.0, 1.0], [2.0, 2.0]], 1, 1, numbers) succeeds
   expect fit(squares().map(p => p + [0.3 * p[0] + p[1]]), 1, 1, numbers) fails :flat(2)
 }
+
+test "min_points keeps a few close points from winning a group" {
+  points: List<List<F64>> = (List.filled_by(20, i => F64(i)) + [30.0, 30.01, 30.02]).map(x => [x])
+  expect fit(points, 1, 2, uniform(1, 10), Options { min_points: 3 }).groups.size == 2
+  expect fit(points, 1, 2, uniform(1, 10), Options { min_points: 4 }).groups.size == 1
+  expect fit(points, 1, 2, uniform(1, 10), Options { min_points: 23 }).groups.size == 1
+  expect fit(points, 1, 2, uniform(1, 10), Options { min_points: 24 }) fails :too_few_points(24)
+}

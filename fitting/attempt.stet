@@ -19,6 +19,10 @@ pub data Options {
   tolerance: Tolerance = 1e-6,
   // A fit that hasn't converged after this many iterations is given up, and can't win.
   max_iterations: Count = 1000,
+  // A group with fewer points than this has collapsed. It always needs one more than there are
+  // dimensions. In a small sample, raise this so that a few points that line up by chance don't win
+  // a group of their own.
+  min_points: Size = 0,
   // How often a group is restarted in one fit. If it collapses again, it's removed.
   max_restarts: Size = 2,
 }
@@ -42,7 +46,7 @@ pub data Fit { attempt: Attempt, components: List<Component> }
 pub fn run(dataset: Dataset, whole: Gaussian, random_numbers: [F64], options: Options) -> Fit {
   require random_numbers.size >= 1
 
-  recovery = Recovery { max_restarts: options.max_restarts, whole }
+  recovery = Recovery { min_points: options.min_points, max_restarts: options.max_restarts, whole }
   var shares = starting_shares(dataset, random_numbers)
   var ids = List.filled_by(random_numbers.size, id => id), collapses = List<Collapse>()
   var iterations = 0, previous = 0.0

@@ -26,12 +26,12 @@ pub type Gaussian {
 }
 
 // Returns the likeliest bell shape for the points, where each counts by its share.
-pub fn Gaussian.fit(dataset: Dataset, shares: [F64]) -> Gaussian fails Cause {
+pub fn Gaussian.fit(dataset: Dataset, shares: [F64], min_points: Size = 0) -> Gaussian fails Cause {
   require shares.size == dataset.size
 
-  // It takes d + 1 points to span d dimensions. Shares are fractions, so their total is rounded.
+  // Shares are fractions, so their total is rounded.
   total = math.sum(shares)
-  if total < F64(dataset.dimensions()) + 0.5 { fail Cause.too_few_points }
+  if total.round() < F64(points_needed(dataset, min_points)) { fail Cause.too_few_points }
 
   center = dataset.columns.map(column => math.dot(column, shares) / total)
   var covariance = scatter(dataset, shares, center)
@@ -40,6 +40,11 @@ pub fn Gaussian.fit(dataset: Dataset, shares: [F64]) -> Gaussian fails Cause {
   }
 
   Gaussian { center, factor: cholesky(covariance), lower_covariance: covariance }
+}
+
+// It takes d + 1 points to span d dimensions, however few the caller would accept.
+pub fn points_needed(dataset: Dataset, min_points: Size) -> Int {
+  max(dataset.dimensions() + 1, min_points)
 }
 
 // Returns the lower triangle of the sum of share * offset * offset, for offsets from the center.

@@ -24,7 +24,7 @@ pub Problem is Shown {
       :not_finite(point) => "point {point} has a coordinate that isn't finite"
       :flat(dimension) => "dimension {dimension} is constant or follows from the earlier ones"
       :extreme_scale(dimension) => "dimension {dimension} varies too much or too little for an F64"
-      :too_few_points(needed) => "it takes at least {needed} points to span their dimensions"
+      :too_few_points(needed) => "it takes at least {needed} points to make a group"
       :bad_group_range => "min_groups has to be at least 1, and no more than max_groups"
       :too_few_random_numbers(needed) => "it takes {needed} random numbers (max_groups * starts)"
       :bad_random_number(position) => "random number {position} isn't at least 0 and less than 1"

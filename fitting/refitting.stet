@@ -21,8 +21,8 @@ pub Collapse is Shown {
   }
 }
 
-// What to do when a group collapses. `whole` is the bell of all the points together.
-pub data Recovery { max_restarts: Size, whole: Gaussian }
+// When a group has collapsed, and what to do then. `whole` is the bell of all the points together.
+pub data Recovery { min_points: Size, max_restarts: Size, whole: Gaussian }
 
 // Returns the groups that have these ids and shares, in order of id, without those that it removes.
 pub fn refit(
@@ -37,7 +37,7 @@ pub fn refit(
 
   var components = List<Component>(), collapsed = List<(Int, Cause)>()
   for at, id in ids {
-    bell = Gaussian.fit(dataset, shares[at]) catch cause {
+    bell = Gaussian.fit(dataset, shares[at], recovery.min_points) catch cause {
       collapsed.push((id, cause))
       continue
     }

@@ -6,7 +6,7 @@ const owners = [0, 0, 2, 2, 2, 2, 1, 1]
 
 fn refit_groups(ids: [Int], max_restarts: Size, edit log: List<Collapse>) -> List<Component> {
   shares = ids.map(id => owners.map(owner => F64(Int(owner == id))))
-  recovery = Recovery { max_restarts, whole: component_at(20.0, 0, 1.0).bell }
+  recovery = Recovery { min_points: 0, max_restarts, whole: component_at(20.0, 0, 1.0).bell }
   refit(unscaled(points), ids, shares, recovery, 7, edit log)
 }
 
