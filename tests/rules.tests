@@ -1,0 +1,187 @@
+// Tries the rules of NOTES.md on generated points, through the package's public interface.
+
+import gmm { Options, Selection }
+import random
+import ./textbook { Bell, total }
+
+type Dimensions = Int where 1 <= it <= 3
+type Groups = Int where 1 <= it <= 4
+
+const quick = Options { starts: 2, tolerance: 1e-4 }
+
+fn uniform(seed: Int, count: Size) -> List<F64> {
+  var rng = random.new(seed)
+  List.filled_by(count, _ => rng.float())
+}
+
+// Tilted groups that often overlap, in dimensions with unlike units.
+fn clouds(seed: Int, size: Size, dimensions: Dimensions, groups: Groups) -> List<List<F64>> {
+  var rng = random.stream(seed, 1)
+  centers = List.filled_by(groups, _ => List.filled_by(dimensions, _ => 4.0 * rng.normal()))
+  List.filled_by(size, at => {
+    tilt = F64(at % groups - 1) * rng.normal()
+    List.filled_by(dimensions, i => (centers[at % groups][i] + tilt + rng.normal()) * 10.0.powi(i))
+  })
+}
+
+fn bells_of(found: Selection) -> List<Bell> {
+  found.groups.map(group => Bell {
+    weight: group.weight,
+    center: group.center,
+    covariance: group.covariance,
+  })
+}
+
+fn expect_sound(found: Selection, points: [List<F64>]) {
+  expect found.memberships.size == points.size
+  for member in found.memberships {
+    expect member.probabilities.size == found.groups.size
+    expect total(member.probabilities.map(p => F64(p))).is_near(1.0, 1e-14)
+    highest = member.probabilities.max() else panic("there are no groups")
+    expect member.probabilities.find(highest) == member.label
+  }
+
+  winner = found.attempts[found.winner]
+  expect winner.converged and winner.groups == found.groups.size
+  for attempt in found.attempts {
+    expect not attempt.converged or winner.score <= attempt.score
+    removals = attempt.collapses.count(entry => entry.action == :removed)
+    expect attempt.groups >= 1 and attempt.groups + removals == attempt.starting_groups
+  }
+
+  for id in 0..winner.starting_groups {
+    was_removed = winner.collapses.any(entry => entry.group == id and entry.action == :removed)
+    expect found.groups.count(group => group.id == id) == Int(not was_removed)
+  }
+
+  expect total(found.groups.map(group => group.weight)).is_near(1.0, 1e-14)
+  for group in found.groups {
+    expect (group.weight * F64(points.size)).round() > F64(points[0].size)
+    expect group.center.all(x => x.is_finite())
+    for i, row in group.covariance {
+      expect row[i] > 0.0
+      for j, entry in row { expect entry.is_finite() and entry == group.covariance[j][i] }
+    }
+
+    expect textbook.is_positive_definite(group.covariance)
+  }
+}
+
+test "the memberships and the score are those of the mixture that's returned" (
+  seed: Int,
+  dimensions: Dimensions,
+  groups: Groups,
+) {
+  points = clouds(seed, 50, dimensions, groups)
+  found = gmm.fit(points, 1, 4, uniform(seed, 8), quick)
+  expect_sound(found, points)
+
+  bells = bells_of(found)
+  for at, point in points {
+    for group, probability in textbook.probabilities(bells, point) {
+      expect found.memberships[at].probabilities[group].is_near(probability, 1e-6)
+    }
+  }
+
+  winner = found.attempts[found.winner]
+  expect winner.log_likelihood.is_near(textbook.log_likelihood(bells, points), 1e-4)
+  expect winner.score.is_near(textbook.information_criterion(bells, points), 1e-4)
+}
+
+test "each iteration is the textbook's" (seed: Int, dimensions: Dimensions, groups: Groups) {
+  // With an infinite tolerance, the fit stops at once. The textbook takes it from there.
+  points = clouds(seed, 60, dimensions, groups)
+  numbers = uniform(seed, groups)
+  early = gmm.fit(points, groups, groups, numbers, Options { starts: 1, tolerance: F64.infinity() })
+  late = gmm.fit(points, groups, groups, numbers, Options { starts: 1, tolerance: 1e-3 })
+  if not late.attempts[0].collapses.is_empty() { return }
+
+  var bells = bells_of(early)
+  for _ in early.attempts[0].iterations..late.attempts[0].iterations {
+    bells = textbook.step(bells, points)
+  }
+
+  for at, group in late.groups {
+    expect group.weight.is_near(bells[at].weight, 1e-8)
+    for i in 0..dimensions {
+      expect group.center[i].is_near(bells[at].center[i], 1e-8 * 10.0.powi(i))
+      for j in 0..dimensions {
+        expect group.covariance[i][j].is_near(bells[at].covariance[i][j], 1e-8 * 10.0.powi(i + j))
+      }
+    }
+  }
+}
+
+test "the answer repeats, and doesn't depend on the units" (seed: Int, groups: Groups) {
+  points = clouds(seed, 40, 2, groups)
+  numbers = uniform(seed, groups)
+  options = Options { ..quick, starts: 1 }
+  found = gmm.fit(points, groups, groups, numbers, options)
+  expect gmm.fit(points, groups, groups, numbers, options) == found
+
+  converted: List<List<F64>> = points.map(point => [1.8 * point[0] + 32.0, point[1] * 1e-90])
+  other = gmm.fit(converted, groups, groups, numbers, options)
+  expect other.memberships.map(member => member.label)
+    == found.memberships.map(member => member.label)
+}
+
+type Grid = List<(Groups, Groups)> where it.size <= 24
+
+test "points on a coarse grid, where most groups collapse, get a sound answer" (
+  cells: Grid,
+  seed: Int,
+  max_restarts: Groups,
+) {
+  corners: List<List<F64>> = [[0.1, 0.1], [0.1, 0.2], [0.2, 0.1]]
+  points: List<List<F64>> = corners + cells.map(((x, y)) => [0.1 * F64(x), 0.1 * F64(y)])
+  options = Options { ..quick, max_restarts: max_restarts - 1 }
+  expect_sound(gmm.fit(points, 1, 4, uniform(seed, 8), options), points)
+}
+
+test "any floats at all are fitted soundly or refused" (
+  values: List<F64>,
+  dimensions: Dimensions,
+  seed: Int,
+) {
+  points =
+    List.filled_by(values.size / dimensions, at => copy values[at * dimensions..][..dimensions])
+  found = gmm.fit(points, 1, 3, uniform(seed, 6), quick) catch e {
+    expect e is :no_points | :not_finite(_) | :flat(_) | :extreme_scale(_) | :too_few_points(_)
+    return
+  }
+
+  expect_sound(found, points)
+}
+
+test "a group that's thin in two directions is sound" {
+  points: List<List<F64>> = [
+    [0.0, 0.5, 0.0],
+    [0.0, 0.0, 1e-4],
+    [1.0, 41638.0, 0.1],
+    [0.0, 0.0, 0.0],
+  ]
+  expect_sound(gmm.fit(points, 1, 3, uniform(0, 6), quick), points)
+}
+
+test "overlapping populations are recovered" {
+  var rng = random.new(7)
+  points: List<List<F64>> = List.filled_by(900, at => {
+    (u, v) = (rng.normal(), rng.normal())
+    if at % 3 == 0 { [3.0 + u, 0.5 * v - u] } else { [2.0 * u, u + v] }
+  })
+
+  found = gmm.fit(points, 1, 3, uniform(7, 6), quick)
+  [small, large] = found.groups.sorted_by(group => group.weight) else panic("expected two groups")
+  expect small.weight.is_near(1.0 / 3.0, 0.03)
+  expect small.center[0].is_near(3.0, 0.2) and large.center[0].is_near(0.0, 0.2)
+  expect small.covariance[0][1].is_near(-1.0, 0.2) and large.covariance[0][1].is_near(2.0, 0.4)
+}
+
+test "tight groups that are far apart aren't mistaken for collapsed ones" {
+  scale = each(1e-120, 1.0, 1e120)
+  var rng = random.new(3)
+  points: List<List<F64>> = List.filled_by(60, at => [(F64(at % 2) * 1e8 + rng.normal()) * scale])
+  found = gmm.fit(points, 1, 2, uniform(3, 4), quick)
+  expect_sound(found, points)
+  expect found.groups.size == 2 and found.attempts.all(attempt => attempt.collapses.is_empty())
+}

@@ -1,0 +1,84 @@
+// Gaussian mixtures straight from the textbook's formulas: a point at a time, in the caller's
+// units, with an explicit inverse. It calls none of the package's code.
+
+import math { pi }
+
+pub data Bell { weight: F64, center: List<F64>, covariance: List<List<F64>> }
+
+fn minor(matrix: [List<F64>], row: Int, column: Int) -> List<List<F64>> {
+  (matrix[..row] + matrix[row + 1..]).map(entries => entries[..column] + entries[column + 1..])
+}
+
+fn cofactor(matrix: [List<F64>], row: Int, column: Int) -> F64 {
+  (-1.0).powi(row + column) * determinant(minor(matrix, row, column))
+}
+
+fn determinant(matrix: [List<F64>]) -> F64 {
+  if matrix.is_empty() { return 1.0 }
+  total(List.filled_by(matrix.size, j => matrix[0][j] * cofactor(matrix, 0, j)))
+}
+
+pub fn total(values: [F64]) -> F64 {
+  var sum = 0.0
+  for value in values { sum += value }
+  sum
+}
+
+// It is if every pivot of Gaussian elimination is positive. A determinant would be lost in rounding
+// if the matrix is thin in two directions.
+pub fn is_positive_definite(matrix: [List<F64>]) -> Bool {
+  top = matrix.first() else return true
+  top[0] > 0.0 and is_positive_definite(matrix[1..].map(row => {
+    List.filled_by(row.size - 1, j => row[j + 1] - row[0] / top[0] * top[j + 1])
+  }))
+}
+
+fn weighted_density(bell: Bell, point: [F64]) -> F64 {
+  volume = determinant(bell.covariance)
+  var distance = 0.0
+  for i in 0..point.size {
+    for j in 0..point.size {
+      inverse = cofactor(bell.covariance, j, i) / volume
+      distance += (point[i] - bell.center[i]) * inverse * (point[j] - bell.center[j])
+    }
+  }
+
+  bell.weight * (-distance / 2.0).exp() / ((2.0 * pi).powi(point.size) * volume).sqrt()
+}
+
+pub fn probabilities(bells: [Bell], point: [F64]) -> List<F64> {
+  densities = bells.map(bell => weighted_density(bell, point))
+  densities.map(density => density / total(densities))
+}
+
+pub fn log_likelihood(bells: [Bell], points: [List<F64>]) -> F64 {
+  total(points.map(point => total(bells.map(bell => weighted_density(bell, point))).ln()))
+}
+
+pub fn information_criterion(bells: [Bell], points: [List<F64>]) -> F64 {
+  var parameters = bells.size - 1
+  for bell in bells {
+    for i in 0..bell.center.size { parameters += 1 + (i + 1) }  // A mean, and a row of a triangle.
+  }
+
+  F64(parameters) * F64(points.size).ln() - 2.0 * log_likelihood(bells, points)
+}
+
+// One iteration of expectation-maximization.
+pub fn step(bells: [Bell], points: [List<F64>]) -> List<Bell> {
+  rows = points.map(point => probabilities(bells, point))
+  dimensions = points[0].size
+  List.filled_by(bells.size, group => {
+    shares = rows.map(row => row[group])
+    center = List.filled_by(dimensions, i => mean(points, shares, point => point[i]))
+    covariance = List.filled_by(dimensions, i => List.filled_by(dimensions, j => {
+      mean(points, shares, point => (point[i] - center[i]) * (point[j] - center[j]))
+    }))
+
+    Bell { weight: total(shares) / F64(points.size), center, covariance }
+  })
+}
+
+fn mean(points: [List<F64>], shares: [F64], value: fn([F64]) -> F64) -> F64 {
+  total(List.filled_by(points.size, at => shares[at] * value(points[at]))) / total(shares)
+}
