@@ -96,3 +96,14 @@ test "min_points keeps a few close points from winning a group" {
   expect fit(points, 1, 2, uniform(1, 10), Options { min_points: 23 }).groups.size == 1
   expect fit(points, 1, 2, uniform(1, 10), Options { min_points: 24 }) fails :too_few_points(24)
 }
+
+test "a dimension that's the small difference of two others is flat" {
+  numbers = uniform(each(0..10), 200)
+  points: List<List<F64>> = List.filled_by(100, at => {
+    (start, duration) = (1e4 * numbers[at], numbers[100 + at])
+    [start, start + duration, duration]
+  })
+
+  expect fit(points, 1, 1, numbers) fails :flat(2)
+  expect fit(points.map(point => copy point[..2]), 1, 1, numbers) succeeds
+}

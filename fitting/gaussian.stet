@@ -73,13 +73,33 @@ fn cholesky(covariance: [List<F64>]) -> List<List<F64>> fails Cause {
     }
 
     unexplained = entries[i] - math.dot(row, row)
-    least = max(thinnest * thinnest, thinnest_fraction * thinnest_fraction * entries[i])
-    if not (unexplained > least) { fail Cause.flat(i) }
+    if not (unexplained > least_variance(covariance, factor, row)) { fail Cause.flat(i) }
     row.push(unexplained.sqrt())
     factor.push(row)
   }
 
   factor
+}
+
+// Returns the least unexplained variance that isn't flat, for the dimension that follows those in
+// `factor`. What's unexplained is the dimension less a combination of the earlier ones. If those
+// are nearly alike, as start and end times are, the coefficients are large, and magnify the
+// rounding.
+fn least_variance(covariance: [List<F64>], factor: [List<F64>], row: [F64]) -> F64 {
+  var coefficients = copy row
+  for j, above in reverse factor {
+    coefficients[j] /= above[j]
+    for k in 0..j { coefficients[k] -= coefficients[j] * above[k] }
+  }
+
+  coefficients.push(1.0)
+  var least = 0.0
+  for j, coefficient in coefficients {
+    thickness = max(thinnest, thinnest_fraction * covariance[j][j].sqrt())
+    least += (coefficient * thickness).powi(2)
+  }
+
+  least
 }
 
 pub fn Gaussian.covariance(self, i: Int, j: Int) -> F64 { @lower_covariance[max(i, j)][min(i, j)] }
