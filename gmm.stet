@@ -51,14 +51,39 @@ pub fn fit(
   random_numbers: [F64],
   options: Options = Options {},
 ) -> Selection fails Problem {
+  // Every point has a membership, with a probability for each group of the winning mixture.
+  claim if succeeds {
+    result.memberships.size == points.size
+      and every member in result.memberships { member.probabilities.size == result.groups.size }
+  }
+
+  // The winner converged, and no attempt that converged has a better score.
+  claim if succeeds { is_best(result.attempts, result.winner) }
+  claim if succeeds { result.groups.size == result.attempts[result.winner].groups }
+
+  // Every start of every count is reported, and no group goes missing without a line in its log.
+  claim if succeeds {
+    result.attempts.size == (max_groups - min_groups + 1) * options.starts
+  }
+
+  claim if succeeds {
+    every attempt in result.attempts { fitting.accounts_for_groups(attempt) }
+  }
+
   if not (1 <= min_groups <= max_groups) { fail Problem.bad_group_range }
   check_random_numbers(random_numbers, i128(max_groups) * i128(options.starts))
   standardized = Dataset.new(points)
   whole = fit_whole(standardized, options.min_points)
 
   var fits = List<Fit>()
-  for groups in min_groups..=max_groups {
+  for groups in min_groups..max_groups + 1 {
+    invariant fits.size == (groups - min_groups) * options.starts
+    invariant every done in fits { fitting.is_consistent(done) }
+
     for start in 0..options.starts {
+      invariant fits.size == (groups - min_groups) * options.starts + start
+      invariant every done in fits { fitting.is_consistent(done) }
+
       // Laid out this way, a count gets the same starting guesses whatever range it's part of.
       seeds = List.filled_by(groups, group => random_numbers[group * options.starts + start])
       fits.push(fitting.run(standardized, whole, seeds, options))
@@ -73,6 +98,12 @@ pub fn fit(
     memberships: memberships_of(standardized, components),
     attempts,
     winner,
+  }
+}
+
+spec fn is_best(attempts: [Attempt], winner: Int) -> Bool {
+  0 <= winner < attempts.size and attempts[winner].converged and every other in attempts {
+    if other.converged { attempts[winner].score <= other.score }
   }
 }
 
@@ -96,6 +127,9 @@ fn fit_whole(points: Dataset, min_points: Size) -> Gaussian {
 // Returns the position of the lowest score among the attempts that converged, and of the earliest
 // in a tie.
 fn best_converged(attempts: [Attempt]) -> Int? {
+  claim (result is none) == every attempt in attempts { not attempt.converged }
+  claim if result is some(winner) { is_best(attempts, winner) }
+
   var best: Int? = none
   for at, attempt in attempts {
     if not attempt.converged { continue }
@@ -120,6 +154,9 @@ fn to_group(points: Dataset, component: Component) -> Group {
 }
 
 fn memberships_of(points: Dataset, components: [Component]) -> List<Membership> {
+  claim result.size == points.size
+  claim every member in result { member.probabilities.size == components.size }
+
   var shares = List.filled(components.size, List.filled(points.size, 0.0))
   _ = sharing.share(points, components, edit shares)
   List.filled_by(points.size, at => Membership.new(shares.map(column => column[at])))

@@ -3,7 +3,7 @@
 import math
 import ./dataset { Dataset }
 import ./gaussian { Gaussian }
-import ./refitting { Collapse, Recovery, refit }
+import ./refitting { Collapse, Recovery, refit, removals }
 import ./seeding { starting_shares }
 import ./sharing { Component, share }
 
@@ -42,15 +42,27 @@ pub data Attempt {
 
 pub data Fit { attempt: Attempt, components: List<Component> }
 
+pub spec fn accounts_for_groups(attempt: Attempt) -> Bool {
+  attempt.groups >= 1 and attempt.groups + removals(attempt.collapses) == attempt.starting_groups
+}
+
+pub spec fn is_consistent(fit: Fit) -> Bool {
+  fit.attempt.groups == fit.components.size and accounts_for_groups(fit.attempt)
+}
+
 // Fits one group for each random number. `whole` is the bell of all the points together.
 pub fn run(dataset: Dataset, whole: Gaussian, random_numbers: [F64], options: Options) -> Fit {
   require random_numbers.size >= 1
+  claim result.attempt.starting_groups == random_numbers.size
+  claim is_consistent(result)
 
   recovery = Recovery { min_points: options.min_points, max_restarts: options.max_restarts, whole }
   var shares = starting_shares(dataset, random_numbers)
   var ids = List.filled_by(random_numbers.size, id => id), collapses = List<Collapse>()
   var iterations = 0, previous = 0.0
   loop {
+    invariant ids.size + removals(collapses) == random_numbers.size
+
     iterations += 1
     components = refit(dataset, ids, shares, recovery, iterations, edit collapses)
     current = share(dataset, components, edit shares)

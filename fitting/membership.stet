@@ -13,6 +13,7 @@ pub Membership is Equal
 
 pub fn Membership.new(take probabilities: List<Probability>) -> Membership {
   require probabilities.size >= 1
+  claim identical(result.probabilities, old probabilities)
 
   var label = 0
   for group, probability in probabilities {

@@ -24,6 +24,8 @@ pub Collapse is Shown {
 // When a group has collapsed, and what to do then. `whole` is the bell of all the points together.
 pub data Recovery { min_points: Size, max_restarts: Size, whole: Gaussian }
 
+pub spec fn removals(log: [Collapse]) -> Int { log.count(entry => entry.action == :removed) }
+
 // Returns the groups that have these ids and shares, in order of id, without those that it removes.
 pub fn refit(
   dataset: Dataset,
@@ -34,9 +36,13 @@ pub fn refit(
   edit log: List<Collapse>,
 ) -> List<Component> {
   require ids.size >= 1, shares.size == ids.size
+  claim result.size >= 1
+  claim result.size + removals(log) == ids.size + removals(old log)
 
   var components = List<Component>(), collapsed = List<(Int, Cause)>()
   for at, id in ids {
+    invariant components.size + collapsed.size == at
+
     bell = Gaussian.fit(dataset, shares[at], recovery.min_points) catch cause {
       collapsed.push((id, cause))
       continue
@@ -45,7 +51,10 @@ pub fn refit(
     components.push(Component { id, weight: math.sum(shares[at]), bell })
   }
 
-  for (id, cause) in collapsed {
+  for done, (id, cause) in collapsed {
+    invariant components.size + removals(log) + collapsed.size - done
+      == ids.size + removals(old log)
+
     restarts = log.count(entry => entry.group == id)
     action = recover(edit components, id, restarts, recovery)
     log.push(Collapse { iteration, group: id, cause, action })
@@ -60,6 +69,9 @@ pub fn refit(
 // Restarts a group as half of the heaviest one, which is the least likely to collapse in turn. If
 // no group is left, it's restarted over all the points, however often it has been restarted before.
 fn recover(edit components: List<Component>, id: Int, restarts: Int, recovery: Recovery) -> Action {
+  claim components.size == old components.size + Int(result == :restarted)
+  claim components.size >= 1
+
   at = components.find_max_by(component => component.weight) else {
     components.push(Component { id, weight: 1.0, bell: recovery.whole })
     return :restarted

@@ -12,6 +12,7 @@ pub data Component { id: Int, weight: F64, bell: Gaussian }
 // log-likelihood of all the points, in standard units. The lists in `shares` are reused.
 pub simd fn share(dataset: Dataset, components: [Component], edit shares: List<List<F64>>) -> F64 {
   require 1 <= components.size <= shares.size
+  claim shares.size == components.size
 
   shares.truncate(components.size)
   var highest = List.filled(dataset.size, -F64.infinity())
