@@ -60,6 +60,9 @@ pub fn fit(
   // The winner converged, and no attempt that converged has a better score.
   claim if succeeds { is_best(result.attempts, result.winner) }
   claim if succeeds { result.groups.size == result.attempts[result.winner].groups }
+  claim if fails Problem.none_converged(tried) {
+    every attempt in tried { not attempt.converged }
+  }
 
   // Every start of every count is reported, and no group goes missing without a line in its log.
   claim if succeeds {

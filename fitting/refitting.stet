@@ -39,9 +39,21 @@ pub fn refit(
   claim result.size >= 1
   claim result.size + removals(log) == ids.size + removals(old log)
 
+  // Each group that collapses is logged.
+  claim every at in 0..ids.size {
+    if Gaussian.fit(dataset, shares[at], recovery.min_points) fails {
+      log.any(entry => entry.group == ids[at] and entry.iteration == iteration)
+    }
+  }
+
   var components = List<Component>(), collapsed = List<(Int, Cause)>()
   for at, id in ids {
     invariant components.size + collapsed.size == at
+    invariant every earlier in 0..at {
+      if Gaussian.fit(dataset, shares[earlier], recovery.min_points) fails {
+        collapsed.any(pair => pair.0 == ids[earlier])
+      }
+    }
 
     bell = Gaussian.fit(dataset, shares[at], recovery.min_points) catch cause {
       collapsed.push((id, cause))
@@ -54,6 +66,9 @@ pub fn refit(
   for done, (id, cause) in collapsed {
     invariant components.size + removals(log) + collapsed.size - done
       == ids.size + removals(old log)
+    invariant every pair in collapsed[..done] {
+      log.any(entry => entry.group == pair.0 and entry.iteration == iteration)
+    }
 
     restarts = log.count(entry => entry.group == id)
     action = recover(edit components, id, restarts, recovery)
