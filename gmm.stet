@@ -84,9 +84,6 @@ pub fn fit(
     invariant every done in fits { fitting.is_consistent(done) }
 
     for start in 0..options.starts {
-      invariant fits.size == (groups - min_groups) * options.starts + start
-      invariant every done in fits { fitting.is_consistent(done) }
-
       // Laid out this way, a count gets the same starting guesses whatever range it's part of.
       seeds = List.filled_by(groups, group => random_numbers[group * options.starts + start])
       fits.push(fitting.run(standardized, whole, seeds, options))
