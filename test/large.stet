@@ -1,0 +1,26 @@
+// Sizes that are too slow for an ordinary test, where rounding has the most room to build up.
+
+import gmm { Options }
+import random
+
+fn check(holds: Bool, what: Str) {
+  if not holds { panic("expected that {what}") }
+}
+
+fn main() {
+  var rng = random.new(1)
+  numbers = List.filled_by(6, _ => rng.float())
+  options = Options { starts: 2, tolerance: 1e-4, max_restarts: 1 }
+
+  many = List.filled_by(300_000, at => List.filled_by(2, _ => F64(at % 2) * 4.0 + rng.normal()))
+  check(gmm.fit(many, 1, 3, numbers, options).groups.size == 2, "many points make two groups")
+
+  wide = List.filled_by(4_000, at => List.filled_by(50, _ => F64(at % 2) * 4.0 + rng.normal()))
+  check(gmm.fit(wide, 1, 3, numbers, options).groups.size == 2, "many dimensions make two groups")
+
+  repeated: List<List<F64>> =
+    List.filled_by(1_000_000, at => [if at % 4 == 0 { rng.normal() } else { 9.1 }])
+  found = gmm.fit(repeated, 2, 2, numbers, options)
+  check(found.groups.size == 1, "a group on many copies of one point is removed")
+  check(found.attempts[found.winner].collapses[0].cause == :flat(0), "it's logged as flat")
+}
