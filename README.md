@@ -1,3 +1,66 @@
 # gmm
 
-A Stet package that explains points as overlapping bell-shaped groups. SPEC.md describes it.
+A Stet package that explains points as overlapping bell-shaped groups: a Gaussian mixture with full covariances, fitted by expectation-maximization. It tries a range of group counts, recovers when a group collapses, and returns the fit with the best Bayesian information criterion (BIC).
+
+Add it with `stet add DIR local/gmm`, where DIR is this folder.
+
+```stet
+import random
+import local/gmm
+
+fn main() {
+  var rng = random.new(1)
+
+  // Two populations, around (0, 0) and (4, 0).
+  points: List<List<F64>> = List.filled_by(200, i => [4.0 * F64(i % 2) + rng.normal(), rng.normal()])
+
+  // Try 1 to 4 groups. That takes 4 random numbers for each of the 5 starts.
+  found = gmm.fit(points, 1, 4, List.filled_by(4 * 5, _ => rng.float()))
+
+  for group in found.groups { Console.print("weight {group.weight} at {group.center}") }
+  first = found.memberships[0]
+  Console.print("point 0 is in group {first.label}, with probabilities {first.probabilities}")
+}
+```
+
+demo/main.stet is a longer example, which also prints the scores and the log of collapses. Build it with `stet build demo/main.stet -o tmp/demo`.
+
+## What you pass
+`gmm.fit(points, min_groups, max_groups, random_numbers, options)` needs `max_groups * starts` random numbers, each at least 0 and less than 1. It has no other source of chance. The options can be left out, or given as in `gmm.Options { starts: 10 }`.
+
+| Option | Default | Meaning |
+|-|-|-|
+| `starts` | 5 | How many starting guesses are tried for each count, which is at least 1. |
+| `tolerance` | 1e-6 | A fit has converged once an iteration with no collapse changes the mean log-likelihood by no more than this. |
+| `max_iterations` | 1000 | A fit that hasn't converged by then is reported, but can't win. |
+| `min_points` | 0 | A group with fewer points has collapsed. It always needs one more than there are dimensions. Raise it for a sample of a few dozen points, where some that line up by chance can win a group of their own. |
+| `max_restarts` | 2 | How often each group is restarted in one fit. If it collapses again, it's removed. |
+
+## What you get
+| Field | What it holds |
+|-|-|
+| `groups` | The winning mixture: each group's `weight`, `center` and `covariance` in your units, and the `id` that the log calls it by. |
+| `memberships` | For each point, its `probabilities` for the groups and its `label`, which is a position in `groups`. |
+| `attempts` | Every fit that was tried: its `score` (lower is better), `log_likelihood`, whether it `converged`, its `iterations`, its `starting_groups` and final `groups`, and its log of `collapses`. |
+| `winner` | The winning fit's position in `attempts`. |
+
+A group collapses when it has too few points, or goes flat by shrinking onto a point, a line or a plane. It's then restarted as half of the heaviest group, or removed. So the winner can have fewer than `min_groups` groups. As with any such search, it's the best fit that was found, and more starts may find a better one.
+
+`fit` fails with a `gmm.Problem`, which prints as a sentence, if the input is malformed, if there are too few points, if a dimension is constant or follows from the others, or if no fit converges.
+
+## Speed
+An iteration takes time in proportion to points × groups × dimensions², on one core. With the defaults and 1 to 8 groups, bench/main.stet took 1 s for 10,000 points in 2 dimensions, 70 s for 100,000 in 10, and 8 minutes and 200 MB for a million in 3. Counts above the true one converge slowly, so a looser `tolerance` or a narrower range saves the most.
+
+## What's proved
+- Each point gets one label. It's the group with the highest of the point's probabilities, and the earliest in a tie.
+- The winner is marked as converged, and no attempt that's so marked has a lower score. The failure "no fit converged" only comes when none is. Working out the scores, and deciding that a fit has converged, are only tested.
+- There are as many attempts as counts times starts. Each ends with at least one group, and with as many as it started with, less the removals in its log.
+- Each group that's found to have collapsed when the groups are refitted gets an entry in the log. Finding that it has collapsed, and keeping the entry until the fit ends, are only tested.
+
+These hold for calls that return. It's checked on every call that each probability is between 0 and 1, and that each score is finite.
+
+## What's only tested
+- The iterations, probabilities, likelihood and score agree with a separate version of the textbook's formulas, and a point's probabilities add up to 1.
+- No group that's returned has collapsed, even when the points are full of repeats.
+- The same input gives the same answer, and a change of units leaves the labels alone.
+- Known populations are recovered, and odd input is fitted soundly or refused, with no crash.
