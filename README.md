@@ -31,7 +31,7 @@ demo/main.stet is a longer example, which also prints the scores and the log of 
 | Option | Default | Meaning |
 |-|-|-|
 | `starts` | 5 | How many starting guesses are tried for each count, which is at least 1. |
-| `tolerance` | 1e-6 | A fit has converged once an iteration with no collapse changes the mean log-likelihood by no more than this. |
+| `tolerance` | 1e-6 | A fit has converged once an iteration with no collapse changes the mean log-likelihood by no more than this, and leaves every group with enough points. |
 | `max_iterations` | 1000 | A fit that hasn't converged by then is reported, but can't win. |
 | `min_points` | 0 | A group with fewer points has collapsed. It always needs one more than there are dimensions. Raise it for a sample of a few dozen points, where some that line up by chance can win a group of their own. |
 | `max_restarts` | 2 | How often each group is restarted in one fit. If it collapses again, it's removed. |

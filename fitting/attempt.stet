@@ -2,7 +2,7 @@
 
 import math
 import ./dataset { Dataset }
-import ./gaussian { Gaussian }
+import ./gaussian { Gaussian, is_enough }
 import ./refitting { Collapse, Recovery, refit, removals }
 import ./seeding { starting_shares }
 import ./sharing { Component, share }
@@ -15,7 +15,7 @@ pub data Options {
   // How many starting guesses are tried for each count of groups.
   starts: Count = 5,
   // A fit has converged once an iteration with no collapse changes the mean log-likelihood of the
-  // points by no more than this.
+  // points by no more than this, and leaves every group with enough points.
   tolerance: Tolerance = 1e-6,
   // A fit that hasn't converged after this many iterations is given up, and can't win.
   max_iterations: Count = 1000,
@@ -70,7 +70,12 @@ pub fn run(dataset: Dataset, whole: Gaussian, random_numbers: [F64], options: Op
     has_collapsed = collapses.last()?.iteration == iterations
     has_settled =
       iterations > 1 and current.is_near(previous, options.tolerance * F64(dataset.size))
-    converged = has_settled and not has_collapsed
+
+    // The refit only saw the earlier shares. If these leave a group short of points, the fit goes
+    // on, so that the next refit recovers it.
+    converged = has_settled
+      and not has_collapsed
+      and shares.all(column => is_enough(math.sum(column), dataset, options.min_points))
     if converged or iterations == options.max_iterations {
       log_likelihood = in_original_units(dataset, current)
       attempt = Attempt {

@@ -65,3 +65,14 @@ test "a restarted group can go on to find a real one" {
   expect fit.attempt.converged and fit.components.size == 2
   expect fit.components[0].weight.is_near(20.0 / 41.0, 0.01)
 }
+
+test "a fit that settles with a group short of points goes on, and logs the collapse" {
+  values = [-7.0, -6.0, -5.0, 1.0, 1.0, 2.0, 6.0, 10.0]
+  attempt = run_on(values, [0.9, 0.8], Options { tolerance: 1e-3 }).attempt
+  expect attempt.converged and not attempt.collapses.is_empty()
+  first = attempt.collapses[0]
+  expect first.group == 0 and first.cause == :too_few_points and first.action == :restarted
+
+  cut_short = Options { tolerance: 1e-3, max_iterations: first.iteration - 1 }
+  expect not run_on(values, [0.9, 0.8], cut_short).attempt.converged
+}

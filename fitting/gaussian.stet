@@ -29,9 +29,8 @@ pub type Gaussian {
 pub fn Gaussian.fit(dataset: Dataset, shares: [F64], min_points: Size = 0) -> Gaussian fails Cause {
   require shares.size == dataset.size
 
-  // Shares are fractions, so their total is rounded.
   total = math.sum(shares)
-  if total.round() < F64(points_needed(dataset, min_points)) { fail Cause.too_few_points }
+  if not is_enough(total, dataset, min_points) { fail Cause.too_few_points }
 
   center = dataset.columns.map(column => math.dot(column, shares) / total)
   var covariance = scatter(dataset, shares, center)
@@ -40,6 +39,12 @@ pub fn Gaussian.fit(dataset: Dataset, shares: [F64], min_points: Size = 0) -> Ga
   }
 
   Gaussian { center, factor: cholesky(covariance), lower_covariance: covariance }
+}
+
+// Says whether a group's shares add up to enough points. They're fractions, so the total is
+// rounded.
+pub fn is_enough(total: F64, dataset: Dataset, min_points: Size) -> Bool {
+  total.round() >= F64(points_needed(dataset, min_points))
 }
 
 // It takes d + 1 points to span d dimensions, however few the caller would accept.

@@ -32,7 +32,7 @@ fn bells_of(found: Selection) -> List<Bell> {
   })
 }
 
-fn expect_sound(found: Selection, points: [List<F64>]) {
+fn expect_sound(found: Selection, points: [List<F64>], min_points: Size = 0) {
   expect found.memberships.size == points.size
   for member in found.memberships {
     expect member.probabilities.size == found.groups.size
@@ -55,8 +55,11 @@ fn expect_sound(found: Selection, points: [List<F64>]) {
   }
 
   expect total(found.groups.map(group => group.weight)).is_near(1.0, 1e-14)
-  for group in found.groups {
-    expect (group.weight * F64(points.size)).round() > F64(points[0].size)
+  needed = F64(max(points[0].size + 1, min_points))
+  for label, group in found.groups {
+    expect (group.weight * F64(points.size)).round() >= needed
+    shares = found.memberships.map(member => F64(member.probabilities[label]))
+    expect total(shares).round() >= needed
     expect group.center.all(x => x.is_finite())
     for i, row in group.covariance {
       expect row[i] > 0.0
@@ -136,6 +139,34 @@ test "points on a coarse grid, where most groups collapse, get a sound answer" (
   points: List<List<F64>> = corners + cells.map(((x, y)) => [0.1 * F64(x), 0.1 * F64(y)])
   options = Options { ..quick, max_restarts: max_restarts - 1 }
   expect_sound(gmm.fit(points, 1, 4, uniform(seed, 8), options), points)
+}
+
+fn expect_sound_on_line(values: [Int], numbers: [F64], options: Options) {
+  points: List<List<F64>> = values.map(value => [F64(value)])
+  found = gmm.fit(points, numbers.size, numbers.size, numbers, Options { ..options, starts: 1 })
+  expect_sound(found, points, options.min_points)
+}
+
+test "a group that runs out of points just as the likelihood settles isn't returned" {
+  expect_sound_on_line([-7, -6, -5, 1, 1, 2, 6, 10], [0.9, 0.8], Options { tolerance: 1e-3 })
+  expect_sound_on_line([6, -1, -4, 3, -10, -6, -1], [0.1, 0.0], Options {})
+  expect_sound_on_line([-3, -3, 4, 1, -9, 1, -6, 3, 8], [0.0, 0.7], Options { min_points: 4 })
+
+  // Here it's the last group.
+  values = [-5, 3, 9, -5, -3, -3, 10, -10, 6, 6, 4, -7, 8, 7]
+  expect_sound_on_line(values, [0.0, 0.7, 0.1], Options {})
+}
+
+test "a small sample is sound, even if the fit stops while its groups are still moving" (
+  seed: Int,
+  dimensions: Dimensions,
+  groups: Groups,
+) {
+  points = clouds(seed, 24, dimensions, groups)
+  for min_points in [0, 4, 6, 8] {
+    options = Options { starts: 1, tolerance: 0.1, min_points }
+    expect_sound(gmm.fit(points, 3, 3, uniform(seed, 3), options), points, min_points)
+  }
 }
 
 test "any floats at all are fitted soundly or refused" (
