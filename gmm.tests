@@ -63,6 +63,14 @@ test "a count gets the same fits whatever range it's part of" {
   expect fit(squares(), 3, 3, uniform(2, 15)).attempts == wide.attempts[10..15]
 }
 
+test "a later start wins if its own random numbers find a better mixture" {
+  // Two groups have to cover three clumps, and do best if the tight one at 20 is left by itself.
+  points: List<List<F64>> = [-1.0, 0.0, 1.0, 9.0, 10.0, 11.0, 19.9, 20.0, 20.1].map(x => [x])
+  (poor, good) = (0.0, 0.3)
+  expect fit(points, 2, 2, [poor, good, 0.5, 0.5], Options { starts: 2 }).winner == 1
+  expect fit(points, 2, 2, [good, poor, 0.5, 0.5], Options { starts: 2 }).winner == 0
+}
+
 test "more groups than points are tried, and the extra ones are removed" {
   found = fit([[1.0], [2.0]], 4, 4, uniform(3, 20))
   expect found.groups.size == 1 and found.groups[0].center == [1.5]

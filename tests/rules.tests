@@ -1,6 +1,6 @@
 // Tries the rules of NOTES.md on generated points, through the package's public interface.
 
-import gmm { Options, Selection }
+import gmm { Attempt, Options, Selection }
 import random
 import ./textbook { Bell, total }
 
@@ -32,6 +32,20 @@ fn bells_of(found: Selection) -> List<Bell> {
   })
 }
 
+// Returns the ids that the log leaves. Its entries have to be in order, and about groups that were
+// still there.
+fn replay_log(attempt: Attempt) -> List<Int> {
+  var ids = List.filled_by(attempt.starting_groups, id => id), previous = (1, -1)
+  for entry in attempt.collapses {
+    expect ids.has(entry.group) and previous < (entry.iteration, entry.group)
+    expect entry.iteration + Int(attempt.converged) <= attempt.iterations
+    previous = (entry.iteration, entry.group)
+    if entry.action == :removed { ids.retain(id => id != entry.group) }
+  }
+
+  ids
+}
+
 fn expect_sound(found: Selection, points: [List<F64>], min_points: Size = 0) {
   expect found.memberships.size == points.size
   for member in found.memberships {
@@ -47,13 +61,10 @@ fn expect_sound(found: Selection, points: [List<F64>], min_points: Size = 0) {
     expect not attempt.converged or winner.score <= attempt.score
     removals = attempt.collapses.count(entry => entry.action == :removed)
     expect attempt.groups >= 1 and attempt.groups + removals == attempt.starting_groups
+    expect replay_log(attempt).size == attempt.groups
   }
 
-  for id in 0..winner.starting_groups {
-    was_removed = winner.collapses.any(entry => entry.group == id and entry.action == :removed)
-    expect found.groups.count(group => group.id == id) == Int(not was_removed)
-  }
-
+  expect found.groups.map(group => group.id) == replay_log(winner)
   expect total(found.groups.map(group => group.weight)).is_near(1.0, 1e-14)
   needed = F64(max(points[0].size + 1, min_points))
   for label, group in found.groups {
@@ -126,6 +137,33 @@ test "the answer repeats, and doesn't depend on the units" (seed: Int, groups: G
   other = gmm.fit(converted, groups, groups, numbers, options)
   expect other.memberships.map(member => member.label)
     == found.memberships.map(member => member.label)
+}
+
+test "each attempt is the fit that its own random numbers give, and the winner's is returned" (
+  seed: Int,
+  groups: Groups,
+) {
+  points = clouds(seed, 24, 2, groups)
+  numbers = uniform(seed, 9)
+  options = Options { starts: 3, tolerance: 1e-2 }
+  found = gmm.fit(points, 2, 3, numbers, options)
+  expect found.attempts.size == 6
+  for at, attempt in found.attempts {
+    (count, start) = (2 + at / 3, at % 3)
+    own = List.filled_by(count, group => numbers[3 * group + start])
+    alone = gmm.fit(points, count, count, own, Options { ..options, starts: 1 })
+    expect alone.attempts == [attempt]
+    expect attempt.score.is_near(textbook.information_criterion(bells_of(alone), points), 1e-4)
+    if at == found.winner {
+      expect found.groups == alone.groups and found.memberships == alone.memberships
+    }
+  }
+}
+
+test "many groups keep their ids when others are removed" (seed: Int, max_restarts: Groups) {
+  points = clouds(seed, 24, 1, 4)
+  options = Options { starts: 1, tolerance: 1e-2, max_restarts: max_restarts - 1 }
+  expect_sound(gmm.fit(points, 12, 12, uniform(seed, 12), options), points)
 }
 
 type Grid = List<(Groups, Groups)> where it.size <= 24
