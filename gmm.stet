@@ -57,20 +57,25 @@ pub fn fit(
       and every member in result.memberships { member.probabilities.size == result.groups.size }
   }
 
-  // The winner converged, and no attempt that converged has a better score.
+  // The winner converged, and no attempt that converged has a better score. A tie goes to the
+  // earliest.
   claim if succeeds { is_best(result.attempts, result.winner) }
   claim if succeeds { result.groups.size == result.attempts[result.winner].groups }
   claim if fails Problem.none_converged(tried) {
-    every attempt in tried { not attempt.converged }
+    every attempt in tried {
+      not attempt.converged and fitting.is_truthful(attempt, points.size, points[0].size, options)
+    }
   }
 
-  // Every start of every count is reported, and no group goes missing without a line in its log.
+  // Every start of every count is reported, with its real score, verdict and count of groups.
   claim if succeeds {
     result.attempts.size == (max_groups - min_groups + 1) * options.starts
   }
 
   claim if succeeds {
-    every attempt in result.attempts { fitting.accounts_for_groups(attempt) }
+    every attempt in result.attempts {
+      fitting.is_truthful(attempt, points.size, points[0].size, options)
+    }
   }
 
   if not (1 <= min_groups <= max_groups) { fail Problem.bad_group_range }
@@ -81,7 +86,7 @@ pub fn fit(
   var fits = List<Fit>()
   for groups in min_groups..max_groups + 1 {
     invariant fits.size == (groups - min_groups) * options.starts
-    invariant every done in fits { fitting.is_consistent(done) }
+    invariant every done in fits { fitting.is_consistent(done, standardized, options) }
 
     for start in 0..options.starts {
       // Laid out this way, a count gets the same starting guesses whatever range it's part of.
@@ -102,8 +107,11 @@ pub fn fit(
 }
 
 spec fn is_best(attempts: [Attempt], winner: Int) -> Bool {
-  0 <= winner < attempts.size and attempts[winner].converged and every other in attempts {
-    if other.converged { attempts[winner].score <= other.score }
+  0 <= winner < attempts.size and attempts[winner].converged and every at, other in attempts {
+    if other.converged {
+      attempts[winner].score < other.score
+        or (attempts[winner].score == other.score and winner <= at)
+    }
   }
 }
 

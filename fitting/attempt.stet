@@ -42,19 +42,54 @@ pub data Attempt {
 
 pub data Fit { attempt: Attempt, components: List<Component> }
 
-pub spec fn accounts_for_groups(attempt: Attempt) -> Bool {
+// What's true of every attempt that's reported, whether or not it wins.
+pub spec fn is_truthful(
+  attempt: Attempt,
+  points: Size,
+  dimensions: Size,
+  options: Options,
+) -> Bool {
+  accounts_for_groups(attempt)
+    and has_right_score(attempt, points, dimensions)
+    and stopped_rightly(attempt, options)
+}
+
+// No group goes missing without a line in the log.
+spec fn accounts_for_groups(attempt: Attempt) -> Bool {
   attempt.groups >= 1 and attempt.groups + removals(attempt.collapses) == attempt.starting_groups
 }
 
-pub spec fn is_consistent(fit: Fit) -> Bool {
-  fit.attempt.groups == fit.components.size and accounts_for_groups(fit.attempt)
+// The score is the Bayesian information criterion of the groups that are left.
+spec fn has_right_score(attempt: Attempt, points: Size, dimensions: Size) -> Bool {
+  weights = attempt.groups - 1
+  centers = attempt.groups * dimensions
+  covariances = attempt.groups * (dimensions * (dimensions + 1) / 2)
+  parameters = weights + centers + covariances
+  0 <= parameters <= Int.max_value()
+    and attempt.score == F64(parameters) * F64(points).ln() - 2.0 * attempt.log_likelihood
+}
+
+// A fit only converges in an iteration with no collapse, and is only given up at the limit.
+spec fn stopped_rightly(attempt: Attempt, options: Options) -> Bool {
+  if attempt.converged {
+    2 <= attempt.iterations <= options.max_iterations
+      and every entry in attempt.collapses { entry.iteration < attempt.iterations }
+  } else {
+    attempt.iterations == options.max_iterations
+  }
+}
+
+// The attempt describes the mixture that comes with it.
+pub spec fn is_consistent(fit: Fit, dataset: Dataset, options: Options) -> Bool {
+  is_truthful(fit.attempt, dataset.size, dataset.dimensions(), options)
+    and fit.attempt.groups == fit.components.size
 }
 
 // Fits one group for each random number. `whole` is the bell of all the points together.
 pub fn run(dataset: Dataset, whole: Gaussian, random_numbers: [F64], options: Options) -> Fit {
   require random_numbers.size >= 1
   claim result.attempt.starting_groups == random_numbers.size
-  claim is_consistent(result)
+  claim is_consistent(result, dataset, options)
 
   recovery = Recovery { min_points: options.min_points, max_restarts: options.max_restarts, whole }
   var shares = starting_shares(dataset, random_numbers)
@@ -62,6 +97,8 @@ pub fn run(dataset: Dataset, whole: Gaussian, random_numbers: [F64], options: Op
   var iterations = 0, previous = 0.0
   loop {
     invariant ids.size + removals(collapses) == random_numbers.size
+    invariant 0 <= iterations < options.max_iterations
+    invariant every entry in collapses { entry.iteration <= iterations }
 
     iterations += 1
     components = refit(dataset, ids, shares, recovery, iterations, edit collapses)

@@ -16,7 +16,9 @@ pub data Axis { origin: F64, scale: F64 }
 pub data Dataset { size: Size, columns: List<List<F64>>, axes: List<Axis> }
 
 pub fn Dataset.new(points: [List<F64>]) -> Dataset {
-  claim if succeeds { result.size == points.size }
+  claim if succeeds {
+    result.size == points.size >= 1 and result.dimensions() == points[0].size
+  }
 
   first = points.first() else fail Problem.no_points
   if first.is_empty() { fail Problem.no_dimensions }

@@ -39,6 +39,10 @@ pub fn refit(
   claim result.size >= 1
   claim result.size + removals(log) == ids.size + removals(old log)
 
+  // The log only grows, by entries for this iteration.
+  claim (old log).is_prefix_of(log)
+  claim every at in old log.size..log.size { log[at].iteration == iteration }
+
   // Each group that collapses is logged.
   claim every at in 0..ids.size {
     if Gaussian.fit(dataset, shares[at], recovery.min_points) fails {
