@@ -67,6 +67,11 @@ pub fn fit(
     }
   }
 
+  // The groups are those that the winner started with, less the ones that its log removes.
+  claim if succeeds {
+    fitting.are_survivors(result.groups.map(group => group.id), result.attempts[result.winner])
+  }
+
   // Every start of every count is reported, with its real score, verdict and count of groups.
   claim if succeeds {
     result.attempts.size == (max_groups - min_groups + 1) * options.starts

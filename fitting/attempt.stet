@@ -3,7 +3,7 @@
 import math
 import ./dataset { Dataset }
 import ./gaussian { Gaussian, is_enough }
-import ./refitting { Collapse, Recovery, refit, removals }
+import ./refitting { Collapse, Recovery, copies_of, refit, removals, removals_of }
 import ./seeding { starting_shares }
 import ./sharing { Component, share }
 
@@ -79,10 +79,18 @@ spec fn stopped_rightly(attempt: Attempt, options: Options) -> Bool {
   }
 }
 
+// Each starting group is either here once or was removed once, and there are no others.
+pub spec fn are_survivors(ids: [Int], attempt: Attempt) -> Bool {
+  every at in 1..ids.size { ids[at - 1] <= ids[at] } and every id: Int {
+    ids.count_of(id) + removals_of(id, attempt.collapses) == Int(0 <= id < attempt.starting_groups)
+  }
+}
+
 // The attempt describes the mixture that comes with it.
 pub spec fn is_consistent(fit: Fit, dataset: Dataset, options: Options) -> Bool {
   is_truthful(fit.attempt, dataset.size, dataset.dimensions(), options)
     and fit.attempt.groups == fit.components.size
+    and are_survivors(fit.components.map(component => component.id), fit.attempt)
 }
 
 // Fits one group for each random number. `whole` is the bell of all the points together.
@@ -97,6 +105,10 @@ pub fn run(dataset: Dataset, whole: Gaussian, random_numbers: [F64], options: Op
   var iterations = 0, previous = 0.0
   loop {
     invariant ids.size + removals(collapses) == random_numbers.size
+    invariant every id: Int {
+      ids.count_of(id) + removals_of(id, collapses) == Int(0 <= id < random_numbers.size)
+    }
+
     invariant 0 <= iterations < options.max_iterations
     invariant every entry in collapses { entry.iteration <= iterations }
 

@@ -26,6 +26,14 @@ pub data Recovery { min_points: Size, max_restarts: Size, whole: Gaussian }
 
 pub spec fn removals(log: [Collapse]) -> Int { log.count(entry => entry.action == :removed) }
 
+pub spec fn removals_of(id: Int, log: [Collapse]) -> Int {
+  log.count(entry => entry.group == id and entry.action == :removed)
+}
+
+pub spec fn copies_of(id: Int, components: [Component]) -> Int {
+  components.count(component => component.id == id)
+}
+
 // Returns the groups that have these ids and shares, in order of id, without those that it removes.
 pub fn refit(
   dataset: Dataset,
@@ -38,6 +46,13 @@ pub fn refit(
   require ids.size >= 1, shares.size == ids.size
   claim result.size >= 1
   claim result.size + removals(log) == ids.size + removals(old log)
+
+  // A group is missing just if its removal is logged, and the rest keep their ids.
+  claim every id: Int {
+    copies_of(id, result) + removals_of(id, log) == ids.count_of(id) + removals_of(id, old log)
+  }
+
+  claim every at in 1..result.size { result[at - 1].id <= result[at].id }
 
   // The log only grows, by entries for this iteration.
   claim (old log).is_prefix_of(log)
@@ -53,6 +68,11 @@ pub fn refit(
   var components = List<Component>(), collapsed = List<(Int, Cause)>()
   for at, id in ids {
     invariant components.size + collapsed.size == at
+    invariant every other: Int {
+      copies_of(other, components) + collapsed.count(pair => pair.0 == other)
+        == ids[..at].count_of(other)
+    }
+
     invariant every earlier in 0..at {
       if Gaussian.fit(dataset, shares[earlier], recovery.min_points) fails {
         collapsed.any(pair => pair.0 == ids[earlier])
@@ -70,6 +90,13 @@ pub fn refit(
   for done, (id, cause) in collapsed {
     invariant components.size + removals(log) + collapsed.size - done
       == ids.size + removals(old log)
+    invariant every other: Int {
+      copies_of(other, components)
+          + removals_of(other, log)
+          + collapsed[done..].count(pair => pair.0 == other)
+        == ids.count_of(other) + removals_of(other, old log)
+    }
+
     invariant every pair in collapsed[..done] {
       log.any(entry => entry.group == pair.0 and entry.iteration == iteration)
     }
@@ -90,6 +117,10 @@ pub fn refit(
 fn recover(edit components: List<Component>, id: Int, restarts: Int, recovery: Recovery) -> Action {
   claim components.size == old components.size + Int(result == :restarted)
   claim components.size >= 1
+  claim every other: Int {
+    copies_of(other, components)
+      == copies_of(other, old components) + Int(other == id and result == :restarted)
+  }
 
   at = components.find_max_by(component => component.weight) else {
     components.push(Component { id, weight: 1.0, bell: recovery.whole })
