@@ -83,6 +83,10 @@ pub fn fit(
     }
   }
 
+  // Each run is reported as it ended, with its whole log.
+  claim if succeeds { are_runs(result.attempts) }
+  claim if fails Problem.none_converged(tried) { are_runs(tried) }
+
   if not (1 <= min_groups <= max_groups) { fail Problem.bad_group_range }
   check_random_numbers(random_numbers, i128(max_groups) * i128(options.starts))
   standardized = Dataset.new(points)
@@ -92,8 +96,11 @@ pub fn fit(
   for groups in min_groups..max_groups + 1 {
     invariant fits.size == (groups - min_groups) * options.starts
     invariant every done in fits { fitting.is_consistent(done, standardized, options) }
+    invariant are_runs(fits.map(done => done.attempt))
 
     for start in 0..options.starts {
+      invariant are_runs(fits.map(done => done.attempt))
+
       // Laid out this way, a count gets the same starting guesses whatever range it's part of.
       seeds = List.filled_by(groups, group => random_numbers[group * options.starts + start])
       fits.push(fitting.run(standardized, whole, seeds, options))
@@ -117,6 +124,12 @@ spec fn is_best(attempts: [Attempt], winner: Int) -> Bool {
       attempts[winner].score < other.score
         or (attempts[winner].score == other.score and winner <= at)
     }
+  }
+}
+
+spec fn are_runs(attempts: [Attempt]) -> Bool {
+  attempts.size == fitting.run.calls.size and every at, call in fitting.run.calls {
+    call.result is some(made) and identical(attempts[at], made.attempt)
   }
 }
 

@@ -3,7 +3,7 @@
 import math
 import ./dataset { Dataset }
 import ./gaussian { Gaussian, is_enough }
-import ./refitting { Collapse, Recovery, copies_of, refit, removals, removals_of }
+import ./refitting { Collapse, Recovery, copies_of, is_logged, refit, removals, removals_of }
 import ./seeding { starting_shares }
 import ./sharing { Component, share }
 
@@ -99,6 +99,19 @@ pub fn run(dataset: Dataset, whole: Gaussian, random_numbers: [F64], options: Op
   claim result.attempt.starting_groups == random_numbers.size
   claim is_consistent(result, dataset, options)
 
+  // A collapse in any iteration is in the final log, which is just what the refits wrote.
+  claim every refit(_, ids, shares, _, iteration, _) returned _ {
+    ids.size == shares.size and every at in 0..ids.size {
+      shares[at].size == dataset.size
+        and if Gaussian.fit(dataset, shares[at], options.min_points) fails cause {
+          is_logged(result.attempt.collapses, iteration, ids[at], cause)
+        }
+    }
+  }
+
+  claim every refit(log: log) returned _ { log.is_prefix_of(result.attempt.collapses) }
+  claim any refit(log: log) returned _ { log == result.attempt.collapses }
+
   recovery = Recovery { min_points: options.min_points, max_restarts: options.max_restarts, whole }
   var shares = starting_shares(dataset, random_numbers)
   var ids = List.filled_by(random_numbers.size, id => id), collapses = List<Collapse>()
@@ -109,6 +122,16 @@ pub fn run(dataset: Dataset, whole: Gaussian, random_numbers: [F64], options: Op
       ids.count_of(id) + removals_of(id, collapses) == Int(0 <= id < random_numbers.size)
     }
 
+    invariant every refit(_, given_ids, given, _, iteration, _) returned _ {
+      given_ids.size == given.size and every at in 0..given_ids.size {
+        given[at].size == dataset.size
+          and if Gaussian.fit(dataset, given[at], options.min_points) fails cause {
+            is_logged(collapses, iteration, given_ids[at], cause)
+          }
+      }
+    }
+
+    invariant every refit(log: log) returned _ { log.is_prefix_of(collapses) }
     invariant 0 <= iterations < options.max_iterations
     invariant every entry in collapses { entry.iteration <= iterations }
 

@@ -34,6 +34,10 @@ pub spec fn copies_of(id: Int, components: [Component]) -> Int {
   components.count(component => component.id == id)
 }
 
+pub spec fn is_logged(log: [Collapse], iteration: Int, id: Int, cause: Cause) -> Bool {
+  log.any(entry => entry.iteration == iteration and entry.group == id and entry.cause == cause)
+}
+
 // Returns the groups that have these ids and shares, in order of id, without those that it removes.
 pub fn refit(
   dataset: Dataset,
@@ -44,6 +48,7 @@ pub fn refit(
   edit log: List<Collapse>,
 ) -> List<Component> {
   require ids.size >= 1, shares.size == ids.size
+  require every column in shares { column.size == dataset.size }
   claim result.size >= 1
   claim result.size + removals(log) == ids.size + removals(old log)
 
@@ -58,10 +63,18 @@ pub fn refit(
   claim (old log).is_prefix_of(log)
   claim every at in old log.size..log.size { log[at].iteration == iteration }
 
-  // Each group that collapses is logged.
+  // Each group that collapses is logged with its cause, and no other is.
   claim every at in 0..ids.size {
-    if Gaussian.fit(dataset, shares[at], recovery.min_points) fails {
-      log.any(entry => entry.group == ids[at] and entry.iteration == iteration)
+    if Gaussian.fit(dataset, shares[at], recovery.min_points) fails cause {
+      is_logged(log, iteration, ids[at], cause)
+    }
+  }
+
+  claim every entry in log[old log.size..] {
+    any at in 0..ids.size {
+      ids[at] == entry.group
+        and Gaussian.fit(dataset, shares[at], recovery.min_points) fails cause
+        and cause == entry.cause
     }
   }
 
@@ -74,8 +87,16 @@ pub fn refit(
     }
 
     invariant every earlier in 0..at {
-      if Gaussian.fit(dataset, shares[earlier], recovery.min_points) fails {
-        collapsed.any(pair => pair.0 == ids[earlier])
+      if Gaussian.fit(dataset, shares[earlier], recovery.min_points) fails cause {
+        collapsed.has((ids[earlier], cause))
+      }
+    }
+
+    invariant every pair in collapsed {
+      any earlier in 0..at {
+        ids[earlier] == pair.0
+          and Gaussian.fit(dataset, shares[earlier], recovery.min_points) fails cause
+          and cause == pair.1
       }
     }
 
@@ -97,9 +118,7 @@ pub fn refit(
         == ids.count_of(other) + removals_of(other, old log)
     }
 
-    invariant every pair in collapsed[..done] {
-      log.any(entry => entry.group == pair.0 and entry.iteration == iteration)
-    }
+    invariant every pair in collapsed[..done] { is_logged(log, iteration, pair.0, pair.1) }
 
     restarts = log.count(entry => entry.group == id)
     action = recover(edit components, id, restarts, recovery)
