@@ -183,7 +183,6 @@ fn memberships_of(points: Dataset, components: [Component]) -> List<Membership> 
   claim result.size == points.size
   claim every member in result { member.probabilities.size == components.size }
 
-  var shares = List.filled(components.size, List.filled(points.size, 0.0))
-  _ = sharing.share(points, components, edit shares)
+  shares = sharing.explain(points, components).shares
   List.filled_by(points.size, at => Membership.new(shares.map(column => column[at])))
 }

@@ -48,7 +48,7 @@ pub fn refit(
   edit log: List<Collapse>,
 ) -> List<Component> {
   require ids.size >= 1, shares.size == ids.size
-  require every column in shares { column.size == dataset.size }
+  proved require every column in shares { column.size == dataset.size }
   claim result.size >= 1
   claim result.size + removals(log) == ids.size + removals(old log)
 

@@ -25,3 +25,11 @@ test "the shares of a group that was removed are dropped" {
   _ = share(unscaled([[3.0]]), [component_at(0.0, 1, 1.0)], edit shares)
   expect shares == [[1.0]]
 }
+
+test "lists that are reused give the same answer as new ones" {
+  dataset = unscaled([[0.0], [1.0]])
+  components = [component_at(-1.0, 0, 0.25), component_at(1.0, 1, 0.75)]
+  var shares = List.filled(3, List.filled(2, F64.nan()))
+  log_likelihood = share(dataset, components, edit shares)
+  expect Explanation { shares, log_likelihood } == explain(dataset, components)
+}
