@@ -72,6 +72,26 @@ pub fn fit(
     fitting.are_survivors(result.groups.map(group => group.id), result.attempts[result.winner])
   }
 
+  // The groups, the probabilities and the winning score all come from the winning run's mixture.
+  claim if succeeds {
+    fitting.run.calls[result.winner].result is some(won)
+      and fitting.is_consistent(won, Dataset.new(points), options)
+      and every at, group in result.groups {
+        identical(group, to_group(Dataset.new(points), won.components[at]))
+      }
+      and are_shares(
+        result.memberships,
+        sharing.explain(Dataset.new(points), won.components).shares,
+      )
+  }
+
+  // No group that's returned is short of points, by the sum of its own probabilities.
+  claim if succeeds {
+    every label in 0..result.groups.size {
+      fitting.makes_a_group(shares_of(label, result.memberships), points[0].size, options)
+    }
+  }
+
   // Every start of every count is reported, with its real score, verdict and count of groups.
   claim if succeeds {
     result.attempts.size == (max_groups - min_groups + 1) * options.starts
@@ -96,10 +116,10 @@ pub fn fit(
   for groups in min_groups..max_groups + 1 {
     invariant fits.size == (groups - min_groups) * options.starts
     invariant every done in fits { fitting.is_consistent(done, standardized, options) }
-    invariant are_runs(fits.map(done => done.attempt))
+    invariant are_results_of_runs(fits)
 
     for start in 0..options.starts {
-      invariant are_runs(fits.map(done => done.attempt))
+      invariant are_results_of_runs(fits)
 
       // Laid out this way, a count gets the same starting guesses whatever range it's part of.
       seeds = List.filled_by(groups, group => random_numbers[group * options.starts + start])
@@ -110,12 +130,10 @@ pub fn fit(
   attempts = fits.map(each_fit => each_fit.attempt)
   winner = best_converged(attempts) else fail Problem.none_converged(attempts)
   components = fits[winner].components
-  Selection {
-    groups: components.map(component => to_group(standardized, component)),
-    memberships: memberships_of(standardized, components),
-    attempts,
-    winner,
-  }
+  groups = components.map(component => to_group(standardized, component))
+  prove groups.map(group => group.id) == components.map(component => component.id)
+  prove fitting.is_consistent(fits[winner], standardized, options)
+  Selection { groups, memberships: memberships_of(standardized, components), attempts, winner }
 }
 
 spec fn is_best(attempts: [Attempt], winner: Int) -> Bool {
@@ -131,6 +149,21 @@ spec fn are_runs(attempts: [Attempt]) -> Bool {
   attempts.size == fitting.run.calls.size and every at, call in fitting.run.calls {
     call.result is some(made) and identical(attempts[at], made.attempt)
   }
+}
+
+spec fn are_results_of_runs(fits: [Fit]) -> Bool {
+  fits.size == fitting.run.calls.size and every at, call in fitting.run.calls {
+    call.result is some(made) and identical(fits[at], made)
+  }
+}
+
+// Each point's probability for one group.
+spec fn shares_of(label: Int, memberships: [Membership]) -> [F64] {
+  memberships.map(member => F64(member.probabilities.get(label) else 0.0))
+}
+
+spec fn are_shares(memberships: [Membership], shares: [List<F64>]) -> Bool {
+  every label, column in shares { identical(shares_of(label, memberships), column) }
 }
 
 fn check_random_numbers(random_numbers: [F64], needed: i128) {
@@ -182,6 +215,7 @@ fn to_group(points: Dataset, component: Component) -> Group {
 fn memberships_of(points: Dataset, components: [Component]) -> List<Membership> {
   claim result.size == points.size
   claim every member in result { member.probabilities.size == components.size }
+  claim are_shares(result, sharing.explain(points, components).shares)
 
   shares = sharing.explain(points, components).shares
   List.filled_by(points.size, at => Membership.new(shares.map(column => column[at])))

@@ -5,7 +5,7 @@ import ./dataset { Dataset }
 import ./gaussian { Gaussian, is_enough }
 import ./refitting { Collapse, Recovery, copies_of, is_logged, refit, removals, removals_of }
 import ./seeding { starting_shares }
-import ./sharing { Component, share }
+import ./sharing { Component, explain, share }
 
 pub type Count = Int where it >= 1
 pub type Tolerance = F64 where it >= 0.0
@@ -91,6 +91,24 @@ pub spec fn is_consistent(fit: Fit, dataset: Dataset, options: Options) -> Bool 
   is_truthful(fit.attempt, dataset.size, dataset.dimensions(), options)
     and fit.attempt.groups == fit.components.size
     and are_survivors(fit.components.map(component => component.id), fit.attempt)
+    and is_explained(fit, dataset, options)
+}
+
+// The likelihood is that of the mixture, and if the fit converged, no group is short of points.
+pub spec fn is_explained(fit: Fit, dataset: Dataset, options: Options) -> Bool {
+  opaque
+
+  if explain(dataset, fit.components) returns explanation {
+    identical(fit.attempt.log_likelihood, in_original_units(dataset, explanation.log_likelihood))
+      and if fit.attempt.converged {
+        every column in explanation.shares { makes_a_group(column, dataset.dimensions(), options) }
+      }
+  }
+}
+
+// The shares add up to at least min_points, and to more points than there are dimensions.
+pub spec fn makes_a_group(shares: [F64], dimensions: Size, options: Options) -> Bool {
+  total_of(shares).round() >= F64(max(options.min_points, dimensions + 1))
 }
 
 // Fits one group for each random number. `whole` is the bell of all the points together.
@@ -145,9 +163,7 @@ pub fn run(dataset: Dataset, whole: Gaussian, random_numbers: [F64], options: Op
 
     // The refit only saw the earlier shares. If these leave a group short of points, the fit goes
     // on, so that the next refit recovers it.
-    converged = has_settled
-      and not has_collapsed
-      and shares.all(column => is_enough(math.sum(column), dataset, options.min_points))
+    converged = has_settled and not has_collapsed and not has_short_group(dataset, shares, options)
     if converged or iterations == options.max_iterations {
       log_likelihood = in_original_units(dataset, current)
       attempt = Attempt {
@@ -167,6 +183,19 @@ pub fn run(dataset: Dataset, whole: Gaussian, random_numbers: [F64], options: Op
     previous = current
   }
 }
+
+fn has_short_group(dataset: Dataset, shares: [List<F64>], options: Options) -> Bool {
+  claim result or every column in shares { makes_a_group(column, dataset.dimensions(), options) }
+
+  for column in shares {
+    if not is_enough(total_of(column), dataset, options.min_points) { return true }
+  }
+
+  false
+}
+
+// The code and the claims both add up by this, so that a proof knows that they round alike.
+fn total_of(shares: [F64]) -> F64 { math.sum(shares) }
 
 // Stretching an axis thins the density at every point by the same factor.
 fn in_original_units(dataset: Dataset, log_likelihood: F64) -> F64 {

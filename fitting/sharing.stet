@@ -14,6 +14,9 @@ pub data Component { id: Int, weight: F64, bell: Gaussian }
 pub data Explanation { shares: List<List<F64>>, log_likelihood: F64 }
 
 pub fn explain(dataset: Dataset, components: [Component]) -> Explanation {
+  claim result.shares.size == components.size
+  claim every column in result.shares { column.size == dataset.size }
+
   var shares = components.map(component => log_densities_of(dataset, component))
   log_likelihood = normalize(dataset, edit shares)
   Explanation { shares, log_likelihood }
