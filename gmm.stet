@@ -107,6 +107,16 @@ pub fn fit(
   claim if succeeds { are_runs(result.attempts) }
   claim if fails Problem.none_converged(tried) { are_runs(tried) }
 
+  // The runs go by count and then by start, and no two starts of a count share a random number.
+  claim before fitting.run(_, _, seeds, given) {
+    start = fitting.run.calls.size % options.starts
+    identical(given, options)
+      and seeds.size == min_groups + fitting.run.calls.size / options.starts
+      and every group, seed in seeds {
+        identical(seed, random_numbers[group * options.starts + start])
+      }
+  }
+
   if not (1 <= min_groups <= max_groups) { fail Problem.bad_group_range }
   check_random_numbers(random_numbers, i128(max_groups) * i128(options.starts))
   standardized = Dataset.new(points)
@@ -123,6 +133,9 @@ pub fn fit(
 
       // Laid out this way, a count gets the same starting guesses whatever range it's part of.
       seeds = List.filled_by(groups, group => random_numbers[group * options.starts + start])
+      prove fits.size == (groups - min_groups) * options.starts + start
+      prove fits.size / options.starts == groups - min_groups
+        and fits.size % options.starts == start
       fits.push(fitting.run(standardized, whole, seeds, options))
     }
   }
