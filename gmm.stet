@@ -117,6 +117,23 @@ pub fn fit(
       }
   }
 
+  // Malformed input is never fitted, and a refusal names a fault that's really there.
+  claim if succeeds {
+    dataset.are_well_formed(points)
+      and 1 <= min_groups <= max_groups
+      and random_numbers.size >= max_groups * options.starts
+      and every number in random_numbers { 0.0 <= number < 1.0 }
+  }
+
+  claim if fails Problem(reason) {
+    dataset.is_true_of(points, reason) and match reason {
+      :bad_group_range => min_groups < 1 or max_groups < min_groups
+      :too_few_random_numbers(needed) => random_numbers.size < needed == max_groups * options.starts
+      :bad_random_number(at) => random_numbers.get(at) is some(number) and not (0.0 <= number < 1.0)
+      else => true
+    }
+  }
+
   if not (1 <= min_groups <= max_groups) { fail Problem.bad_group_range }
   check_random_numbers(random_numbers, i128(max_groups) * i128(options.starts))
   standardized = Dataset.new(points)

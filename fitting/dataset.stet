@@ -15,10 +15,30 @@ pub data Axis { origin: F64, scale: F64 }
 // The points are stored as one column for each dimension, so that loops over them are vectorized.
 pub data Dataset { size: Size, columns: List<List<F64>>, axes: List<Axis> }
 
+pub spec fn are_well_formed(points: [List<F64>]) -> Bool {
+  points.size >= 1 and points[0].size >= 1 and every point in points {
+    point.size == points[0].size and every x in point { x.is_finite() }
+  }
+}
+
+// If the problem is that the points are malformed, then they are, and in the way that it says.
+pub spec fn is_true_of(points: [List<F64>], problem: Problem) -> Bool {
+  match problem {
+    :no_points => points.size == 0
+    :no_dimensions => points.size >= 1 and points[0].size == 0
+    :wrong_size(at) => 0 <= at < points.size and points[at].size != points[0].size
+    :not_finite(at) => 0 <= at < points.size and any x in points[at] { not x.is_finite() }
+    else => true
+  }
+}
+
 pub fn Dataset.new(points: [List<F64>]) -> Dataset {
   claim if succeeds {
     result.size == points.size >= 1 and result.dimensions() == points[0].size
   }
+
+  claim if succeeds { are_well_formed(points) }
+  claim if fails Problem(reason) { is_true_of(points, reason) }
 
   first = points.first() else fail Problem.no_points
   if first.is_empty() { fail Problem.no_dimensions }
