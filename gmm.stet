@@ -161,9 +161,18 @@ pub fn fit(
   winner = best_converged(attempts) else fail Problem.none_converged(attempts)
   components = fits[winner].components
   groups = components.map(component => to_group(standardized, component))
+  memberships = memberships_of(standardized, components)
   prove groups.map(group => group.id) == components.map(component => component.id)
   prove fitting.is_consistent(fits[winner], standardized, options)
-  Selection { groups, memberships: memberships_of(standardized, components), attempts, winner }
+
+  // The memberships are the shares that the winner's last iteration found to be enough.
+  prove every column in sharing.explain(standardized, components).shares {
+    fitting.makes_a_group(column, points[0].size, options)
+  } by {
+    unfold fitting.is_explained(fits[winner], standardized, options)
+  }
+
+  Selection { groups, memberships, attempts, winner }
 }
 
 spec fn is_best(attempts: [Attempt], winner: Int) -> Bool {

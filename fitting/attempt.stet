@@ -108,6 +108,8 @@ pub spec fn is_explained(fit: Fit, dataset: Dataset, options: Options) -> Bool {
 
 // The shares add up to at least min_points, and to more points than there are dimensions.
 pub spec fn makes_a_group(shares: [F64], dimensions: Size, options: Options) -> Bool {
+  opaque
+
   total_of(shares).round() >= F64(max(options.min_points, dimensions + 1))
 }
 
@@ -116,6 +118,14 @@ pub fn run(dataset: Dataset, whole: Gaussian, random_numbers: [F64], options: Op
   require random_numbers.size >= 1
   claim result.attempt.starting_groups == random_numbers.size
   claim is_consistent(result, dataset, options)
+
+  // A fit has only converged if its last two iterations had nearly the same likelihood.
+  claim share.calls.size == result.attempt.iterations
+  claim if result.attempt.converged {
+    share.calls[share.calls.size - 2].result is some(earlier)
+      and share.calls[share.calls.size - 1].result is some(later)
+      and later.is_near(earlier, options.tolerance * F64(dataset.size))
+  }
 
   // A collapse in any iteration is in the final log, which is just what the refits wrote.
   claim every refit(_, ids, shares, _, iteration, _) returned _ {
@@ -150,6 +160,11 @@ pub fn run(dataset: Dataset, whole: Gaussian, random_numbers: [F64], options: Op
     }
 
     invariant every refit(log: log) returned _ { log.is_prefix_of(collapses) }
+    invariant share.calls.size == iterations
+    invariant if iterations > 0 {
+      share.calls[iterations - 1].result is some(latest) and identical(latest, previous)
+    }
+
     invariant 0 <= iterations < options.max_iterations
     invariant every entry in collapses { entry.iteration <= iterations }
 

@@ -24,6 +24,8 @@ pub type Gaussian {
   lower_covariance: List<List<F64>>,
   factor: List<List<F64>>,
 }
+  // No bell is flat, and its densities come from the covariance that it reports.
+  claim cholesky(@lower_covariance) returns factor and identical(factor, @factor)
 
 // Returns the likeliest bell shape for the points, where each counts by its share.
 pub fn Gaussian.fit(dataset: Dataset, shares: [F64], min_points: Size = 0) -> Gaussian fails Cause {
