@@ -56,3 +56,36 @@ test "a split follows the widest dimension and the tilt, and keeps the shape" {
   expect below == Gaussian { ..bell, center: [-1.0, -2.0] }
   expect above == Gaussian { ..bell, center: [1.0, 2.0] }
 }
+
+// The corners of a box. Its dimensions are uncorrelated, and have these standard deviations.
+fn box(widths: [F64]) -> List<List<F64>> {
+  List.filled_by(1 << widths.size, corner => {
+    List.filled_by(widths.size, i => if (corner >> i) % 2 == 0 { widths[i] } else { -widths[i] })
+  })
+}
+
+test "a split finds the widest dimension, wherever it stands" {
+  widths = each([4.0, 1.0, 2.0], [1.0, 4.0, 2.0], [2.0, 1.0, 4.0])
+  (_, above) = fit_equally(box(widths)).split()
+  expect above.center == widths.map(width => if width == 4.0 { 4.0 } else { 0.0 })
+}
+
+test "a tilted slab is flat just when it's thinner than a millionth of its own width" {
+  // x and y are correlated, and z is a * x + b * y, give or take the thickness.
+  (a, b) = (each(-30.0, 0.0, 2.0), each(-1.0, 10.0))
+  (x_variance, y_variance) = (0.25, 2.5)
+  z_variance = 0.25 * ((a + 3.0 * b).powi(2) + b * b)
+  limit = 1e-6 * (a * a * x_variance + b * b * y_variance + z_variance).sqrt()
+
+  thickness = limit * each(0.98, 1.02)
+  slab: List<List<F64>> = box([0.5, 0.5, thickness]).map(corner => {
+    (x, y) = (corner[0], 3.0 * corner[0] + corner[1])
+    [x, y, a * x + b * y + corner[2]]
+  })
+
+  if thickness < limit {
+    expect fit_equally(slab) fails :flat(2)
+  } else {
+    expect fit_equally(slab) succeeds
+  }
+}

@@ -43,3 +43,15 @@ test "if every group collapses, the first is restarted over all the points" {
     "iteration 7: group 3 had too few points, and was removed",
   ]
 }
+
+test "the group that's split is the heaviest, wherever it stands" {
+  heaviest = each(0..3)
+  var components = List.filled_by(
+    3,
+    id => component_at(10.0 * F64(id), id, if id == heaviest { 6.0 } else { 4.0 }),
+  )
+  recovery = Recovery { min_points: 0, max_restarts: 1, whole: components[0].bell }
+  expect recover(edit components, 3, 0, recovery) == :restarted
+  expect components[heaviest] == component_at(10.0 * F64(heaviest) - 1.0, heaviest, 3.0)
+  expect components[3] == component_at(10.0 * F64(heaviest) + 1.0, 3, 3.0)
+}

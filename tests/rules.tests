@@ -33,20 +33,25 @@ fn bells_of(found: Selection) -> List<Bell> {
 }
 
 // Returns the ids that the log leaves. Its entries have to be in order, and about groups that were
-// still there.
-fn replay_log(attempt: Attempt) -> List<Int> {
+// still there. A group has to use up its restarts before it's removed.
+fn replay_log(attempt: Attempt, options: Options) -> List<Int> {
   var ids = List.filled_by(attempt.starting_groups, id => id), previous = (1, -1)
-  for entry in attempt.collapses {
+  for at, entry in attempt.collapses {
     expect ids.has(entry.group) and previous < (entry.iteration, entry.group)
     expect entry.iteration + Int(attempt.converged) <= attempt.iterations
     previous = (entry.iteration, entry.group)
+
+    restarts = attempt.collapses[..at].count(earlier => earlier.group == entry.group)
+    together = attempt.collapses.filter(other => other.iteration == entry.iteration)
+    is_first_of_all = together[0] == entry and together.size == ids.size
+    expect (entry.action == :restarted) == (restarts < options.max_restarts or is_first_of_all)
     if entry.action == :removed { ids.retain(id => id != entry.group) }
   }
 
   ids
 }
 
-fn expect_sound(found: Selection, points: [List<F64>], min_points: Size = 0) {
+fn expect_sound(found: Selection, points: [List<F64>], options: Options = quick) {
   expect found.memberships.size == points.size
   for member in found.memberships {
     expect member.probabilities.size == found.groups.size
@@ -61,12 +66,12 @@ fn expect_sound(found: Selection, points: [List<F64>], min_points: Size = 0) {
     expect not attempt.converged or winner.score <= attempt.score
     removals = attempt.collapses.count(entry => entry.action == :removed)
     expect attempt.groups >= 1 and attempt.groups + removals == attempt.starting_groups
-    expect replay_log(attempt).size == attempt.groups
+    expect replay_log(attempt, options).size == attempt.groups
   }
 
-  expect found.groups.map(group => group.id) == replay_log(winner)
+  expect found.groups.map(group => group.id) == replay_log(winner, options)
   expect total(found.groups.map(group => group.weight)).is_near(1.0, 1e-14)
-  needed = F64(max(points[0].size + 1, min_points))
+  needed = F64(max(points[0].size + 1, options.min_points))
   for label, group in found.groups {
     expect (group.weight * F64(points.size)).round() >= needed
     shares = found.memberships.map(member => F64(member.probabilities[label]))
@@ -163,7 +168,7 @@ test "each attempt is the fit that its own random numbers give, and the winner's
 test "many groups keep their ids when others are removed" (seed: Int, max_restarts: Groups) {
   points = clouds(seed, 24, 1, 4)
   options = Options { starts: 1, tolerance: 1e-2, max_restarts: max_restarts - 1 }
-  expect_sound(gmm.fit(points, 12, 12, uniform(seed, 12), options), points)
+  expect_sound(gmm.fit(points, 12, 12, uniform(seed, 12), options), points, options)
 }
 
 type Grid = List<(Groups, Groups)> where it.size <= 24
@@ -176,13 +181,13 @@ test "points on a coarse grid, where most groups collapse, get a sound answer" (
   corners: List<List<F64>> = [[0.1, 0.1], [0.1, 0.2], [0.2, 0.1]]
   points: List<List<F64>> = corners + cells.map(((x, y)) => [0.1 * F64(x), 0.1 * F64(y)])
   options = Options { ..quick, max_restarts: max_restarts - 1 }
-  expect_sound(gmm.fit(points, 1, 4, uniform(seed, 8), options), points)
+  expect_sound(gmm.fit(points, 1, 4, uniform(seed, 8), options), points, options)
 }
 
 fn expect_sound_on_line(values: [Int], numbers: [F64], options: Options) {
   points: List<List<F64>> = values.map(value => [F64(value)])
   found = gmm.fit(points, numbers.size, numbers.size, numbers, Options { ..options, starts: 1 })
-  expect_sound(found, points, options.min_points)
+  expect_sound(found, points, options)
 }
 
 test "a group that runs out of points just as the likelihood settles isn't returned" {
@@ -203,7 +208,7 @@ test "a small sample is sound, even if the fit stops while its groups are still 
   points = clouds(seed, 24, dimensions, groups)
   for min_points in [0, 4, 6, 8] {
     options = Options { starts: 1, tolerance: 0.1, min_points }
-    expect_sound(gmm.fit(points, 3, 3, uniform(seed, 3), options), points, min_points)
+    expect_sound(gmm.fit(points, 3, 3, uniform(seed, 3), options), points, options)
   }
 }
 
