@@ -76,3 +76,12 @@ test "a fit that settles with a group short of points goes on, and logs the coll
   cut_short = Options { tolerance: 1e-3, max_iterations: first.iteration - 1 }
   expect not run_on(values, [0.9, 0.8], cut_short).attempt.converged
 }
+
+test "the first iteration fits the groups that the random numbers seed" {
+  // From the middle clump, the second number picks the left one or the right one.
+  values = [-11.0, -9.0, -1.0, 0.0, 1.0, 9.0, 11.0]
+  (number, is_right) = each((0.0, false), (0.9, true))
+  fit = run_on(values, [0.5, number], Options { max_iterations: 1 })
+  expect fit.components.map(component => component.weight) == [5.0 / 7.0, 2.0 / 7.0]
+  expect (fit.components[1].bell.center[0] > 0.0) == is_right
+}

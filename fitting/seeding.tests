@@ -33,3 +33,19 @@ test "groups beyond the number of distinct points start empty" {
   shares = starting_shares(unscaled([[0.0], [5.0], [0.0]]), [0.0, 0.0, 0.0])
   expect shares == [[1.0, 0.0, 1.0], [0.0, 1.0, 0.0], [0.0, 0.0, 0.0]]
 }
+
+test "distance counts every dimension" {
+  dataset = unscaled([[1.0, 1.0, 1.0, 1.0], [2.0, 3.0, 5.0, 9.0]])
+  expect squared_distances(dataset, 0) == [0.0, 85.0]
+}
+
+test "each seed is drawn by its own random number" {
+  // The points are all equally far apart, so the first candidate is as good as any.
+  dataset = unscaled(List.filled_by(6, at => List.filled_by(6, i => F64(Int(i == at)))))
+  (second, third) = (each(0..5), each(0..4))
+  shares = starting_shares(dataset, [0.0, (F64(second) + 0.5) / 5.0, (F64(third) + 0.5) / 4.0])
+
+  var unused: List<Int> = [1, 2, 3, 4, 5]
+  expect shares[1].find(1.0) == unused.remove(second)
+  expect shares[2].find(1.0) == unused.remove(third)
+}
