@@ -77,6 +77,16 @@ test "more groups than points are tried, and the extra ones are removed" {
   expect found.attempts[found.winner].collapses.count(entry => entry.action == :removed) == 3
 }
 
+test "the defaults are those in the README" {
+  expect Options {}
+    == Options { starts: 5, tolerance: 1e-6, max_iterations: 1000, min_points: 0, max_restarts: 2 }
+}
+
+test "the bell of all the points counts each of them equally" {
+  whole = fit_whole(Dataset.new(uniform(1, 50).map(x => [x])), 0)
+  expect whole.center[0].is_near(0.0, 1e-14) and whole.covariance(0, 0).is_near(1.0, 1e-14)
+}
+
 test "a range without counts is refused" {
   (low, high) = each((0, 2), (-1, 2), (3, 2), (Int.min_value(), Int.max_value()))
   expect fit(squares(), low, high, uniform(1, 20)) fails :bad_group_range

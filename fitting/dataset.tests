@@ -28,4 +28,8 @@ test "a dimension whose variance might not fit in an F64 is refused" {
   expect Dataset.new([[0.0], [each(1e-130, 1e130)]]) succeeds
   expect Dataset.new([[0.0], [each(5e-324, 9e-131, 2e130)]]) fails :extreme_scale(0)
   expect Dataset.new([[F64.min_value()], [F64.max_value()]]) fails :extreme_scale(0)
+
+  // It's the span that counts, and not the size of the values.
+  expect Dataset.new([[1e135], [1.000001e135]]) succeeds
+  expect Dataset.new([[0.0, 1e-125], [1.0, 1.000001e-125]]) fails :extreme_scale(1)
 }

@@ -15,7 +15,7 @@ fn uniform(seed: Int, count: Size) -> List<F64> {
 }
 
 // Tilted groups that often overlap, in dimensions with unlike units.
-fn clouds(seed: Int, size: Size, dimensions: Dimensions, groups: Groups) -> List<List<F64>> {
+fn clouds(seed: Int, size: Size, dimensions: Size, groups: Groups) -> List<List<F64>> {
   var rng = random.stream(seed, 1)
   centers = List.filled_by(groups, _ => List.filled_by(dimensions, _ => 4.0 * rng.normal()))
   List.filled_by(size, at => {
@@ -93,6 +93,10 @@ test "the memberships and the score are those of the mixture that's returned" (
 ) {
   points = clouds(seed, 50, dimensions, groups)
   found = gmm.fit(points, 1, 4, uniform(seed, 8), quick)
+  expect_textbook_answers(found, points)
+}
+
+fn expect_textbook_answers(found: Selection, points: [List<F64>]) {
   expect_sound(found, points)
 
   bells = bells_of(found)
@@ -108,9 +112,12 @@ test "the memberships and the score are those of the mixture that's returned" (
 }
 
 test "each iteration is the textbook's" (seed: Int, dimensions: Dimensions, groups: Groups) {
+  expect_textbook_iterations(clouds(seed, 60, dimensions, groups), uniform(seed, groups))
+}
+
+fn expect_textbook_iterations(points: [List<F64>], numbers: [F64]) {
   // With an infinite tolerance, the fit stops at once. The textbook takes it from there.
-  points = clouds(seed, 60, dimensions, groups)
-  numbers = uniform(seed, groups)
+  (dimensions, groups) = (points[0].size, numbers.size)
   early = gmm.fit(points, groups, groups, numbers, Options { starts: 1, tolerance: F64.infinity() })
   late = gmm.fit(points, groups, groups, numbers, Options { starts: 1, tolerance: 1e-3 })
   if not late.attempts[0].collapses.is_empty() { return }
@@ -131,6 +138,15 @@ test "each iteration is the textbook's" (seed: Int, dimensions: Dimensions, grou
   }
 }
 
+test "the textbook agrees in five dimensions, on more points than a block holds" {
+  points = clouds(1, 270, 5, 1)
+  numbers = uniform(1, 2)
+  found = gmm.fit(points, 2, 2, numbers, Options { starts: 1, tolerance: 1e-3 })
+  expect found.attempts[0].collapses.is_empty() and found.attempts[0].iterations > 2
+  expect_textbook_answers(found, points)
+  expect_textbook_iterations(points, numbers)
+}
+
 test "the answer repeats, and doesn't depend on the units" (seed: Int, groups: Groups) {
   points = clouds(seed, 40, 2, groups)
   numbers = uniform(seed, groups)
@@ -142,6 +158,16 @@ test "the answer repeats, and doesn't depend on the units" (seed: Int, groups: G
   other = gmm.fit(converted, groups, groups, numbers, options)
   expect other.memberships.map(member => member.label)
     == found.memberships.map(member => member.label)
+  expect other.attempts[0].collapses == found.attempts[0].collapses
+  for at, group in found.groups {
+    expect other.groups[at].weight.is_near(group.weight, 1e-8)
+    expect other.groups[at].center[0].is_near(1.8 * group.center[0] + 32.0, 1e-8)
+    expect other.groups[at].covariance[0][1].is_near(1.8e-90 * group.covariance[0][1], 1e-96)
+  }
+
+  // Every count's score moves by the same amount, so the units can't change which of them wins.
+  shift = 2.0 * F64(points.size) * 1.8e-90.ln()
+  expect other.attempts[0].score.is_near(found.attempts[0].score + shift, 1e-4)
 }
 
 test "each attempt is the fit that its own random numbers give, and the winner's is returned" (
