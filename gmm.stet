@@ -107,11 +107,15 @@ pub fn fit(
   claim if succeeds { are_runs(result.attempts) }
   claim if fails Problem.none_converged(tried) { are_runs(tried) }
 
+  // Every run is given the caller's points and options.
+  claim before fitting.run(given_points, _, _, given_options) {
+    identical(given_points, Dataset.new(points)) and identical(given_options, options)
+  }
+
   // The runs go by count and then by start, and no two starts of a count share a random number.
-  claim before fitting.run(_, _, seeds, given) {
+  claim before fitting.run(_, _, seeds, _) {
     start = fitting.run.calls.size % options.starts
-    identical(given, options)
-      and seeds.size == min_groups + fitting.run.calls.size / options.starts
+    seeds.size == min_groups + fitting.run.calls.size / options.starts
       and every group, seed in seeds {
         identical(seed, random_numbers[group * options.starts + start])
       }

@@ -127,6 +127,10 @@ pub fn run(dataset: Dataset, whole: Gaussian, random_numbers: [F64], options: Op
       and later.is_near(earlier, options.tolerance * F64(dataset.size))
   }
 
+  // Each iteration refits once, and logs under its own number.
+  claim refit.calls.size == result.attempt.iterations
+  claim before refit(iteration: number) { number == refit.calls.size + 1 }
+
   // A collapse in any iteration is in the final log, which is just what the refits wrote.
   claim every refit(_, ids, shares, _, iteration, _) returned _ {
     ids.size == shares.size and every at in 0..ids.size {
@@ -160,7 +164,7 @@ pub fn run(dataset: Dataset, whole: Gaussian, random_numbers: [F64], options: Op
     }
 
     invariant every refit(log: log) returned _ { log.is_prefix_of(collapses) }
-    invariant share.calls.size == iterations
+    invariant refit.calls.size == share.calls.size == iterations
     invariant if iterations > 0 {
       share.calls[iterations - 1].result is some(latest) and identical(latest, previous)
     }
