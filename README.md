@@ -52,15 +52,24 @@ A group collapses when it has too few points, or goes flat by shrinking onto a p
 An iteration takes time in proportion to points × groups × dimensions², on one core. With the defaults and 1 to 8 groups, bench/main.stet took 1 s for 10,000 points in 2 dimensions, 70 s for 100,000 in 10, and 8 minutes and 200 MB for a million in 3. Counts above the true one converge slowly, so a looser `tolerance` or a narrower range saves the most.
 
 ## What's proved
-- Each point gets one label. It's the group with the highest of the point's probabilities, and the earliest in a tie.
-- The winner is marked as converged, and no attempt that's so marked has a lower score. The failure "no fit converged" only comes when none is. Working out the scores, and deciding that a fit has converged, are only tested.
-- There are as many attempts as counts times starts. Each ends with at least one group, and with as many as it started with, less the removals in its log.
-- Each group that's found to have collapsed when the groups are refitted gets an entry in the log. Finding that it has collapsed, and keeping the entry until the fit ends, are only tested.
+These hold for every call of `fit` that returns or fails.
 
-These hold for calls that return. It's checked on every call that each probability is between 0 and 1, and that each score is finite.
+- **Labels.** Each point gets one label. It's the group with the highest of the point's probabilities, and the earliest in a tie.
+- **Attempts.** Every start of every count is run on your points, and reported in order. Start `s` is given `random_numbers[g * starts + s]` for its group `g`. Turning those into a starting guess is only tested.
+- **The winner** converged. No attempt that converged has a lower score, and a tie goes to the earliest. The failure "no fit converged" only comes when none did.
+- **Convergence.** An attempt that converged had no collapse in its last iteration, and that iteration changed the log-likelihood by no more than the tolerance allows. Any other attempt ran for `max_iterations`. That a fit stops as soon as it can is only tested.
+- **Scores.** Each attempt's score is the BIC of its `log_likelihood`, with the penalty for the groups that it has left.
+- **One mixture.** The groups, the probabilities and the winner's log-likelihood are all worked out from the mixture that the winning attempt ended with. The formulas that do so, and the conversion to and from your units, are only tested.
+- **No collapsed group is returned.** Each group's probabilities add up, once rounded, to at least `min_points` and to more than the number of dimensions. Its covariance passed the test for flatness before it was put in your units. That this test draws the line in the right place is only tested.
+- **The log.** Each collapse that's found, in any iteration of any attempt, is in the log that you get, with its iteration, group and cause, and the log has nothing else. Finding a collapse, and choosing between a restart and a removal, are only tested.
+- **No group goes missing.** Each attempt ends with at least one group, and with as many as it started with, less the removals in its log. The returned groups' ids are those that the winner started with, in order, less those that its log removes.
+- **Malformed input** is never fitted: no points or coordinates, unequal sizes, a coordinate that isn't finite, a bad range of counts, or random numbers that are too few or out of range. A refusal for one of those reasons names a fault that's really there. The refusals for too few points, a flat dimension and an extreme scale are only tested.
+
+It's checked on every call that each probability is between 0 and 1, and that each score is finite.
 
 ## What's only tested
-- The iterations, probabilities, likelihood and score agree with a separate version of the textbook's formulas, and a point's probabilities add up to 1.
-- No group that's returned has collapsed, even when the points are full of repeats.
-- The same input gives the same answer, and a change of units leaves the labels alone.
-- Known populations are recovered, and odd input is fitted soundly or refused, with no crash.
+Besides the jobs named above:
+- The iterations, probabilities, likelihood and score agree with a separate version of the textbook's formulas, in up to five dimensions. A point's probabilities add up to 1, and so do the weights.
+- The same input gives the same answer. A change of units leaves the labels, the weights and the log alone.
+- Known populations are recovered.
+- Odd input is fitted soundly or refused, with no crash and no NaN. It isn't proved that `fit` never panics.
