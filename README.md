@@ -61,7 +61,7 @@ These hold for every call of `fit` that returns or fails.
 - **Scores.** Each attempt's score is the BIC of its `log_likelihood`, with the penalty for the groups that it has left.
 - **One mixture.** The groups, the probabilities and the winner's log-likelihood are all worked out from the mixture that the winning attempt ended with. The formulas that do so, and the conversion to and from your units, are only tested.
 - **No collapsed group is returned.** Each group's probabilities add up, once rounded, to at least `min_points` and to more than the number of dimensions. Its covariance passed the test for flatness before it was put in your units. That this test draws the line in the right place is only tested.
-- **The log.** Each collapse that's found, in any iteration of any attempt, is in the log that you get, with its iteration, group and cause, and the log has nothing else. Finding a collapse, and choosing between a restart and a removal, are only tested.
+- **The log.** Each collapse that's found, in any iteration of any attempt, is in the log that you get, with its iteration, group and cause. Refitting never logs a group that wasn't found to have collapsed. Finding a collapse, and choosing between a restart and a removal, are only tested.
 - **No group goes missing.** Each attempt ends with at least one group, and with as many as it started with, less the removals in its log. The returned groups' ids are those that the winner started with, in order, less those that its log removes.
 - **Malformed input** is never fitted: no points or coordinates, unequal sizes, a coordinate that isn't finite, a bad range of counts, or random numbers that are too few or out of range. A refusal for one of those reasons names a fault that's really there. The refusals for too few points, a flat dimension and an extreme scale are only tested.
 

@@ -131,7 +131,7 @@ pub fn run(dataset: Dataset, whole: Gaussian, random_numbers: [F64], options: Op
   claim refit.calls.size == result.attempt.iterations
   claim before refit(iteration: number) { number == refit.calls.size + 1 }
 
-  // A collapse in any iteration is in the final log, which is just what the refits wrote.
+  // A collapse in any iteration is in the final log, and no entry is ever changed or dropped.
   claim every refit(_, ids, shares, _, iteration, _) returned _ {
     ids.size == shares.size and every at in 0..ids.size {
       shares[at].size == dataset.size
@@ -204,7 +204,7 @@ pub fn run(dataset: Dataset, whole: Gaussian, random_numbers: [F64], options: Op
 }
 
 fn has_short_group(dataset: Dataset, shares: [List<F64>], options: Options) -> Bool {
-  claim result or every column in shares { makes_a_group(column, dataset.dimensions(), options) }
+  claim result == any column in shares { not makes_a_group(column, dataset.dimensions(), options) }
 
   for column in shares {
     if not is_enough(total_of(column), dataset, options.min_points) { return true }
