@@ -285,3 +285,10 @@ test "tight groups that are far apart aren't mistaken for collapsed ones" {
   expect_sound(found, points)
   expect found.groups.size == 2 and found.attempts.all(attempt => attempt.collapses.is_empty())
 }
+
+test "a stray point doesn't merge two populations" {
+  values = List.filled_by(40, at => F64(at % 2) * 20.0 + F64(at % 5)) + [999.0]
+  found = gmm.fit(values.map(x => [x]), 1, 2, uniform(1, 10))
+  expect found.groups.size == 2
+  expect found.memberships[0].label != found.memberships[1].label
+}
