@@ -292,3 +292,28 @@ test "a stray point doesn't merge two populations" {
   expect found.groups.size == 2
   expect found.memberships[0].label != found.memberships[1].label
 }
+
+type Populations = Int where 2 <= it <= 4
+type PopulationSize = Int where 20 <= it <= 40
+type Distance = Int where 100 <= it <= 1_000_000
+
+test "clear populations each get a group, wherever a stray point lies" (
+  populations: Populations,
+  size: PopulationSize,
+  distance: Distance,
+  is_below: Bool,
+  seed: Int,
+) {
+  // Each population is spread over a width of 2, and they're 10 apart.
+  values = List.filled_by(populations * size, at => {
+    10.0 * F64(at / size) + 2.0 * F64(at % size) / F64(size)
+  })
+
+  stray = F64(if is_below { -distance } else { distance })
+  points: List<List<F64>> = (values + [stray]).map(x => [x])
+  found = gmm.fit(points, populations, populations, uniform(seed, 2 * populations), quick)
+  expect_sound(found, points)
+
+  middles = List.filled_by(populations, population => population * size + size / 2)
+  expect Set.of(middles.map(at => found.memberships[at].label)).size == populations
+}
