@@ -317,3 +317,12 @@ test "clear populations each get a group, wherever a stray point lies" (
   middles = List.filled_by(populations, population => population * size + size / 2)
   expect Set.of(middles.map(at => found.memberships[at].label)).size == populations
 }
+
+test "three groups that collapse together aren't restarted as copies of each other" {
+  values = [-39.0, 38.0, 34.0, 13.0, 32.0, -115.0, 11.0, 9.0, 98.0, 4.0, 474.0, 199.0]
+  found = gmm.fit(values.map(x => [x]), 4, 4, [0.48, 0.08, 0.54, 0.85], Options { starts: 1 })
+  expect found.attempts[0].collapses.count(entry => entry.iteration == 1) == 3
+
+  centers = found.groups.map(group => group.center[0]).sorted()
+  for at in 1..centers.size { expect centers[at] - centers[at - 1] > 1e-6 }
+}
