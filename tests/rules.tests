@@ -1,6 +1,6 @@
 // Tries the rules of NOTES.md on generated points, through the package's public interface.
 
-import gmm { Attempt, Options, Selection }
+import gmm { Attempt, Group, Options, Selection }
 import random
 import ./textbook { Bell, total }
 
@@ -51,6 +51,20 @@ fn replay_log(attempt: Attempt, options: Options) -> List<Int> {
   ids
 }
 
+// It allows for rounding, in proportion to the first group's own width.
+fn have_same_bell(a: Group, b: Group) -> Bool {
+  for i, row in a.covariance {
+    width = row[i].sqrt()
+    if not a.center[i].is_near(b.center[i], 1e-9 * width) { return false }
+    for j, entry in row {
+      slack = 1e-9 * width * a.covariance[j][j].sqrt()
+      if not entry.is_near(b.covariance[i][j], slack) { return false }
+    }
+  }
+
+  true
+}
+
 fn expect_sound(found: Selection, points: [List<F64>], options: Options = quick) {
   expect found.memberships.size == points.size
   for member in found.memberships {
@@ -83,6 +97,7 @@ fn expect_sound(found: Selection, points: [List<F64>], options: Options = quick)
     }
 
     expect textbook.is_positive_definite(group.covariance)
+    expect not found.groups[..label].any(earlier => have_same_bell(earlier, group))
   }
 }
 
