@@ -71,5 +71,6 @@ It's checked on every call that each probability is between 0 and 1, and that ea
 Besides the jobs named above:
 - The iterations, probabilities, likelihood and score agree with a separate version of the textbook's formulas, in up to five dimensions. A point's probabilities add up to 1, and so do the weights.
 - The same input gives the same answer. A change of units leaves the labels, the weights and the log alone.
-- Known populations are recovered.
+- Known populations are recovered, and in one dimension, a stray point doesn't merge them.
+- No mixture has the same group twice.
 - Odd input is fitted soundly or refused, with no crash and no NaN. It isn't proved that `fit` never panics.

@@ -1,6 +1,6 @@
 // One bell shape in standard units: fitting it to its share of the points, and its density.
 
-import math { tau }
+import math { pi, tau }
 import ./dataset { Dataset }
 
 // A spread is flat if it's thinner than this in some direction, in standard units. That's far above
@@ -111,19 +111,36 @@ fn least_variance(covariance: [List<F64>], factor: [List<F64>], row: [F64]) -> F
 
 pub fn Gaussian.covariance(self, i: Int, j: Int) -> F64 { @lower_covariance[max(i, j)][min(i, j)] }
 
-// Returns two bells of the same shape, one standard deviation to each side of this one along its
-// widest dimension. The other coordinates follow its tilt.
+// Cuts the bell through its center, across its widest dimension, and returns the bells of the two
+// halves. They have to be narrower than this one: halves of its own shape overlap so much that one
+// can take the other's points, and when they're split in turn, the inner quarters coincide.
 pub fn Gaussian.split(self) -> (Gaussian, Gaussian) {
   var widest = 0
   for i in 1..@center.size {
     if @covariance(i, i) > @covariance(widest, widest) { widest = i }
   }
 
-  width = @covariance(widest, widest).sqrt()
-  var below = copy self, above = copy self
-  for i in 0..@center.size {
-    below.center[i] -= @covariance(i, widest) / width
-    above.center[i] += @covariance(i, widest) / width
+  // A half's center is sqrt(2 / pi) standard deviations from the cut. The other coordinates follow
+  // the tilt.
+  step = (2.0 / (pi * @covariance(widest, widest))).sqrt()
+  shift = List.filled_by(@center.size, i => step * @covariance(i, widest))
+  narrowed = List.filled_by(@center.size, i => {
+    List.filled_by(i + 1, j => @covariance(i, j) - shift[i] * shift[j])
+  })
+
+  // A bell that's all but flat can't get any narrower, so its halves keep its shape.
+  half = Gaussian {
+    center: @center,
+    factor: cholesky(narrowed),
+    lower_covariance: narrowed,
+  } catch _ {
+    copy self
+  }
+
+  var below = copy half, above = copy half
+  for i, offset in shift {
+    below.center[i] -= offset
+    above.center[i] += offset
   }
 
   (below, above)

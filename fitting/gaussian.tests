@@ -50,11 +50,24 @@ test "a thin group isn't flat until it passes a limit" {
   expect fit_equally([[1.0, 1.0], [-1.0, -1.0], [0.0, 0.5e-6], [0.0, -0.5e-6]]) fails :flat(1)
 }
 
-test "a split follows the widest dimension and the tilt, and keeps the shape" {
+test "a split follows the widest dimension and the tilt, and keeps the mean and the covariance" {
   bell = fit_equally([[2.0, 2.0], [0.0, 2.0], [0.0, -2.0], [-2.0, -2.0]])
   (below, above) = bell.split()
-  expect below == Gaussian { ..bell, center: [-1.0, -2.0] }
-  expect above == Gaussian { ..bell, center: [1.0, 2.0] }
+  expect below == Gaussian { ..above, center: above.center.map(x => -x) }
+  for i, expected in [1.0, 2.0] {
+    expect above.center[i].is_near(expected * (2.0 / pi).sqrt(), 1e-15)
+    for j in 0..2 {
+      together = above.covariance(i, j) + above.center[i] * above.center[j]
+      expect together.is_near(bell.covariance(i, j), 1e-15)
+    }
+  }
+}
+
+test "the halves of a bell that's all but flat keep its shape" {
+  bell = fit_equally([[-1.5e-9], [1.5e-9]])
+  (below, above) = bell.split()
+  expect below == Gaussian { ..bell, center: [-above.center[0]] }
+  expect above.center[0].is_near(1.5e-9 * (2.0 / pi).sqrt(), 1e-24)
 }
 
 // The corners of a box. Its dimensions are uncorrelated, and have these standard deviations.
@@ -67,7 +80,8 @@ fn box(widths: [F64]) -> List<List<F64>> {
 test "a split finds the widest dimension, wherever it stands" {
   widths = each([4.0, 1.0, 2.0], [1.0, 4.0, 2.0], [2.0, 1.0, 4.0])
   (_, above) = fit_equally(box(widths)).split()
-  expect above.center == widths.map(width => if width == 4.0 { 4.0 } else { 0.0 })
+  step = 4.0 * (2.0 / pi).sqrt()
+  expect above.center == widths.map(width => if width == 4.0 { step } else { 0.0 })
 }
 
 test "a tilted slab is flat just when it's thinner than a millionth of its own width" {

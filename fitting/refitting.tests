@@ -20,8 +20,12 @@ test "sound groups get their own weights and bells, and nothing is logged" {
 test "a collapsed group is restarted as half of the heaviest" {
   var log = List<Collapse>()
   third = 1.0 / 3.0
-  expect refit_groups([0, 1, 2], 1, edit log)
-    == [component_at(1.0, 0, third), component_at(12.0, 1, third), component_at(10.0, 2, third)]
+  (below, above) = component_at(11.0, 2, 1.0).bell.split()
+  expect refit_groups([0, 1, 2], 1, edit log) == [
+    component_at(1.0, 0, third),
+    Component { id: 1, weight: third, bell: above },
+    Component { id: 2, weight: third, bell: below },
+  ]
   expect log == [Collapse { iteration: 7, group: 1, cause: :flat(0), action: :restarted }]
   expect "{log[0]}" == "iteration 7: group 1 went flat in dimension 0, and was restarted"
 }
@@ -51,7 +55,8 @@ test "the group that's split is the heaviest, wherever it stands" {
     id => component_at(10.0 * F64(id), id, if id == heaviest { 6.0 } else { 4.0 }),
   )
   recovery = Recovery { min_points: 0, max_restarts: 1, whole: components[0].bell }
+  (below, above) = components[heaviest].bell.split()
   expect recover(edit components, 3, 0, recovery) == :restarted
-  expect components[heaviest] == component_at(10.0 * F64(heaviest) - 1.0, heaviest, 3.0)
-  expect components[3] == component_at(10.0 * F64(heaviest) + 1.0, 3, 3.0)
+  expect components[heaviest] == Component { id: heaviest, weight: 3.0, bell: below }
+  expect components[3] == Component { id: 3, weight: 3.0, bell: above }
 }
