@@ -241,6 +241,20 @@ test "a group that runs out of points just as the likelihood settles isn't retur
   expect_sound_on_line(values, [0.0, 0.7, 0.1], Options {})
 }
 
+test "a group that shrinks onto one value just as the likelihood settles isn't returned" {
+  expect_spread_ratings([3, 89, 2, 78, 0, 1, 12], [0.5, 0.6], 0.1)
+  expect_spread_ratings([3, 1, 1235, 1897, 2958, 1], [0.0, 0.3], 1e-3)
+}
+
+// counts[rating] says how many points have that rating.
+fn expect_spread_ratings(counts: [Size], numbers: [F64], tolerance: gmm.Tolerance) {
+  var points = List<List<F64>>()
+  for rating, count in counts { points.grow_by(count, [F64(rating)]) }
+
+  found = gmm.fit(points, 2, 2, numbers, Options { starts: 1, tolerance })
+  for bell in textbook.step(bells_of(found), points) { expect bell.covariance[0][0] > 1e-18 }
+}
+
 test "a small sample is sound, even if the fit stops while its groups are still moving" (
   seed: Int,
   dimensions: Dimensions,
