@@ -92,6 +92,13 @@ pub fn fit(
     }
   }
 
+  // Nor has it collapsed in any other way: its own probabilities can be fitted with a bell.
+  claim if succeeds {
+    every label in 0..result.groups.size {
+      fitting.has_a_bell(shares_of(label, result.memberships), Dataset.new(points), options)
+    }
+  }
+
   // Every start of every count is reported, with its real score, verdict and count of groups.
   claim if succeeds {
     result.attempts.size == (max_groups - min_groups + 1) * options.starts

@@ -113,6 +113,13 @@ pub spec fn makes_a_group(shares: [F64], dimensions: Size, options: Options) -> 
   total_of(shares).round() >= F64(max(options.min_points, dimensions + 1))
 }
 
+// A refit would find no collapse in these shares.
+pub spec fn has_a_bell(shares: [F64], dataset: Dataset, options: Options) -> Bool {
+  opaque
+
+  shares.size == dataset.size and Gaussian.fit(dataset, shares, options.min_points) returns _
+}
+
 // Fits one group for each random number. `whole` is the bell of all the points together.
 pub fn run(dataset: Dataset, whole: Gaussian, random_numbers: [F64], options: Options) -> Fit {
   require random_numbers.size >= 1
