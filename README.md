@@ -31,7 +31,7 @@ demo/main.stet is a longer example, which also prints the scores and the log of 
 | Option | Default | Meaning |
 |-|-|-|
 | `starts` | 5 | How many starting guesses are tried for each count, which is at least 1. |
-| `tolerance` | 1e-6 | A fit has converged once an iteration with no collapse changes the mean log-likelihood by no more than this, and leaves every group with enough points. |
+| `tolerance` | 1e-6 | A fit has converged once an iteration with no collapse changes the mean log-likelihood by no more than this, and leaves no group about to collapse. |
 | `max_iterations` | 1000 | A fit that hasn't converged by then is reported, but can't win. |
 | `min_points` | 0 | A group with fewer points has collapsed. It always needs one more than there are dimensions. Raise it for a sample of a few dozen points, where some that line up by chance can win a group of their own. |
 | `max_restarts` | 2 | How often each group is restarted in one fit. If it collapses again, it's removed. |
@@ -60,7 +60,7 @@ These hold for every call of `fit` that returns or fails.
 - **Convergence.** An attempt that converged had no collapse in its last iteration, and that iteration changed the log-likelihood by no more than the tolerance allows. Any other attempt ran for `max_iterations`. That a fit stops as soon as it can is only tested.
 - **Scores.** Each attempt's score is the BIC of its `log_likelihood`, with the penalty for the groups that it has left.
 - **One mixture.** The groups, the probabilities and the winner's log-likelihood are all worked out from the mixture that the winning attempt ended with. The formulas that do so, and the conversion to and from your units, are only tested.
-- **No collapsed group is returned.** Each group's probabilities add up, once rounded, to at least `min_points` and to more than the number of dimensions. Its covariance passed the test for flatness before it was put in your units. That this test draws the line in the right place is only tested.
+- **No collapsed group is returned.** Each group's probabilities add up, once rounded, to at least `min_points` and to more than the number of dimensions. Its covariance passed the test for flatness before it was put in your units, and so does the spread of its own probabilities. That this test draws the line in the right place is only tested.
 - **The log.** Each collapse that's found, in any iteration of any attempt, is in the log that you get, with its iteration, group and cause. Refitting never logs a group that wasn't found to have collapsed. Finding a collapse, and choosing between a restart and a removal, are only tested.
 - **No group goes missing.** Each attempt ends with at least one group, and with as many as it started with, less the removals in its log. The returned groups' ids are those that the winner started with, in order, less those that its log removes.
 - **Malformed input** is never fitted: no points or coordinates, unequal sizes, a coordinate that isn't finite, a bad range of counts, or random numbers that are too few or out of range. A refusal for one of those reasons names a fault that's really there. The refusals for too few points, a flat dimension and an extreme scale are only tested.

@@ -176,9 +176,10 @@ pub fn fit(
   prove groups.map(group => group.id) == components.map(component => component.id)
   prove fitting.is_consistent(fits[winner], standardized, options)
 
-  // The memberships are the shares that the winner's last iteration found to be enough.
+  // The memberships are the shares that the winner's last iteration found to be sound.
   prove every column in sharing.explain(standardized, components).shares {
     fitting.makes_a_group(column, points[0].size, options)
+      and fitting.has_a_bell(column, standardized, options)
   } by {
     unfold fitting.is_explained(fits[winner], standardized, options)
   }

@@ -2,7 +2,7 @@
 
 import math
 import ./dataset { Dataset }
-import ./gaussian { Gaussian, is_enough }
+import ./gaussian { Gaussian, total_of }
 import ./refitting { Collapse, Recovery, copies_of, is_logged, refit, removals, removals_of }
 import ./seeding { starting_shares }
 import ./sharing { Component, explain, share }
@@ -15,7 +15,7 @@ pub data Options {
   // How many starting guesses are tried for each count of groups.
   starts: Count = 5,
   // A fit has converged once an iteration with no collapse changes the mean log-likelihood of the
-  // points by no more than this, and leaves every group with enough points.
+  // points by no more than this, and leaves no group about to collapse.
   tolerance: Tolerance = 1e-6,
   // A fit that hasn't converged after this many iterations is given up, and can't win.
   max_iterations: Count = 1000,
@@ -94,14 +94,17 @@ pub spec fn is_consistent(fit: Fit, dataset: Dataset, options: Options) -> Bool 
     and is_explained(fit, dataset, options)
 }
 
-// The likelihood is that of the mixture, and if the fit converged, no group is short of points.
+// The likelihood is that of the mixture, and if the fit converged, no group has collapsed.
 pub spec fn is_explained(fit: Fit, dataset: Dataset, options: Options) -> Bool {
   opaque
 
   if explain(dataset, fit.components) returns explanation {
     identical(fit.attempt.log_likelihood, in_original_units(dataset, explanation.log_likelihood))
       and if fit.attempt.converged {
-        every column in explanation.shares { makes_a_group(column, dataset.dimensions(), options) }
+        every column in explanation.shares {
+          makes_a_group(column, dataset.dimensions(), options)
+            and has_a_bell(column, dataset, options)
+        }
       }
   }
 }
@@ -187,9 +190,9 @@ pub fn run(dataset: Dataset, whole: Gaussian, random_numbers: [F64], options: Op
     has_settled =
       iterations > 1 and current.is_near(previous, options.tolerance * F64(dataset.size))
 
-    // The refit only saw the earlier shares. If these leave a group short of points, the fit goes
-    // on, so that the next refit recovers it.
-    converged = has_settled and not has_collapsed and not has_short_group(dataset, shares, options)
+    // The refit only saw the earlier shares. If a group would collapse on these, the fit goes on,
+    // so that the next refit recovers it.
+    converged = has_settled and not has_collapsed and not would_collapse(dataset, shares, options)
     if converged or iterations == options.max_iterations {
       log_likelihood = in_original_units(dataset, current)
       attempt = Attempt {
@@ -210,18 +213,17 @@ pub fn run(dataset: Dataset, whole: Gaussian, random_numbers: [F64], options: Op
   }
 }
 
-fn has_short_group(dataset: Dataset, shares: [List<F64>], options: Options) -> Bool {
-  claim result == any column in shares { not makes_a_group(column, dataset.dimensions(), options) }
+fn would_collapse(dataset: Dataset, shares: [List<F64>], options: Options) -> Bool {
+  proved require every column in shares { column.size == dataset.size }
+  claim result == any column in shares { not has_a_bell(column, dataset, options) }
+  claim result or every column in shares { makes_a_group(column, dataset.dimensions(), options) }
 
   for column in shares {
-    if not is_enough(total_of(column), dataset, options.min_points) { return true }
+    _ = Gaussian.fit(dataset, column, options.min_points) catch _ { return true }
   }
 
   false
 }
-
-// The code and the claims both add up by this, so that a proof knows that they round alike.
-fn total_of(shares: [F64]) -> F64 { math.sum(shares) }
 
 // Stretching an axis thins the density at every point by the same factor.
 fn in_original_units(dataset: Dataset, log_likelihood: F64) -> F64 {

@@ -31,7 +31,7 @@ pub type Gaussian {
 pub fn Gaussian.fit(dataset: Dataset, shares: [F64], min_points: Size = 0) -> Gaussian fails Cause {
   require shares.size == dataset.size
 
-  total = math.sum(shares)
+  total = total_of(shares)
   if not is_enough(total, dataset, min_points) { fail Cause.too_few_points }
 
   center = dataset.columns.map(column => math.dot(column, shares) / total)
@@ -43,9 +43,12 @@ pub fn Gaussian.fit(dataset: Dataset, shares: [F64], min_points: Size = 0) -> Ga
   Gaussian { center, factor: cholesky(covariance), lower_covariance: covariance }
 }
 
+// The code and the claims both add up by this, so that a proof knows that they round alike.
+pub fn total_of(shares: [F64]) -> F64 { math.sum(shares) }
+
 // Says whether a group's shares add up to enough points. They're fractions, so the total is
 // rounded.
-pub fn is_enough(total: F64, dataset: Dataset, min_points: Size) -> Bool {
+fn is_enough(total: F64, dataset: Dataset, min_points: Size) -> Bool {
   total.round() >= F64(points_needed(dataset, min_points))
 }
 
