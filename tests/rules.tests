@@ -185,6 +185,23 @@ test "the answer repeats, and doesn't depend on the units" (seed: Int, groups: G
   expect other.attempts[0].score.is_near(found.attempts[0].score + shift, 1e-4)
 }
 
+fn expect_same_in_other_units(seed: Int, size: Size, min_points: Size) {
+  points = clouds(seed, size, 2, 2)
+  converted: List<List<F64>> = points.map(point => [1.8 * point[0] + 32.0, 2.54 * point[1]])
+  numbers = uniform(seed, 5)
+  options = Options { ..quick, starts: 1, min_points }
+  found = gmm.fit(points, 5, 5, numbers, options)
+  other = gmm.fit(converted, 5, 5, numbers, options)
+  expect other.attempts[0].collapses == found.attempts[0].collapses
+  expect other.memberships.map(member => member.label)
+    == found.memberships.map(member => member.label)
+}
+
+test "the units don't choose between two equal seeds, or between equally wide dimensions" {
+  (seed, min_points) = each((399, 0), (7, 8))
+  expect_same_in_other_units(seed, 24, min_points)
+}
+
 test "each attempt is the fit that its own random numbers give, and the winner's is returned" (
   seed: Int,
   groups: Groups,
