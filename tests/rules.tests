@@ -202,6 +202,12 @@ test "the units don't choose between two equal seeds, or between equally wide di
   expect_same_in_other_units(seed, 24, min_points)
 }
 
+type SampleSize = Int where 8 <= it <= 24
+
+test "the units don't change a fit in which many groups collapse" (seed: Int, size: SampleSize) {
+  for min_points in [0, size / 3] { expect_same_in_other_units(seed, size, min_points) }
+}
+
 test "each attempt is the fit that its own random numbers give, and the winner's is returned" (
   seed: Int,
   groups: Groups,
