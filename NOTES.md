@@ -10,7 +10,7 @@
 3. The winner converged, and no fit that converged has a better score.
 4. A group that collapses is restarted or removed, and the log says so. No group goes missing silently, and I'm never given a collapsed one, or the same one twice.
 5. A fit's score is its real likelihood, with the penalty for the groups that it really has.
-6. The same points and random numbers give the same answer, and the units that I measure in don't change the groups, unless rounding decides a tie.
+6. The same points and random numbers give the same answer, and the units that I measure in don't change the groups, unless rounding decides a tie between scores, or one in the points themselves, as on a grid.
 7. Input that can't be fitted is refused with the reason. I never get a NaN or a crash.
 
 ## Other rules
@@ -18,7 +18,7 @@
 - If scores tie, the earlier attempt wins: the lower starting count, and then the earlier start.
 - A group's number of points is the sum of its shares, rounded to the nearest whole number. For a group that's returned, those are its probabilities in `memberships`.
 - A group is flat if, in some direction, it's thinner than about a billionth of the standard deviation of all the points, or about a millionth of its own. The points as a whole are held to the same rule.
-- A restart cuts the heaviest group in two, across its widest dimension. If the halves would be flat, they keep that group's shape.
+- A restart cuts the heaviest group in two, across its widest dimension, or the earliest of them in a tie. If the halves would be flat, they keep that group's shape.
 - If every group collapses at once, the first is restarted over all the points, whatever `max_restarts` says. So a mixture is never empty.
 - A count above the number of points isn't refused. Its extra groups collapse and are removed.
 - A count gets the same starting guesses whatever range it's part of. Spare random numbers aren't used, but have to be in range too.

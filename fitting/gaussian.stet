@@ -2,6 +2,7 @@
 
 import math { pi, tau }
 import ./dataset { Dataset }
+import ./ties { first_tied_with }
 
 // A spread is flat if it's thinner than this in some direction, in standard units. That's far above
 // the rounding that's left when a group sits on copies of one point.
@@ -118,14 +119,13 @@ pub fn Gaussian.covariance(self, i: Int, j: Int) -> F64 { @lower_covariance[max(
 // halves. They have to be narrower than this one: halves of its own shape overlap so much that one
 // can take the other's points, and when they're split in turn, the inner quarters coincide.
 pub fn Gaussian.split(self) -> (Gaussian, Gaussian) {
-  var widest = 0
-  for i in 1..@center.size {
-    if @covariance(i, i) > @covariance(widest, widest) { widest = i }
-  }
+  // A bell over all the points is equally wide in every dimension.
+  variances = List.filled_by(@center.size, i => @covariance(i, i))
+  widest = first_tied_with(variances.max() else panic("there are no dimensions"), variances)
 
   // A half's center is sqrt(2 / pi) standard deviations from the cut. The other coordinates follow
   // the tilt.
-  step = (2.0 / (pi * @covariance(widest, widest))).sqrt()
+  step = (2.0 / (pi * variances[widest])).sqrt()
   shift = List.filled_by(@center.size, i => step * @covariance(i, widest))
   narrowed = List.filled_by(@center.size, i => {
     List.filled_by(i + 1, j => @covariance(i, j) - shift[i] * shift[j])

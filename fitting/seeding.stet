@@ -2,6 +2,7 @@
 
 import math
 import ./dataset { Dataset }
+import ./ties { first_tied_with }
 
 const candidates_per_seed = 3
 
@@ -36,7 +37,8 @@ fn next_seed(dataset: Dataset, nearest: [F64], random_number: F64) -> Int? {
     math.sum_of_pairs(nearest, squared_distances(dataset, candidate), (a, b) => min(a, b))
   })
 
-  candidates[try remaining.find_min_by(distance => distance)]
+  // Two candidates that are only near each other leave the same distance.
+  candidates[first_tied_with(try remaining.min(), remaining)]
 }
 
 // Returns the position that's the given fraction of the way through the odds, or none if they're
