@@ -125,3 +125,13 @@ test "a dimension that's the small difference of two others is flat" {
   expect fit(points, 1, 1, numbers) fails :flat(2)
   expect fit(points.map(point => copy point[..2]), 1, 1, numbers) succeeds
 }
+
+test "a dimension that's constant apart from rounding is refused" {
+  numbers = uniform(1, 400)
+  points: List<List<F64>> = List.filled_by(200, at => {
+    (a, b) = (numbers[at], numbers[200 + at])
+    [5.0 * F64(at % 3) + a, a / (a + b) + b / (a + b)]
+  })
+
+  expect fit(points, 1, 5, numbers) fails :flat(1)
+}
