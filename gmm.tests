@@ -1,3 +1,4 @@
+import math
 import random
 
 fn uniform(seed: Int, count: Size) -> List<F64> {
@@ -134,4 +135,45 @@ test "a dimension that's constant apart from rounding is refused" {
   })
 
   expect fit(points, 1, 5, numbers) fails :flat(1)
+}
+
+type Parts = Int where 2 <= it <= 20
+type Exponent = Int where -100 <= it <= 100
+
+test "the total of some shares of a fixed amount is flat, whatever the amount" (
+  seed: Int,
+  parts: Parts,
+  exponent: Exponent,
+  is_negative: Bool,
+) {
+  var rng = random.new(seed)
+  amount = (1.0 + rng.float()) * 10.0.powi(exponent) * (if is_negative { -1.0 } else { 1.0 })
+  points: List<List<F64>> = List.filled_by(40, _ => {
+    sizes = List.filled_by(parts, _ => rng.float())
+    [rng.normal(), math.sum_of(sizes, size => amount * size / math.sum(sizes))]
+  })
+
+  expect fit(points, 1, 1, uniform(seed, 5)) fails :flat(1)
+}
+
+// A value this large is rounded by far more than a billionth of a spread of 1.
+type Offset = Int where 100_000_000_000 <= it <= 100_000_000_000_000
+
+test "the rounding of large values isn't taken for a spread" (seed: Int, offset: Offset) {
+  var rng = random.new(seed)
+  times: List<List<F64>> = List.filled_by(40, _ => {
+    (start, duration) = (F64(offset) + rng.normal(), rng.float())
+    [start, duration, start + duration]
+  })
+
+  expect fit(times, 1, 1, uniform(seed, 5)) fails :flat(2)
+
+  // Half of the points are one value, give or take its last bit.
+  repeated = [F64(offset), F64(offset).nextafter(0.0)]
+  points: List<List<F64>> = List.filled_by(40, at => {
+    [if at < 20 { repeated[at % 2] } else { F64(offset + at) }]
+  })
+
+  found = fit(points, 2, 2, [0.0, 0.5], Options { starts: 1 })
+  expect found.attempts[0].collapses.first()?.cause == :flat(0)
 }
