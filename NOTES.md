@@ -17,7 +17,7 @@
 - Points, dimensions, groups and attempts are numbered from 0, and iterations from 1.
 - If scores tie, the earlier attempt wins: the lower starting count, and then the earlier start.
 - A group's number of points is the sum of its shares, rounded to the nearest whole number. For a group that's returned, those are its probabilities in `memberships`.
-- A group is flat if, in some direction, it's thinner than about a billionth of the standard deviation of all the points, or about a millionth of its own. The points as a whole are held to the same rule.
+- A group is flat if, in some direction, it's thinner than about a billionth of the standard deviation of all the points, or about a millionth of its own, or about 4e-16 of the points' mean, which their own rounding could explain. The points as a whole are held to the same rule.
 - A restart cuts the heaviest group in two, across its widest dimension, or the earliest of them in a tie. If the halves would be flat, they keep that group's shape.
 - If every group collapses at once, the first is restarted over all the points, whatever `max_restarts` says. So a mixture is never empty.
 - A count above the number of points isn't refused. Its extra groups collapse and are removed.

@@ -177,3 +177,8 @@ test "the rounding of large values isn't taken for a spread" (seed: Int, offset:
   found = fit(points, 2, 2, [0.0, 0.5], Options { starts: 1 })
   expect found.attempts[0].collapses.first()?.cause == :flat(0)
 }
+
+test "a spread that's a few times the rounding of the values isn't flat" {
+  expect fit([[1e15], [1e15 + 1.0]], 1, 1, uniform(1, 5)) succeeds
+  expect fit([[1e15], [1e15 + 0.75]], 1, 1, uniform(1, 5)) fails :flat(0)
+}

@@ -1,7 +1,7 @@
 // One bell shape in standard units: fitting it to its share of the points, and its density.
 
 import math { pi, tau }
-import ./dataset { Dataset }
+import ./dataset { Axis, Dataset }
 import ./ties { first_tied_with }
 
 // A spread is flat if it's thinner than this in some direction, in standard units. That's far above
@@ -11,6 +11,10 @@ const thinnest = 1e-9
 // It's also flat if it's thinner than this fraction of its own width. A covariance holds the square
 // of the fraction, which is then close to being lost in rounding.
 const thinnest_fraction = 1e-6
+
+// And it's flat if it's thinner than this fraction of the caller's values, since their own rounding
+// could make such a spread.
+const rounding = 2.0 * F64.epsilon()
 
 // Points are handled in blocks of this many, so that what's worked out for them stays in the cache.
 const block_size = 256
@@ -24,9 +28,11 @@ pub type Gaussian {
   pub readonly center: List<F64>,
   lower_covariance: List<List<F64>>,
   factor: List<List<F64>>,
+  // For each dimension, the thinnest spread that isn't flat.
+  limits: List<F64>,
 }
   // No bell is flat, and its densities come from the covariance that it reports.
-  claim cholesky(@lower_covariance) returns factor and identical(factor, @factor)
+  claim cholesky(@lower_covariance, @limits) returns factor and identical(factor, @factor)
 
 // Returns the likeliest bell shape for the points, where each counts by its share.
 pub fn Gaussian.fit(dataset: Dataset, shares: [F64], min_points: Size = 0) -> Gaussian fails Cause {
@@ -41,8 +47,11 @@ pub fn Gaussian.fit(dataset: Dataset, shares: [F64], min_points: Size = 0) -> Ga
     for edit entry in row { entry /= total }
   }
 
-  Gaussian { center, factor: cholesky(covariance), lower_covariance: covariance }
+  limits = dataset.axes.map(thinnest_along)
+  Gaussian { center, factor: cholesky(covariance, limits), lower_covariance: covariance, limits }
 }
+
+fn thinnest_along(axis: Axis) -> F64 { max(thinnest, rounding * axis.origin.abs() / axis.scale) }
 
 // The code and the claims both add up by this, so that a proof knows that they round alike.
 pub fn total_of(shares: [F64]) -> F64 { math.sum(shares) }
@@ -75,7 +84,7 @@ simd fn scatter(dataset: Dataset, shares: [F64], center: [F64]) -> List<List<F64
   sums
 }
 
-fn cholesky(covariance: [List<F64>]) -> List<List<F64>> fails Cause {
+fn cholesky(covariance: [List<F64>], limits: [F64]) -> List<List<F64>> fails Cause {
   var factor = List<List<F64>>()
   for i, entries in covariance {
     var row = List<F64>()
@@ -84,7 +93,7 @@ fn cholesky(covariance: [List<F64>]) -> List<List<F64>> fails Cause {
     }
 
     unexplained = entries[i] - math.dot(row, row)
-    if not (unexplained > least_variance(covariance, factor, row)) { fail Cause.flat(i) }
+    if not (unexplained > least_variance(covariance, limits, factor, row)) { fail Cause.flat(i) }
     row.push(unexplained.sqrt())
     factor.push(row)
   }
@@ -96,7 +105,7 @@ fn cholesky(covariance: [List<F64>]) -> List<List<F64>> fails Cause {
 // `factor`. What's unexplained is the dimension less a combination of the earlier ones. If those
 // are nearly alike, as start and end times are, the coefficients are large, and magnify the
 // rounding.
-fn least_variance(covariance: [List<F64>], factor: [List<F64>], row: [F64]) -> F64 {
+fn least_variance(covariance: [List<F64>], limits: [F64], factor: [List<F64>], row: [F64]) -> F64 {
   var coefficients = copy row
   for j, above in reverse factor {
     coefficients[j] /= above[j]
@@ -106,7 +115,7 @@ fn least_variance(covariance: [List<F64>], factor: [List<F64>], row: [F64]) -> F
   coefficients.push(1.0)
   var least = 0.0
   for j, coefficient in coefficients {
-    thickness = max(thinnest, thinnest_fraction * covariance[j][j].sqrt())
+    thickness = max(limits[j], thinnest_fraction * covariance[j][j].sqrt())
     least += (coefficient * thickness).powi(2)
   }
 
@@ -133,8 +142,8 @@ pub fn Gaussian.split(self) -> (Gaussian, Gaussian) {
 
   // A bell that's all but flat can't get any narrower, so its halves keep its shape.
   half = Gaussian {
-    center: @center,
-    factor: cholesky(narrowed),
+    ..self,
+    factor: cholesky(narrowed, @limits),
     lower_covariance: narrowed,
   } catch _ {
     copy self

@@ -1,11 +1,11 @@
-import ./dataset { Dataset }
+import ./dataset { Axis, Dataset }
 import ./gaussian { Gaussian }
 import ./sharing { Component }
 
 // Takes the points as they are, so that the expected values can be worked out by hand.
 pub fn unscaled(points: [List<F64>]) -> Dataset {
   columns = List.filled_by(points[0].size, i => points.map(point => point[i]))
-  Dataset { size: points.size, columns, axes: [] }
+  Dataset { size: points.size, columns, axes: columns.map(_ => Axis { origin: 0.0, scale: 1.0 }) }
 }
 
 pub fn fit_equally(points: [List<F64>]) -> Gaussian {
