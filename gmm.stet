@@ -104,6 +104,10 @@ pub fn fit(
     result.attempts.size == (max_groups - min_groups + 1) * options.starts
   }
 
+  claim if fails Problem.none_converged(tried) {
+    tried.size == (max_groups - min_groups + 1) * options.starts >= 1
+  }
+
   claim if succeeds {
     every attempt in result.attempts {
       fitting.is_truthful(attempt, points.size, points[0].size, options)
