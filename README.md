@@ -46,7 +46,7 @@ demo/main.stet is a longer example, which also prints the scores and the log of 
 
 A group collapses when it has too few points, or goes flat by shrinking onto a point, a line or a plane. It's then restarted as half of the heaviest group, or removed. So the winner can have fewer than `min_groups` groups. As with any such search, it's the best fit that was found, and more starts may find a better one.
 
-`fit` fails with a `gmm.Problem`, which prints as a sentence, if the input is malformed, if there are too few points, if a dimension is constant or follows from the others, or if no fit converges.
+`fit` fails with a `gmm.Problem`, which prints as a sentence, if the input is malformed, if there are too few points, if a dimension is constant or follows from the others, or if no fit converges. Points count as following a line or a plane if they lie within about a millionth of their width from it, even where that's because tight groups are very far apart.
 
 ## Speed
 An iteration takes time in proportion to points × groups × dimensions², on one core. With the defaults and 1 to 8 groups, bench/main.stet took 1 s for 10,000 points in 2 dimensions, 70 s for 100,000 in 10, and 8 minutes and 200 MB for a million in 3. Counts above the true one converge slowly, so a looser `tolerance` or a narrower range saves the most.
@@ -55,7 +55,7 @@ An iteration takes time in proportion to points × groups × dimensions², on on
 These hold for every call of `fit` that returns or fails.
 
 - **Labels.** Each point gets one label. It's the group with the highest of the point's probabilities, and the earliest in a tie.
-- **Attempts.** Every start of every count is run on your points, and reported in order. Start `s` is given `random_numbers[g * starts + s]` for its group `g`. Turning those into a starting guess is only tested.
+- **Attempts.** Unless the input is refused, every start of every count is run on your points, and reported in order, even if none converges. Start `s` is given `random_numbers[g * starts + s]` for its group `g`. Turning those into a starting guess is only tested.
 - **The winner** converged. No attempt that converged has a lower score, and a tie goes to the earliest. The failure "no fit converged" only comes when none did.
 - **Convergence.** An attempt that converged had no collapse in its last iteration, and that iteration changed the log-likelihood by no more than the tolerance allows. Any other attempt ran for `max_iterations`. That a fit stops as soon as it can is only tested.
 - **Scores.** Each attempt's score is the BIC of its `log_likelihood`, with the penalty for the groups that it has left.
@@ -63,14 +63,14 @@ These hold for every call of `fit` that returns or fails.
 - **No collapsed group is returned.** Each group's probabilities add up, once rounded, to at least `min_points` and to more than the number of dimensions. Its covariance passed the test for flatness before it was put in your units, and so does the spread of its own probabilities. That this test draws the line in the right place is only tested.
 - **The log.** Each collapse that's found, in any iteration of any attempt, is in the log that you get, with its iteration, group and cause. Refitting never logs a group that wasn't found to have collapsed. Finding a collapse, and choosing between a restart and a removal, are only tested.
 - **No group goes missing.** Each attempt ends with at least one group, and with as many as it started with, less the removals in its log. The returned groups' ids are those that the winner started with, in order, less those that its log removes.
-- **Malformed input** is never fitted: no points or coordinates, unequal sizes, a coordinate that isn't finite, a bad range of counts, or random numbers that are too few or out of range. A refusal for one of those reasons names a fault that's really there. The refusals for too few points, a flat dimension and an extreme scale are only tested.
+- **Malformed input** is never fitted: no points or coordinates, unequal sizes, a coordinate that isn't finite, a bad range of counts, or random numbers that are too few or out of range. A refusal for one of those reasons names a fault that's really there. The refusals for too few points, a flat dimension and an extreme scale are only tested, so it isn't proved that sound input is accepted.
 
 It's checked on every call that each probability is between 0 and 1, and that each score is finite.
 
 ## What's only tested
 Besides the jobs named above:
 - The iterations, probabilities, likelihood and score agree with a separate version of the textbook's formulas, in up to five dimensions. A point's probabilities add up to 1, and so do the weights.
-- The same input gives the same answer. A change of units leaves the labels, the weights and the log alone.
+- The same input gives the same answer. A change of units leaves the labels, the weights and the log alone, for points with no ties of their own.
 - Known populations are recovered, and in one dimension, a stray point doesn't merge them.
-- No mixture has the same group twice.
+- Groups that are restarted together don't come back as copies of each other.
 - Odd input is fitted soundly or refused, with no crash and no NaN. It isn't proved that `fit` never panics.

@@ -228,7 +228,8 @@ fn check_random_numbers(random_numbers: [F64], needed: i128) {
   }
 }
 
-// If one group over all the points collapses, then so would every group of every mixture.
+// This bell is where a fit restarts if all its groups collapse, so points without one are refused.
+// That includes sound groups that are so far apart that together they look like a line.
 fn fit_whole(points: Dataset, min_points: Size) -> Gaussian {
   Gaussian.fit(points, List.filled(points.size, 1.0), min_points) catch cause {
     match cause {
