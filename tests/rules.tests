@@ -378,3 +378,31 @@ test "three groups that collapse together aren't restarted as copies of each oth
   centers = found.groups.map(group => group.center[0]).sorted()
   for at in 1..centers.size { expect centers[at] - centers[at - 1] > 1e-6 }
 }
+
+// Every cloud lies well within a million of the origin.
+type WildExponent = Int where 6 <= it <= 308
+type Repeats = Int where 1 <= it <= 4
+
+test "a code in some rows of a column changes no group, whatever it is and wherever it stands" (
+  seed: Int,
+  dimensions: Dimensions,
+  groups: Groups,
+  exponent: WildExponent,
+  is_negative: Bool,
+  repeats: Repeats,
+) {
+  var rng = random.stream(seed, 2)
+  (code, column) =
+    (10.0.powi(exponent) * (if is_negative { -1.0 } else { 1.0 }), rng.below(dimensions))
+  sound = clouds(seed, 40, dimensions, groups)
+  var points = copy sound
+  for at in 0..repeats {
+    var row = copy sound[at]
+    row[column] = code
+    points.insert(rng.below(points.size + 1), row)
+  }
+
+  found = gmm.fit(points, 1, 3, uniform(seed, 6), quick)
+  without = gmm.fit(sound, 1, 3, uniform(seed, 6), quick)
+  expect found.groups == without.groups and found.attempts == without.attempts
+}
