@@ -7,6 +7,7 @@ import ./fitting/attempt as fitting { Fit }
 import ./fitting/dataset { Dataset }
 import ./fitting/gaussian { Gaussian }
 import ./fitting/membership
+import ./fitting/mixture
 import ./fitting/problem
 import ./fitting/refitting
 import ./fitting/sharing { Component }
@@ -24,12 +25,9 @@ pub type Attempt = fitting.Attempt
 pub type Collapse = refitting.Collapse
 pub type Action = refitting.Action
 pub type Cause = gaussian.Cause
+pub type Group = mixture.Group
 pub type Membership = membership.Membership
 pub type Problem = problem.Problem
-
-// A group of the winning mixture, in the caller's units. `id` is its number in the log of
-// collapses, which differs from its position if an earlier group was removed.
-pub data Group { id: Int, weight: F64, center: List<F64>, covariance: List<List<F64>> }
 
 pub data Selection {
   // The winning mixture. A label is a position in this list.

@@ -1,0 +1,121 @@
+// The mixture that's returned, and its probabilities for points that took no part in the fit.
+//
+// The expectation step can't serve for those. Such a point may not fit in an F64 in standard units,
+// its squared distances may overflow, and they may be too alike for a rounded one to tell apart.
+
+import math { ExactSum }
+import ./membership { Membership }
+
+// These are distances, as powers of 2 times a group's width. The square of the farthest still fits
+// in an F64 for a group that's far thinner, and a modest one is lost in rounding beside it.
+const farthest_exponent = 400
+const modest_exponent = 100
+
+// A group of the winning mixture, in the caller's units. `id` is its number in the log of
+// collapses, which differs from its position if an earlier group was removed.
+pub data Group { id: Int, weight: F64, center: List<F64>, covariance: List<List<F64>> }
+
+pub type Mixture { groups: List<Group>, shapes: List<Shape> }
+
+// A group's covariance, as its standard deviations and the Cholesky factor of its correlations.
+data Shape { widths: List<F64>, factor: List<List<F64>> }
+
+// A point and a group's center, whitened by that group's shape. They're kept apart, since
+// subtracting the center from a very far point wouldn't change it.
+data Separation { point: List<F64>, center: List<F64> }
+
+pub fn Mixture.new(groups: [Group]) -> Mixture {
+  Mixture { groups, shapes: groups.map(group => Shape.new(group.covariance)) }
+}
+
+// Any finite point has one, however far out it lies.
+pub fn Mixture.membership_of(self, point: [F64]) -> Membership {
+  // Measuring from one of the centers keeps a large offset from costing precision.
+  origin = @groups[0].center
+  offset = pulled_in(offset_of(point, origin), @shapes[0].widths)
+  separations = List.filled_by(@groups.size, at => Separation {
+    point: @shapes[at].whitened(offset),
+    center: @shapes[at].whitened(offset_of(@groups[at].center, origin)),
+  })
+
+  // Squared distances are taken relative to the least, so that what they have in common cancels.
+  var nearest = 0
+  for at, separation in separations {
+    if separation.excess_over(separations[nearest]) < 0.0 { nearest = at }
+  }
+
+  logs = List.filled_by(@groups.size, at => {
+    excess = separations[at].excess_over(separations[nearest])
+    @groups[at].weight.ln() - @shapes[at].log_volume() - 0.5 * excess
+  })
+
+  highest = logs.max() else panic("there are no groups")
+  densities = logs.map(log => (log - highest).exp())
+  total = math.sum(densities)
+  Membership.new(densities.map(density => density / total))
+}
+
+fn offset_of(point: [F64], origin: [F64]) -> List<F64> {
+  List.filled_by(point.size, i => point[i] - origin[i])
+}
+
+// Shortens an offset whose square would overflow. That far out, only its direction matters, unless
+// the groups are exactly alike in that direction. The modest coordinates then decide, so they're
+// left as they are.
+fn pulled_in(offset: [F64], widths: [F64]) -> List<F64> {
+  exponents = List.filled_by(offset.size, i => {
+    max(offset[i].abs(), widths[i]).frexp().1 - widths[i].frexp().1
+  })
+
+  halvings = (exponents.max() else panic("there are no dimensions")) - farthest_exponent
+  List.filled_by(offset.size, i => {
+    offset[i].ldexp(-max(0, min(halvings, exponents[i] - modest_exponent)))
+  })
+}
+
+// A returned group isn't flat, so what's under each square root is well above 0.
+fn Shape.new(covariance: [List<F64>]) -> Shape {
+  widths = List.filled_by(covariance.size, i => covariance[i][i].sqrt())
+  var factor = List<List<F64>>()
+  for i, entries in covariance {
+    row = solve(factor, List.filled_by(i, j => entries[j] / widths[i] / widths[j]))
+    factor.push(row + [(1.0 - math.dot(row, row)).sqrt()])
+  }
+
+  Shape { widths, factor }
+}
+
+fn Shape.log_volume(self) -> F64 {
+  math.sum_of_pairs(@widths, @factor, (width, row) => (width * row[row.size - 1]).ln())
+}
+
+// Returns the offset in coordinates where this shape is round, with a variance of 1.
+fn Shape.whitened(self, offset: [F64]) -> List<F64> {
+  solve(@factor, List.filled_by(offset.size, i => offset[i] / @widths[i]))
+}
+
+// Solves factor * result = values, where row i of the factor has only the columns up to i.
+fn solve(factor: [List<F64>], values: [F64]) -> List<F64> {
+  var solved = List<F64>()
+  for i, row in factor {
+    solved.push((values[i] - math.dot(solved, row[..i])) / row[i])
+  }
+
+  solved
+}
+
+// Returns this squared distance less the other. Only the answer is rounded.
+fn Separation.excess_over(self, other: Separation) -> F64 {
+  var sum = ExactSum.new()
+  @add_squared(1.0, edit sum)
+  other.add_squared(-1.0, edit sum)
+  sum.value()
+}
+
+fn Separation.add_squared(self, sign: F64, edit sum: ExactSum) {
+  for i, x in @point {
+    sum.add_product(sign * x, x)
+    sum.add_product(-2.0 * sign * x, @center[i])
+    sum.add_product(sign * @center[i], @center[i])
+  }
+}
