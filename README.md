@@ -35,6 +35,7 @@ demo/main.stet is a longer example, which also prints the scores and the log of 
 | `max_iterations` | 1000 | A fit that hasn't converged by then is reported, but can't win. |
 | `min_points` | 0 | A group with fewer points has collapsed. It always needs one more than there are dimensions. Raise it for a sample of a few dozen points, where some that line up by chance can win a group of their own. |
 | `max_restarts` | 2 | How often each group is restarted in one fit. If it collapses again, it's removed. |
+| `set_aside_far_points` | true | Whether wild points are left out of the fit, by the rule below. |
 
 ## What you get
 | Field | What it holds |
@@ -43,10 +44,25 @@ demo/main.stet is a longer example, which also prints the scores and the log of 
 | `memberships` | For each point, its `probabilities` for the groups and its `label`, which is a position in `groups`. |
 | `attempts` | Every fit that was tried: its `score` (lower is better), `log_likelihood`, whether it `converged`, its `iterations`, its `starting_groups` and final `groups`, and its log of `collapses`. |
 | `winner` | The winning fit's position in `attempts`. |
+| `set_aside` | The positions of the points that were left out of the fit, in rising order. |
 
 A group collapses when it has too few points, or goes flat by shrinking onto a point, a line or a plane. It's then restarted as half of the heaviest group, or removed. So the winner can have fewer than `min_groups` groups. As with any such search, it's the best fit that was found, and more starts may find a better one.
 
 `fit` fails with a `gmm.Problem`, which prints as a sentence, if the input is malformed, if there are too few points, if a dimension is constant or follows from the others, or if no fit converges. Points count as following a line or a plane if they lie within about a millionth of their width from it, even where that's because tight groups are very far apart.
+
+## Wild points
+A wild value, such as 9999 for "missing", could drag a group away or merge clear populations. So such points are set aside:
+
+1. In each dimension, put the n values in order, and leave out n / 10 of them, rounded down, at each end. The rest are the *middle*, whose width is its highest value less its lowest.
+2. A point is *far* if, in any dimension, it lies more than 10 widths below or above the middle. A middle with no width makes no point far. This is worked out once, on all the points.
+3. The far points are set aside, all together, if alone they would be refused as too few, flat or extreme in scale, and the other points alone would not. Otherwise nothing is set aside.
+
+You then get just what the other points would give with the option off, so those in `set_aside` don't count toward a likelihood, a penalty, a weight or a group's number of points. Each still has its membership in its own position, with the returned mixture's probabilities, however far out it lies. Malformed input is refused first, with the points numbered as you passed them.
+
+The rule has limits, and a wild value that it keeps can still merge populations:
+- Nothing is set aside among fewer than 10 points.
+- Nothing is set aside when the far points together could make a group. That lets a small population that's far away keep its group, but in one dimension, two different wild values are enough. Raising `min_points` above their number sets them aside.
+- A code that fills more than a tenth of a column isn't far.
 
 ## Speed
 An iteration takes time in proportion to points × groups × dimensions², on one core. With the defaults and 1 to 8 groups, bench/main.stet took 1 s for 10,000 points in 2 dimensions, 70 s for 100,000 in 10, and 8 minutes and 200 MB for a million in 3. Counts above the true one converge slowly, so a looser `tolerance` or a narrower range saves the most.

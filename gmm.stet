@@ -5,9 +5,10 @@ pub module
 
 import ./fitting/attempt as fitting { Fit }
 import ./fitting/dataset { Dataset }
+import ./fitting/far { far_positions }
 import ./fitting/gaussian { Gaussian }
 import ./fitting/membership
-import ./fitting/mixture
+import ./fitting/mixture { Mixture }
 import ./fitting/problem
 import ./fitting/refitting
 import ./fitting/sharing { Component }
@@ -38,16 +39,83 @@ pub data Selection {
   attempts: List<Attempt>,
   // The winner's position in `attempts`.
   winner: Int,
+  // The positions of the points that took no part in any attempt, in rising order.
+  set_aside: List<Int>,
 }
 
 // Fits mixtures of min_groups to max_groups groups, and returns the best one that converged. It
-// needs max_groups * options.starts random numbers, each at least 0 and less than 1.
+// needs max_groups * options.starts random numbers, each at least 0 and less than 1. Wild
+// points are left out of the fit, and listed in `set_aside`.
 pub fn fit(
   points: [List<F64>],
   min_groups: Int,
   max_groups: Int,
   random_numbers: [F64],
   options: Options = Options {},
+) -> Selection fails Problem {
+  set_aside = positions_to_set_aside(points, options)
+  option_off = Options { ..options, set_aside_far_points: false }
+  if set_aside.is_empty() {
+    return fit_all(points, min_groups, max_groups, random_numbers, option_off)
+  }
+
+  found = fit_all(without(points, set_aside), min_groups, max_groups, random_numbers, option_off)
+  memberships = all_memberships(points, set_aside, found)
+  Selection { ..found, memberships, set_aside }
+}
+
+// The far points are set aside together, if they would be refused alone and the others wouldn't.
+fn positions_to_set_aside(points: [List<F64>], options: Options) -> List<Int> {
+  if not options.set_aside_far_points { return [] }
+
+  // Malformed points all stay, so that the refusal numbers them as the caller did.
+  dataset.check_well_formed(points) catch _ { return [] }
+
+  far = far_positions(points)
+  if far.is_empty() or is_accepted(far.map(at => points[at]), options) { return [] }
+  if is_accepted(without(points, far), options) { far } else { [] }
+}
+
+// Says whether `fit_all` would take these points, or refuse them as too few, flat or extreme.
+fn is_accepted(points: [List<F64>], options: Options) -> Bool {
+  _ = fit_whole(Dataset.new(points), options.min_points) catch _ { return false }
+  true
+}
+
+fn without(points: [List<F64>], positions: [Int]) -> List<List<F64>> {
+  left_out = Set.of(positions)
+  var kept = List<List<F64>>()
+  for at, point in points {
+    if not left_out.has(at) { kept.push(point) }
+  }
+
+  kept
+}
+
+// Returns a membership for each point, where `found` is the fit of those that weren't set aside.
+fn all_memberships(points: [List<F64>], set_aside: [Int], found: Selection) -> List<Membership> {
+  left_out = Set.of(set_aside)
+  winning = Mixture.new(found.groups)
+  var memberships = List<Membership>(), kept = 0
+  for at, point in points {
+    if left_out.has(at) {
+      memberships.push(winning.membership_of(point))
+    } else {
+      memberships.push(found.memberships[kept])
+      kept += 1
+    }
+  }
+
+  memberships
+}
+
+// Does the work of `fit` on all of these points, and sets none aside.
+fn fit_all(
+  points: [List<F64>],
+  min_groups: Int,
+  max_groups: Int,
+  random_numbers: [F64],
+  options: Options,
 ) -> Selection fails Problem {
   // Every point has a membership, with a probability for each group of the winning mixture.
   claim if succeeds {
@@ -186,7 +254,7 @@ pub fn fit(
     unfold fitting.is_explained(fits[winner], standardized, options)
   }
 
-  Selection { groups, memberships, attempts, winner }
+  Selection { groups, memberships, attempts, winner, set_aside: [] }
 }
 
 spec fn is_best(attempts: [Attempt], winner: Int) -> Bool {

@@ -79,8 +79,14 @@ test "more groups than points are tried, and the extra ones are removed" {
 }
 
 test "the defaults are those in the README" {
-  expect Options {}
-    == Options { starts: 5, tolerance: 1e-6, max_iterations: 1000, min_points: 0, max_restarts: 2 }
+  expect Options {} == Options {
+    starts: 5,
+    tolerance: 1e-6,
+    max_iterations: 1000,
+    min_points: 0,
+    max_restarts: 2,
+    set_aside_far_points: true,
+  }
 }
 
 test "the bell of all the points counts each of them equally" {

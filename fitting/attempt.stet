@@ -25,6 +25,9 @@ pub data Options {
   min_points: Size = 0,
   // How often a group is restarted in one fit. If it collapses again, it's removed.
   max_restarts: Size = 2,
+  // Whether points that lie far from the rest are left out of the fit, if together they couldn't
+  // make a group. README.md has the rule.
+  set_aside_far_points: Bool = true,
 }
 
 // How one fit went.

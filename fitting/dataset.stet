@@ -32,6 +32,15 @@ pub spec fn is_true_of(points: [List<F64>], problem: Problem) -> Bool {
   }
 }
 
+pub fn check_well_formed(points: [List<F64>]) {
+  first = points.first() else fail Problem.no_points
+  if first.is_empty() { fail Problem.no_dimensions }
+  for index, point in points {
+    if point.size != first.size { fail Problem.wrong_size(index) }
+    if not point.all(x => x.is_finite()) { fail Problem.not_finite(index) }
+  }
+}
+
 pub fn Dataset.new(points: [List<F64>]) -> Dataset {
   claim if succeeds {
     result.size == points.size >= 1 and result.dimensions() == points[0].size
@@ -40,15 +49,10 @@ pub fn Dataset.new(points: [List<F64>]) -> Dataset {
   claim if succeeds { are_well_formed(points) }
   claim if fails Problem(reason) { is_true_of(points, reason) }
 
-  first = points.first() else fail Problem.no_points
-  if first.is_empty() { fail Problem.no_dimensions }
-  for index, point in points {
-    if point.size != first.size { fail Problem.wrong_size(index) }
-    if not point.all(x => x.is_finite()) { fail Problem.not_finite(index) }
-  }
+  check_well_formed(points)
 
   var columns = List<List<F64>>(), axes = List<Axis>()
-  for dimension in 0..first.size {
+  for dimension in 0..points[0].size {
     values = points.map(point => point[dimension])
     axis = standard_axis(values, dimension)
     columns.push(values.map(x => (x - axis.origin) / axis.scale))

@@ -65,6 +65,10 @@ fn have_same_bell(a: Group, b: Group) -> Bool {
   true
 }
 
+fn kept_of<T: Copy>(items: [T], set_aside: [Int]) -> List<T> {
+  List.filled_by(items.size, at => at).filter(at => not set_aside.has(at)).map(at => items[at])
+}
+
 fn expect_sound(found: Selection, points: [List<F64>], options: Options = quick) {
   expect found.memberships.size == points.size
   for member in found.memberships {
@@ -86,9 +90,10 @@ fn expect_sound(found: Selection, points: [List<F64>], options: Options = quick)
   expect found.groups.map(group => group.id) == replay_log(winner, options)
   expect total(found.groups.map(group => group.weight)).is_near(1.0, 1e-14)
   needed = F64(max(points[0].size + 1, options.min_points))
+  fitted = kept_of(found.memberships, found.set_aside)
   for label, group in found.groups {
-    expect (group.weight * F64(points.size)).round() >= needed
-    shares = found.memberships.map(member => F64(member.probabilities[label]))
+    expect (group.weight * F64(fitted.size)).round() >= needed
+    shares = fitted.map(member => F64(member.probabilities[label]))
     expect total(shares).round() >= needed
     expect group.center.all(x => x.is_finite())
     for i, row in group.covariance {
@@ -297,12 +302,15 @@ test "any floats at all are fitted soundly or refused" (
 ) {
   points =
     List.filled_by(values.size / dimensions, at => copy values[at * dimensions..][..dimensions])
-  found = gmm.fit(points, 1, 3, uniform(seed, 6), quick) catch e {
-    expect e is :no_points | :not_finite(_) | :flat(_) | :extreme_scale(_) | :too_few_points(_)
-    return
-  }
+  for set_aside_far_points in [true, false] {
+    options = Options { ..quick, set_aside_far_points }
+    found = gmm.fit(points, 1, 3, uniform(seed, 6), options) catch e {
+      expect e is :no_points | :not_finite(_) | :flat(_) | :extreme_scale(_) | :too_few_points(_)
+      continue
+    }
 
-  expect_sound(found, points)
+    expect_sound(found, points)
+  }
 }
 
 test "a group that's thin in two directions is sound" {
@@ -340,7 +348,8 @@ test "tight groups that are far apart aren't mistaken for collapsed ones" {
 
 test "a stray point doesn't merge two populations" {
   values = List.filled_by(40, at => F64(at % 2) * 20.0 + F64(at % 5)) + [999.0]
-  found = gmm.fit(values.map(x => [x]), 1, 2, uniform(1, 10))
+  options = Options { set_aside_far_points: each(true, false) }
+  found = gmm.fit(values.map(x => [x]), 1, 2, uniform(1, 10), options)
   expect found.groups.size == 2
   expect found.memberships[0].label != found.memberships[1].label
 }
@@ -363,11 +372,13 @@ test "clear populations each get a group, wherever a stray point lies" (
 
   stray = F64(if is_below { -distance } else { distance })
   points: List<List<F64>> = (values + [stray]).map(x => [x])
-  found = gmm.fit(points, populations, populations, uniform(seed, 2 * populations), quick)
-  expect_sound(found, points)
-
   middles = List.filled_by(populations, population => population * size + size / 2)
-  expect Set.of(middles.map(at => found.memberships[at].label)).size == populations
+  for set_aside_far_points in [true, false] {
+    options = Options { ..quick, set_aside_far_points }
+    found = gmm.fit(points, populations, populations, uniform(seed, 2 * populations), options)
+    expect_sound(found, points)
+    expect Set.of(middles.map(at => found.memberships[at].label)).size == populations
+  }
 }
 
 test "three groups that collapse together aren't restarted as copies of each other" {
@@ -405,4 +416,6 @@ test "a code in some rows of a column changes no group, whatever it is and where
   found = gmm.fit(points, 1, 3, uniform(seed, 6), quick)
   without = gmm.fit(sound, 1, 3, uniform(seed, 6), quick)
   expect found.groups == without.groups and found.attempts == without.attempts
+  expect kept_of(points, found.set_aside) == sound
+  expect_sound(found, points)
 }

@@ -1,6 +1,6 @@
 // Tries wild values, such as a code for "missing", through the package's public interface.
 
-import gmm { Selection }
+import gmm { Options, Selection }
 
 const numbers: List<F64> = List.filled_by(20, i => (F64(i) + 0.5) / 20.0)
 const centers: List<List<F64>> = [[0.0, 0.0], [10.0, 0.0], [0.0, 10.0]]
@@ -33,8 +33,88 @@ fn expect_three_populations(found: Selection) {
   }
 }
 
-test "the grid is three populations" { expect_three_populations(gmm.fit(grid, 1, 4, numbers)) }
+fn counting(from: Int, count: Size, step: Int = 1) -> List<F64> {
+  List.filled_by(count, i => F64(from + i * step))
+}
+
+fn fit_on_line(values: [F64], groups: Int) -> Selection {
+  gmm.fit(values.map(x => [x]), groups, groups, numbers)
+}
+
+test "the grid is three populations" {
+  found = gmm.fit(grid, 1, 4, numbers)
+  expect_three_populations(found)
+  expect found.set_aside == []
+}
 
 test "a wild value doesn't merge clear populations" {
-  expect_three_populations(gmm.fit(grid + [[each(9999.0, 1e12), 0.0]], 1, 4, numbers))
+  found = gmm.fit(grid + [[each(9999.0, 1e12), 0.0]], 1, 4, numbers)
+  expect_three_populations(found)
+  expect found.set_aside == [75] and found.memberships.size == 76
+}
+
+test "a point that's set aside has the label of its most probable group" {
+  found = gmm.fit(grid + [[9999.0, 0.0]], 1, 4, numbers)
+  expect found.memberships[75].label == label_at(found, [10.0, 0.0])
+}
+
+test "with the option off, a wild value takes part in the fit" {
+  off = Options { set_aside_far_points: false }
+  found = gmm.fit(grid + [[9999.0, 0.0]], 1, 4, numbers, off)
+  expect found.set_aside == [] and found.groups.size == 2
+  expect_score(found, 1382.135)
+  expect gmm.fit(grid + [[1e300, 0.0]], 1, 4, numbers, off) fails :extreme_scale(0)
+}
+
+test "far points that are flat alone are set aside, and the others keep their positions" {
+  coded: List<List<F64>> = counting(0, 5).map(y => [9999.0, y])
+  found = gmm.fit(coded + grid, 1, 4, numbers)
+  expect_three_populations(found)
+  expect found.set_aside == [0, 1, 2, 3, 4]
+  expect found.memberships[5].label == label_at(found, [0.0, 0.0])
+
+  expect gmm.fit(coded + grid + [[F64.nan(), 0.0]], 1, 4, numbers) fails :not_finite(80)
+  expect gmm.fit(coded + grid + [[0.0]], 1, 4, numbers) fails :wrong_size(80)
+}
+
+test "a small population that's far away keeps its group, unless it's short of min_points" {
+  points = grid + [[499.0, 499.0], [499.0, 501.0], [501.0, 499.0], [501.0, 501.0]]
+  found = gmm.fit(points, 1, 4, numbers)
+  expect found.set_aside == [] and found.groups.size == 4
+  expect found.groups[label_at(found, [500.0, 500.0])].weight.is_near(4.0 / 79.0, 1e-3)
+
+  strict = gmm.fit(points, 1, 4, numbers, Options { min_points: 5 })
+  expect strict.set_aside == [75, 76, 77, 78]
+  expect_three_populations(strict)
+}
+
+test "a point that's exactly 10 widths out is kept, and one beyond that isn't" {
+  kept = fit_on_line(counting(1, 9) + [79.0], 1)
+  expect kept.set_aside == [] and kept.groups[0].center[0].is_near(12.4, 1e-3)
+
+  found = fit_on_line(counting(1, 9) + [80.0], 1)
+  expect found.set_aside == [9] and found.groups[0].center[0].is_near(5.0, 1e-3)
+  expect found.groups[0].covariance[0][0].is_near(6.667, 1e-3)
+  expect_score(found, 47.009)
+}
+
+test "nothing is set aside among fewer than 10 points, or by a middle with no width" {
+  (values, center) = each((counting(1, 8), 1115.0), (List.filled(9, 0.0), 999.9))
+  found = fit_on_line(values + [9999.0], 1)
+  expect found.set_aside == [] and found.groups[0].center[0].is_near(center, 1e-3)
+}
+
+test "a far point is kept if the others would be refused without it" {
+  line: List<List<F64>> = counting(1, 9).map(x => [x, 2.0 * x])
+  found = gmm.fit(line + [[5.0, 9999.0]], 1, 1, numbers)
+  expect found.set_aside == [] and label_at(found, [5.0, 1008.9]) == 0
+}
+
+test "a point at 1e300 goes to the wider group" {
+  found = fit_on_line(counting(-8, 9, 2) + counting(96, 9) + [1e300], 2)
+  (wide, narrow) = (label_at(found, [0.0]), label_at(found, [100.0]))
+  expect found.set_aside == [18]
+  expect found.groups[wide].covariance[0][0].is_near(26.667, 1e-3)
+  expect found.groups[narrow].covariance[0][0].is_near(6.667, 1e-3)
+  expect found.memberships[18].probabilities[wide] == 1.0 and found.memberships[18].label == wide
 }
