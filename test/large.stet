@@ -15,6 +15,12 @@ fn main() {
   many = List.filled_by(300_000, at => List.filled_by(2, _ => F64(at % 2) * 4.0 + rng.normal()))
   check(gmm.fit(many, 1, 3, numbers, options).groups.size == 2, "many points make two groups")
 
+  var coded = copy many
+  for at in 0..coded.size by 10 { coded[at][1] = 1e300 }
+  cleaned = gmm.fit(coded, 1, 3, numbers, options)
+  check(cleaned.set_aside.size == 30_000, "a code in a tenth of a column is set aside")
+  check(cleaned.groups.size == 2, "the other points make two groups")
+
   wide = List.filled_by(4_000, at => List.filled_by(50, _ => F64(at % 2) * 4.0 + rng.normal()))
   check(gmm.fit(wide, 1, 3, numbers, options).groups.size == 2, "many dimensions make two groups")
 

@@ -419,3 +419,55 @@ test "a code in some rows of a column changes no group, whatever it is and where
   expect kept_of(points, found.set_aside) == sound
   expect_sound(found, points)
 }
+
+fn is_refused(points: [List<F64>], options: Options) -> Bool {
+  _ = gmm.fit(points, 1, 1, uniform(1, 2), options) catch _ { return true }
+  false
+}
+
+const wild_values = [90.0, -90.0, 9999.0, 1e12, -1e12, 1e135, 1e300, F64.min_value()]
+
+// Small whole numbers, where a column may be constant, and some values are then made wild.
+fn spoiled(seed: Int, size: Size, dimensions: Size) -> List<List<F64>> {
+  var rng = random.stream(seed, 3)
+  spans = List.filled_by(dimensions, _ => 1 + rng.below(12))
+  var points = List.filled_by(size, _ => spans.map(span => F64(rng.below(span))))
+  kinds = 1 + rng.below(wild_values.size)
+  for _ in 0..rng.below(8) {
+    points[rng.below(size)][rng.below(dimensions)] = wild_values[rng.below(kinds)]
+  }
+
+  points
+}
+
+type SpoiledSize = Int where 8 <= it <= 32
+
+test "just the points that the rule names are set aside, and the rest are fitted as if alone" (
+  seed: Int,
+  size: SpoiledSize,
+  dimensions: Dimensions,
+  min_points: Groups,
+) {
+  points = spoiled(seed, size, dimensions)
+  on = Options { starts: 1, tolerance: 1e-2, min_points }
+  off = Options { ..on, set_aside_far_points: false }
+  far = List.filled_by(size, at => at).filter(at => textbook.is_far(points[at], points))
+  applies = is_refused(far.map(at => points[at]), off) and not is_refused(kept_of(points, far), off)
+  expected = if applies { far } else { List<Int>() }
+
+  numbers = uniform(seed, 2)
+  alone = gmm.fit(kept_of(points, expected), 1, 2, numbers, off) catch refusal {
+    _ = gmm.fit(points, 1, 2, numbers, on) catch e {
+      expect e == refusal
+      return
+    }
+
+    panic("expected the refusal that the option off gives")
+  }
+
+  found = gmm.fit(points, 1, 2, numbers, on)
+  expect found.set_aside == expected
+  expect alone
+    == Selection { ..found, memberships: kept_of(found.memberships, expected), set_aside: [] }
+  expect_sound(found, points, on)
+}

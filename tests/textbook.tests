@@ -82,3 +82,16 @@ pub fn step(bells: [Bell], points: [List<F64>]) -> List<Bell> {
 fn mean(points: [List<F64>], shares: [F64], value: fn([F64]) -> F64) -> F64 {
   total(List.filled_by(points.size, at => shares[at] * value(points[at]))) / total(shares)
 }
+
+// The rule for a far point, in README.md's words.
+pub fn is_far(point: [F64], points: [List<F64>]) -> Bool {
+  for i, x in point {
+    ordered = points.map(other => other[i]).sorted()
+    middle = ordered[points.size / 10..points.size - points.size / 10]
+    (lowest, highest) = (middle[0], middle[middle.size - 1])
+    width = highest - lowest
+    if width > 0.0 and (x < lowest - 10.0 * width or x > highest + 10.0 * width) { return true }
+  }
+
+  false
+}

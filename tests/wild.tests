@@ -118,3 +118,44 @@ test "a point at 1e300 goes to the wider group" {
   expect found.groups[narrow].covariance[0][0].is_near(6.667, 1e-3)
   expect found.memberships[18].probabilities[wide] == 1.0 and found.memberships[18].label == wide
 }
+
+test "a point that's set aside is shared between groups that are about equally likely there" {
+  // The populations are mirror images in y, and the wild point is just off the line between them.
+  points = grid[..25] + grid[50..] + [[50.0, 5.1]]
+  found = gmm.fit(points, 2, 2, numbers)
+  upper = found.memberships[50].probabilities[label_at(found, [0.0, 10.0])]
+  expect found.set_aside == [50] and upper.is_near(1.0 / (1.0 + (-0.5).exp()), 1e-3)
+}
+
+test "far points are judged all together" {
+  // Two values make a group in one dimension, unless they're the same or extreme in scale.
+  expect fit_on_line(counting(1, 18) + [9999.0, -9999.0], 1).set_aside == []
+  expect fit_on_line(counting(1, 18) + [9999.0, 9999.0], 1).set_aside == [18, 19]
+  expect fit_on_line(counting(1, 18) + [1e300, -1e300], 1).set_aside == [18, 19]
+
+  // The rule isn't applied to them in turn, which would save the 12.
+  found = fit_on_line(counting(0, 200) + counting(9000, 12) + [1e300], 1)
+  expect found.set_aside == List.filled_by(13, i => 200 + i)
+}
+
+test "if every point is far, none is set aside" {
+  // Each point is the highest or the lowest of one of the 5 dimensions.
+  points = List.filled_by(10, at => List.filled_by(5, i => {
+    if at / 2 == i { F64(at % 2) * 2e3 - 1e3 } else { F64(at) }
+  }))
+
+  expect gmm.fit(points, 1, 1, numbers).set_aside == []
+  expect gmm.fit(points, 1, 1, numbers, Options { min_points: 11 }) fails :too_few_points(11)
+}
+
+test "if no fit converges, the failure has the attempts of the points that were kept" {
+  once = Options { max_iterations: 1 }
+  _ = gmm.fit(grid, 1, 4, numbers, once) catch alone {
+    _ = gmm.fit(grid + [[1e300, 0.0]], 1, 4, numbers, once) catch e {
+      expect e is :none_converged(_) and e == alone
+      return
+    }
+  }
+
+  expect false
+}
