@@ -70,8 +70,15 @@ An iteration takes time in proportion to points × groups × dimensions², on on
 ## What's proved
 These hold for every call of `fit` that returns or fails.
 
-- **Labels.** Each point gets one label. It's the group with the highest of the point's probabilities, and the earliest in a tie.
-- **Attempts.** Unless the input is refused, every start of every count is run on your points, and reported in order, even if none converges. Start `s` is given `random_numbers[g * starts + s]` for its group `g`. Turning those into a starting guess is only tested.
+- **Labels.** Each point that you pass gets one label. It's the group with the highest of the point's probabilities, and the earliest in a tie.
+- **No point is left out unless it's listed.** The groups, the attempts, the winner and the other points' memberships are exactly what the points that aren't in `set_aside` give alone, with the option off.
+- **What's set aside.** It's all the points that were found to be far, in rising order, if the option is on, they would be refused alone and the others wouldn't. Otherwise it's none. So setting points aside never leaves the rest to be refused as too few, flat or extreme. Finding which points are far is only tested.
+- **A point that's set aside** has its membership in its own position, worked out from that point and the groups that you get. The formula that does so is only tested.
+- **Malformed input** is never fitted: no points or coordinates, unequal sizes, a coordinate that isn't finite, a bad range of counts, or random numbers that are too few or out of range. A refusal for one of those reasons names a fault that's really there, with the points numbered as you passed them. The refusals for too few points, a flat dimension and an extreme scale are only tested, so it isn't proved that sound input is accepted.
+
+The rest are about the points that were kept.
+
+- **Attempts.** Unless the input is refused, every start of every count is run on those points, and reported in order, even if none converges. Start `s` is given `random_numbers[g * starts + s]` for its group `g`. Turning those into a starting guess is only tested.
 - **The winner** converged. No attempt that converged has a lower score, and a tie goes to the earliest. The failure "no fit converged" only comes when none did.
 - **Convergence.** An attempt that converged had no collapse in its last iteration, and that iteration changed the log-likelihood by no more than the tolerance allows. Any other attempt ran for `max_iterations`. That a fit stops as soon as it can is only tested.
 - **Scores.** Each attempt's score is the BIC of its `log_likelihood`, with the penalty for the groups that it has left.
@@ -79,14 +86,15 @@ These hold for every call of `fit` that returns or fails.
 - **No collapsed group is returned.** Each group's probabilities add up, once rounded, to at least `min_points` and to more than the number of dimensions. Its covariance passed the test for flatness before it was put in your units, and so does the spread of its own probabilities. That this test draws the line in the right place is only tested.
 - **The log.** Each collapse that's found, in any iteration of any attempt, is in the log that you get, with its iteration, group and cause. Refitting never logs a group that wasn't found to have collapsed. Finding a collapse, and choosing between a restart and a removal, are only tested.
 - **No group goes missing.** Each attempt ends with at least one group, and with as many as it started with, less the removals in its log. The returned groups' ids are those that the winner started with, in order, less those that its log removes.
-- **Malformed input** is never fitted: no points or coordinates, unequal sizes, a coordinate that isn't finite, a bad range of counts, or random numbers that are too few or out of range. A refusal for one of those reasons names a fault that's really there. The refusals for too few points, a flat dimension and an extreme scale are only tested, so it isn't proved that sound input is accepted.
 
 It's checked on every call that each probability is between 0 and 1, and that each score is finite.
 
 ## What's only tested
 Besides the jobs named above:
 - The iterations, probabilities, likelihood and score agree with a separate version of the textbook's formulas, in up to five dimensions. A point's probabilities add up to 1, and so do the weights.
-- The same input gives the same answer. A change of units leaves the labels, the weights and the log alone, for points with no ties of their own.
-- Known populations are recovered, and in one dimension, a stray point doesn't merge them.
+- The same input gives the same answer. A change of units leaves the labels, the weights and the log alone, for points with no ties of their own and no extreme scale.
+- Known populations are recovered, and in one dimension, a stray point doesn't merge them, even with the option off.
+- The far points are those that a separate version of the rule finds, and a code in up to a tenth of a column changes no group.
+- The probabilities of a point that's set aside agree with the textbook's formula, and aren't NaN even at the largest F64.
 - Groups that are restarted together don't come back as copies of each other.
 - Odd input is fitted soundly or refused, with no crash and no NaN. It isn't proved that `fit` never panics.

@@ -44,8 +44,8 @@ pub data Selection {
 }
 
 // Fits mixtures of min_groups to max_groups groups, and returns the best one that converged. It
-// needs max_groups * options.starts random numbers, each at least 0 and less than 1. Wild
-// points are left out of the fit, and listed in `set_aside`.
+// needs max_groups * options.starts random numbers, each at least 0 and less than 1. Wild points
+// are left out of the fit, and listed in `set_aside`.
 pub fn fit(
   points: [List<F64>],
   min_groups: Int,
@@ -53,19 +53,115 @@ pub fn fit(
   random_numbers: [F64],
   options: Options = Options {},
 ) -> Selection fails Problem {
-  set_aside = positions_to_set_aside(points, options)
-  option_off = Options { ..options, set_aside_far_points: false }
-  if set_aside.is_empty() {
-    return fit_all(points, min_groups, max_groups, random_numbers, option_off)
+  spec option_off = Options { ..options, set_aside_far_points: false }
+
+  // Every point has a membership, with a probability for each group of the winning mixture.
+  claim if succeeds {
+    result.memberships.size == points.size
+      and every member in result.memberships { member.probabilities.size == result.groups.size }
   }
 
-  found = fit_all(without(points, set_aside), min_groups, max_groups, random_numbers, option_off)
+  // The answer or the failure is that of the points that aren't listed, so fit_all's claims hold.
+  claim if succeeds {
+    kept = unlisted(points, result.set_aside)
+    fit_all(kept, min_groups, max_groups, random_numbers, option_off) returns alone
+      and is_same_fit(result, alone)
+  }
+
+  claim if fails Problem(reason) {
+    kept = unlisted(points, positions_to_set_aside(points, options))
+    fit_all(kept, min_groups, max_groups, random_numbers, option_off) fails same
+      and identical(same, reason)
+  }
+
+  // The list has the points that the rule names, and each has the returned mixture's probabilities.
+  claim if succeeds { result.set_aside == positions_to_set_aside(points, options) }
+  claim if succeeds {
+    every at in result.set_aside {
+      0 <= at < points.size
+        and identical(result.memberships[at], Mixture.new(result.groups).membership_of(points[at]))
+    }
+  }
+
+  // Setting points aside never leaves the rest to be refused.
+  claim if fails Problem(reason) and is_about_spread(reason) {
+    positions_to_set_aside(points, options).is_empty()
+  }
+
+  // Malformed points are never fitted, and a refusal numbers them as the caller did.
+  claim if succeeds { dataset.are_well_formed(points) }
+  claim if fails Problem(reason) { dataset.is_true_of(points, reason) }
+
+  set_aside = positions_to_set_aside(points, options)
+  off = Options { ..options, set_aside_far_points: false }
+  if set_aside.is_empty() {
+    return fit_all(points, min_groups, max_groups, random_numbers, off)
+  }
+
+  found = fit_all(without(points, set_aside), min_groups, max_groups, random_numbers, off)
   memberships = all_memberships(points, set_aside, found)
   Selection { ..found, memberships, set_aside }
 }
 
+// An answer is just what the points that were kept would give alone, with the option off.
+pub proof fn is_as_if_kept_alone(
+  points: [List<F64>],
+  min_groups: Int,
+  max_groups: Int,
+  random_numbers: [F64],
+  options: Options,
+) {
+  spec option_off = Options { ..options, set_aside_far_points: false }
+
+  claim if fit(points, min_groups, max_groups, random_numbers, options) returns found {
+    kept = unlisted(points, found.set_aside)
+    if fit(kept, min_groups, max_groups, random_numbers, option_off) returns alone {
+      is_same_fit(found, alone)
+    }
+  }
+
+  claim if fit(points, min_groups, max_groups, random_numbers, options) returns found {
+    kept = unlisted(points, found.set_aside)
+    if fit(kept, min_groups, max_groups, random_numbers, option_off) fails _ { false }
+  }
+}
+
+spec fn is_same_fit(found: Selection, alone: Selection) -> Bool {
+  identical(found.groups, alone.groups)
+    and identical(found.attempts, alone.attempts)
+    and found.winner == alone.winner
+    and identical(unlisted(found.memberships, found.set_aside), alone.memberships)
+}
+
+spec fn is_about_spread(reason: Problem) -> Bool {
+  reason is :too_few_points(_) | :flat(_) | :extreme_scale(_)
+}
+
+// The items whose positions aren't listed, in order.
+spec fn unlisted<T: Exact>(items: [T], positions: [Int]) -> [T] {
+  claim result.size <= items.size
+  claim if positions.size == 0 { identical(result, items) }
+
+  last = items.last() else return []
+  earlier = unlisted(items[..items.size - 1], positions)
+  if positions.has(items.size - 1) { earlier } else { earlier + [last] }
+}
+
 // The far points are set aside together, if they would be refused alone and the others wouldn't.
 fn positions_to_set_aside(points: [List<F64>], options: Options) -> List<Int> {
+  claim result
+    == if options.set_aside_far_points
+        and dataset.are_well_formed(points)
+        and not is_accepted(far_positions(points).map(at => points[at]), options)
+        and is_accepted(without(points, far_positions(points)), options) {
+          far_positions(points)
+        } else {
+          []
+        }
+
+  claim every at in result { 0 <= at < points.size }
+  claim every i in 1..result.size { result[i - 1] < result[i] }
+
   if not options.set_aside_far_points { return [] }
 
   // Malformed points all stay, so that the refusal numbers them as the caller did.
@@ -83,9 +179,13 @@ fn is_accepted(points: [List<F64>], options: Options) -> Bool {
 }
 
 fn without(points: [List<F64>], positions: [Int]) -> List<List<F64>> {
+  claim identical(result, unlisted(points, positions))
+
   left_out = Set.of(positions)
   var kept = List<List<F64>>()
   for at, point in points {
+    invariant identical(kept, unlisted(points[..at], positions))
+
     if not left_out.has(at) { kept.push(point) }
   }
 
@@ -94,10 +194,27 @@ fn without(points: [List<F64>], positions: [Int]) -> List<List<F64>> {
 
 // Returns a membership for each point, where `found` is the fit of those that weren't set aside.
 fn all_memberships(points: [List<F64>], set_aside: [Int], found: Selection) -> List<Membership> {
+  proved require found.memberships.size == unlisted(points, set_aside).size
+  claim result.size == points.size
+  claim identical(unlisted(result, set_aside), found.memberships)
+  claim every at in 0..points.size {
+    if set_aside.has(at) {
+      identical(result[at], Mixture.new(found.groups).membership_of(points[at]))
+    }
+  }
+
+  claim if every member in found.memberships { member.probabilities.size == found.groups.size } {
+    every member in result { member.probabilities.size == found.groups.size }
+  }
+
   left_out = Set.of(set_aside)
   winning = Mixture.new(found.groups)
   var memberships = List<Membership>(), kept = 0
   for at, point in points {
+    invariant memberships.size == at and kept == unlisted(points[..at], set_aside).size
+    invariant kept <= found.memberships.size
+      and identical(unlisted(memberships, set_aside), found.memberships[..kept])
+
     if left_out.has(at) {
       memberships.push(winning.membership_of(point))
     } else {
@@ -117,6 +234,12 @@ fn fit_all(
   random_numbers: [F64],
   options: Options,
 ) -> Selection fails Problem {
+  claim if succeeds { result.set_aside.is_empty() }
+
+  // The rule for far points asks `is_accepted` what would happen here, and it's told the truth.
+  claim if succeeds or fails Problem.none_converged(_) { is_accepted(points, options) }
+  claim if fails Problem(reason) and is_about_spread(reason) { not is_accepted(points, options) }
+
   // Every point has a membership, with a probability for each group of the winning mixture.
   claim if succeeds {
     result.memberships.size == points.size

@@ -33,6 +33,9 @@ pub spec fn is_true_of(points: [List<F64>], problem: Problem) -> Bool {
 }
 
 pub fn check_well_formed(points: [List<F64>]) {
+  claim succeeds == are_well_formed(points)
+  claim if fails Problem(reason) { is_true_of(points, reason) }
+
   first = points.first() else fail Problem.no_points
   if first.is_empty() { fail Problem.no_dimensions }
   for index, point in points {

@@ -13,6 +13,9 @@ data Middle { low: F64, high: F64 }
 // Returns the positions of the points that are far in any dimension, in rising order. The points
 // have to be well formed.
 pub fn far_positions(points: [List<F64>]) -> List<Int> {
+  claim every at in result { 0 <= at < points.size }
+  claim every i in 1..result.size { result[i - 1] < result[i] }
+
   middles = List.filled_by(points[0].size, i => middle_of(points.map(point => point[i])))
   var positions = List<Int>()
   for at, point in points {

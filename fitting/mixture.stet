@@ -30,6 +30,8 @@ pub fn Mixture.new(groups: [Group]) -> Mixture {
 
 // Any finite point has one, however far out it lies.
 pub fn Mixture.membership_of(self, point: [F64]) -> Membership {
+  claim result.probabilities.size == @groups.size
+
   // Measuring from one of the centers keeps a large offset from costing precision.
   origin = @groups[0].center
   offset = pulled_in(offset_of(point, origin), @shapes[0].widths)
