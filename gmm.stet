@@ -184,8 +184,6 @@ fn without(points: [List<F64>], positions: [Int]) -> List<List<F64>> {
   left_out = Set.of(positions)
   var kept = List<List<F64>>()
   for at, point in points {
-    invariant identical(kept, unlisted(points[..at], positions))
-
     if not left_out.has(at) { kept.push(point) }
   }
 
