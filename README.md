@@ -61,7 +61,7 @@ You then get just what the other points would give with the option off, so those
 
 The rule has limits, and a wild value that it keeps can still merge populations:
 - Nothing is set aside among fewer than 10 points.
-- Nothing is set aside when the far points together could make a group. That lets a small population that's far away keep its group, but in one dimension, two different wild values are enough. Raising `min_points` above their number sets them aside.
+- Nothing is set aside when the far points together could make a group. That lets a small population that's far away keep its group, but in one dimension, two different wild values can be enough. Raising `min_points` above their number sets them aside.
 - A code that fills more than a tenth of a column isn't far.
 
 ## Speed

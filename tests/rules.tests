@@ -471,3 +471,30 @@ test "just the points that the rule names are set aside, and the rest are fitted
     == Selection { ..found, memberships: kept_of(found.memberships, expected), set_aside: [] }
   expect_sound(found, points, on)
 }
+
+type UnitExponent = Int where -120 <= it <= 120
+
+test "a point at any distance gets a sound membership in groups that are all but flat" (
+  seed: Int,
+  units: [UnitExponent; 3],
+  exponent: WildExponent,
+) {
+  var rng = random.stream(seed, 4)
+  thickness = 3e-6 * 10.0.pow(rng.float())
+  var points = List.filled_by(30, at => {
+    (x, y) = (F64(at % 2) * 5.0 + rng.normal(), rng.normal())
+    point = [x, x + thickness * y, rng.normal()]
+    List.filled_by(3, i => point[i] * 10.0.powi(units[i]))
+  })
+
+  points.push(
+    List.filled_by(3, i => (2.0 * rng.float() - 1.0) * 10.0.powi(max(exponent, units[i] + 6)))
+  )
+  found = gmm.fit(points, 1, 2, uniform(seed, 4), quick) catch e {
+    expect e is :flat(_) | :extreme_scale(_) and is_refused(points[..30], quick)
+    return
+  }
+
+  expect found.set_aside == [30] or is_refused(points[..30], quick)
+  expect_sound(found, points)
+}
