@@ -1,34 +1,37 @@
 # Notes
 
 ## Open questions
-- **When the far points or the others are "passed alone", does the rule apply to them again?** Today it doesn't: each lot is judged as a whole, as with the option off. So a far population of 12 and one 1e300 are together extreme in scale, and all 13 are set aside. The alternative is to count them as accepted, since alone they'd shed the 1e300. Nothing would then be set aside, and the input would be refused.
-- **Should the units decide whether far points are set aside?** They can, since the rule asks whether those points are extreme in scale, and that limit is in your units. In one dimension, 1e300 and -1e300 are set aside, but in units where they're 1e100 and -1e100, they could make a group and stay. Rule 6 has an exception for this. The alternative is to refuse far points whose only fault is their scale.
-- **Should "no fit converged" list the points that were set aside?** Today it carries only the attempts, which are those of the points that were kept. Adding the list would break callers that match on that failure.
+None.
 
 ## Rules that must always hold
 1. Each point that I pass gets exactly one label: its most probable group, and the earliest of them in a tie.
 2. A point's membership probabilities add up to 1, and are those of the mixture that I'm given.
-3. The winner converged, and no fit that converged has a better score.
+3. The winner converged, and no fit of any shape that converged has a better score.
 4. A group that collapses is restarted or removed, and the log says so. No group goes missing silently, and I'm never given a collapsed one, or the same one twice.
-5. A fit's score is its real likelihood on the points that were kept, with the penalty for the groups that it really has.
-6. The same points and random numbers give the same answer, and the units that I measure in don't change the groups, unless rounding decides a tie between scores, or one in the points themselves, as on a grid, or they make the far points or the others extreme in scale.
+5. A fit's score is its real likelihood on the points that were kept, with its shape's penalty for the groups that it really has.
+6. The same points and random numbers give the same answer. My units may get the input refused, but never change the groups or their shape, unless rounding decides a tie between scores, or one in the points themselves, as on a grid.
 7. Input that can't be fitted is refused with the reason. I never get a NaN or a crash.
 8. The groups, the attempts, the winner and the kept points' memberships are exactly what I'd get by passing only the points that were kept, with `set_aside_far_points` off.
 9. No point is left out of the fit unless it's listed in `set_aside`.
+10. Every fit has the shape that it names, even just after a restart.
+11. A shape's attempts are exactly what it gives when listed alone, on the kept points, with setting aside off.
 
 ## Other rules
 - Points, dimensions, groups and attempts are numbered from 0, and iterations from 1.
 - The winner may have fewer groups than the range asks for. A fit that lost some competes with those that it has left, and can beat one that kept them all.
-- Points that are flat as a whole are refused, even if they're sound groups on a diagonal, a few million of their widths apart.
-- By default a group needs only enough points to span the dimensions. So one population of 30 points in 2 dimensions gets an extra group about 1 time in 6.
-- If scores tie, the earlier attempt wins: the lower starting count, and then the earlier start.
+- Full and shared can't take points that are flat as a whole, even if they're sound groups on a slanted line, a few million of their widths apart.
+- By default a full group needs only enough points to span the dimensions. So one population of 30 points in 2 dimensions gets an extra group about 1 time in 6.
+- If scores tie, the earlier attempt wins: the shape that's listed first, then the lower starting count, and then the earlier start.
 - A group's number of points is the sum of its shares, rounded to the nearest whole number. For a group that's returned, those are its probabilities in `memberships`, for the points that were kept.
 - A group is flat if, in some direction, it's thinner than about a billionth of the standard deviation of all the points that were kept, or about a millionth of its own, or about 4e-16 of the points' mean, which their own rounding could explain. The points as a whole are held to the same rule.
-- A restart cuts the heaviest group in two, across its widest dimension, or the earliest of them in a tie. If the halves would be flat, they keep that group's shape, and several such restarts at once could still make the same group twice.
+- A restart cuts the heaviest group in two, across its widest dimension, or the earliest of them in a tie. If the halves would be flat, they keep that group's covariance, and several such restarts at once could still make the same group twice.
+- Under a shared shape, a restart cuts by the shared covariance. The narrower halves are then averaged with the other groups by weight, so that all share one again.
 - If every group collapses at once, the first is restarted over all the points, whatever `max_restarts` says. So a mixture is never empty.
 - A count above the number of points isn't refused. Its extra groups collapse and are removed.
 - A count gets the same starting guesses whatever range it's part of. Spare random numbers aren't used, but have to be in range too.
-- Convergence compares two iterations, so nothing converges with `max_iterations: 1`. When nothing converges, the failure carries all the attempts and their logs.
+- Convergence compares two iterations, so nothing converges with `max_iterations: 1`. When nothing converges, the failure carries all the attempts and their logs, but not the points that were set aside or the shapes that were skipped.
 - A dimension whose kept values span less than 1e-130 or more than 1e130 is refused, since its variances might not fit in an F64.
+- A constant dimension or an extreme scale is named before too few points, under every shape.
+- The rule for far points applies once, so each lot is judged as a whole.
 - Distances from the middle are compared as F64s, with no slack. So rounding can decide for a decimal that's exactly 10 widths out on paper.
 - A point that's very far out goes to the group that's widest in its direction, even if only by rounding. Among groups that are exactly as wide, it goes to the nearest.
