@@ -83,7 +83,7 @@ pub fn fit(
     }
   }
 
-  // Setting points aside never leaves the rest to be refused.
+  // Setting points aside never leaves the rest to be refused as too few or flat.
   claim if fails Problem(reason) and is_about_spread(reason) {
     positions_to_set_aside(points, options).is_empty()
   }
@@ -133,9 +133,7 @@ spec fn is_same_fit(found: Selection, alone: Selection) -> Bool {
     and identical(unlisted(found.memberships, found.set_aside), alone.memberships)
 }
 
-spec fn is_about_spread(reason: Problem) -> Bool {
-  reason is :too_few_points(_) | :flat(_) | :extreme_scale(_)
-}
+spec fn is_about_spread(reason: Problem) -> Bool { reason is :too_few_points(_) | :flat(_) }
 
 // The items whose positions aren't listed, in order.
 spec fn unlisted<T: Exact>(items: [T], positions: [Int]) -> [T] {
@@ -147,7 +145,7 @@ spec fn unlisted<T: Exact>(items: [T], positions: [Int]) -> [T] {
   if positions.has(items.size - 1) { earlier } else { earlier + [last] }
 }
 
-// The far points are set aside together, if they would be refused alone and the others wouldn't.
+// The far points are set aside together, if they're too few or flat and the others aren't.
 fn positions_to_set_aside(points: [List<F64>], options: Options) -> List<Int> {
   claim result
     == if options.set_aside_far_points
@@ -172,9 +170,9 @@ fn positions_to_set_aside(points: [List<F64>], options: Options) -> List<Int> {
   if is_accepted(without(points, far), options) { far } else { [] }
 }
 
-// Says whether `fit_all` would take these points, or refuse them as too few, flat or extreme.
+// Says whether these points are neither too few nor flat, whatever their scale.
 fn is_accepted(points: [List<F64>], options: Options) -> Bool {
-  _ = fit_whole(Dataset.new(points), options.min_points) catch _ { return false }
+  _ = fit_whole(Dataset.at_any_scale(points), options.min_points) catch _ { return false }
   true
 }
 

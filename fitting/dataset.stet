@@ -65,6 +65,23 @@ pub fn Dataset.new(points: [List<F64>]) -> Dataset {
   Dataset { size: points.size, columns, axes }
 }
 
+// For judging whether points are too few or flat. If they're extreme in scale, the axes are in
+// other units than the caller's.
+pub fn Dataset.at_any_scale(points: [List<F64>]) -> Dataset {
+  Dataset.new(points) catch :extreme_scale(_) { Dataset.new(in_modest_units(points)) }
+}
+
+// Brings each dimension's largest value near 1. Scaling by a power of 2 changes no digits.
+fn in_modest_units(points: [List<F64>]) -> List<List<F64>> {
+  var largest = List.filled(points[0].size, 0.0)
+  for point in points {
+    for i, x in point { largest[i] = max(largest[i], x.abs()) }
+  }
+
+  exponents = largest.map(x => x.frexp().1)
+  points.map(point => List.filled_by(point.size, i => point[i].ldexp(-exponents[i])))
+}
+
 fn standard_axis(values: [F64], dimension: Int) -> Axis {
   var low = F64.infinity(), high = -F64.infinity()
   for x in values { (low, high) = (min(low, x), max(high, x)) }

@@ -33,3 +33,11 @@ test "a dimension whose variance might not fit in an F64 is refused" {
   expect Dataset.new([[1e135], [1.000001e135]]) succeeds
   expect Dataset.new([[0.0, 1e-125], [1.0, 1.000001e-125]]) fails :extreme_scale(1)
 }
+
+test "points have the same standard coordinates at any scale" {
+  points: List<List<F64>> = [[-3.0, 5.0], [1.0, 6.0], [3.0, 9.0]]
+  exponent = each(-1074, -500, 0, 500, 1022)
+  scaled: List<List<F64>> = points.map(point => [point[0].ldexp(exponent), point[1]])
+  expect Dataset.at_any_scale(scaled).columns == Dataset.new(points).columns
+  expect Dataset.at_any_scale(scaled.map(point => point + [0.0])) fails :flat(2)
+}

@@ -425,6 +425,16 @@ fn is_refused(points: [List<F64>], options: Options) -> Bool {
   false
 }
 
+// Judges the points in units where no dimension's scale is extreme.
+fn is_too_few_or_flat(points: [List<F64>], options: Options) -> Bool {
+  modest = points.map(point => List.filled_by(point.size, i => {
+    largest = points.map(other => other[i].abs()).max() else panic("there are no points")
+    if largest == 0.0 { 0.0 } else { point[i] / largest }
+  }))
+
+  is_refused(modest, options)
+}
+
 const wild_values = [90.0, -90.0, 9999.0, 1e12, -1e12, 1e135, 1e300, F64.min_value()]
 
 // Small whole numbers, where a column may be constant, and some values are then made wild.
@@ -452,7 +462,8 @@ test "just the points that the rule names are set aside, and the rest are fitted
   on = Options { starts: 1, tolerance: 1e-2, min_points }
   off = Options { ..on, set_aside_far_points: false }
   far = List.filled_by(size, at => at).filter(at => textbook.is_far(points[at], points))
-  applies = is_refused(far.map(at => points[at]), off) and not is_refused(kept_of(points, far), off)
+  applies = is_too_few_or_flat(far.map(at => points[at]), off)
+    and not is_too_few_or_flat(kept_of(points, far), off)
   expected = if applies { far } else { List<Int>() }
 
   numbers = uniform(seed, 2)

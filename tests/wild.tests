@@ -128,14 +128,27 @@ test "a point that's set aside is shared between groups that are about equally l
 }
 
 test "far points are judged all together" {
-  // Two values make a group in one dimension, unless they're the same or extreme in scale.
+  // Two values make a group in one dimension, unless they're the same.
   expect fit_on_line(counting(1, 18) + [9999.0, -9999.0], 1).set_aside == []
   expect fit_on_line(counting(1, 18) + [9999.0, 9999.0], 1).set_aside == [18, 19]
-  expect fit_on_line(counting(1, 18) + [1e300, -1e300], 1).set_aside == [18, 19]
+  expect fit_on_line(counting(0, 200) + counting(9000, 12) + [1e300], 1) fails :extreme_scale(0)
 
-  // The rule isn't applied to them in turn, which would save the 12.
-  found = fit_on_line(counting(0, 200) + counting(9000, 12) + [1e300], 1)
-  expect found.set_aside == List.filled_by(13, i => 200 + i)
+  // These 13 look like a line. The rule isn't applied to them in turn, which would save the 12.
+  distant = grid[..12].map(point => point.map(x => x + 9000.0))
+  found = gmm.fit(grid + grid + distant + [[1e300, 1e300]], 1, 1, numbers)
+  expect found.set_aside == List.filled_by(13, i => 150 + i)
+}
+
+test "the scale of the far points doesn't decide whether they're set aside" {
+  expect fit_on_line(counting(1, 18) + [1e300, -1e300], 1) fails :extreme_scale(0)
+  expect fit_on_line(counting(1, 18) + [1e100, -1e100], 1).set_aside == []
+
+  found = fit_on_line(counting(1, 18) + [1e300, 1e300], 1)
+  expect found.set_aside == [18, 19] and found.groups[0].center[0].is_near(9.5, 1e-3)
+}
+
+test "if the points that are kept are extreme in scale, they're refused" {
+  expect fit_on_line(counting(1, 18).map(x => x * 1e-140) + [1.0], 1) fails :extreme_scale(0)
 }
 
 test "if every point is far, none is set aside" {
