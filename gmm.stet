@@ -10,6 +10,7 @@ import ./fitting/gaussian { Gaussian }
 import ./fitting/membership
 import ./fitting/mixture { Mixture }
 import ./fitting/problem
+import ./fitting/ranking { is_ranking, rank }
 import ./fitting/refitting
 import ./fitting/sharing { Component }
 
@@ -39,6 +40,9 @@ pub data Selection {
   attempts: List<Attempt>,
   // The winner's position in `attempts`.
   winner: Int,
+  // For each final number of groups, the position of the best attempt that converged, if any did.
+  // It runs from the best score to the worst.
+  ranking: List<Int>,
   // The positions of the points that took no part in any attempt, in rising order.
   set_aside: List<Int>,
 }
@@ -130,6 +134,7 @@ spec fn is_same_fit(found: Selection, alone: Selection) -> Bool {
   identical(found.groups, alone.groups)
     and identical(found.attempts, alone.attempts)
     and found.winner == alone.winner
+    and found.ranking == alone.ranking
     and identical(unlisted(found.memberships, found.set_aside), alone.memberships)
 }
 
@@ -245,6 +250,7 @@ fn fit_all(
   // The winner converged, and no attempt that converged has a better score. A tie goes to the
   // earliest.
   claim if succeeds { is_best(result.attempts, result.winner) }
+  claim if succeeds { is_ranking(result.ranking, result.attempts) }
   claim if succeeds { result.groups.size == result.attempts[result.winner].groups }
   claim if fails Problem.none_converged(tried) {
     every attempt in tried {
@@ -358,7 +364,8 @@ fn fit_all(
   }
 
   attempts = fits.map(each_fit => each_fit.attempt)
-  winner = best_converged(attempts) else fail Problem.none_converged(attempts)
+  ranking = rank(attempts)
+  winner = ranking.first() else fail Problem.none_converged(attempts)
   components = fits[winner].components
   groups = components.map(component => to_group(standardized, component))
   memberships = memberships_of(standardized, components)
@@ -373,7 +380,7 @@ fn fit_all(
     unfold fitting.is_explained(fits[winner], standardized, options)
   }
 
-  Selection { groups, memberships, attempts, winner, set_aside: [] }
+  Selection { groups, memberships, attempts, winner, ranking, set_aside: [] }
 }
 
 spec fn is_best(attempts: [Attempt], winner: Int) -> Bool {
@@ -422,22 +429,6 @@ fn fit_whole(points: Dataset, min_points: Size) -> Gaussian {
       :flat(dimension) => fail Problem.flat(dimension)
     }
   }
-}
-
-// Returns the position of the lowest score among the attempts that converged, and of the earliest
-// in a tie.
-fn best_converged(attempts: [Attempt]) -> Int? {
-  claim (result is none) == every attempt in attempts { not attempt.converged }
-  claim if result is some(winner) { is_best(attempts, winner) }
-
-  var best: Int? = none
-  for at, attempt in attempts {
-    if not attempt.converged { continue }
-    if best is some(leader) and attempts[leader].score <= attempt.score { continue }
-    best = at
-  }
-
-  best
 }
 
 fn to_group(points: Dataset, component: Component) -> Group {

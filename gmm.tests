@@ -14,6 +14,7 @@ fn squares() -> List<List<F64>> {
 test "two distant squares are two groups" {
   found = fit(squares(), 1, 2, [0.0, 0.5], Options { starts: 1 })
   expect found.attempts.map(attempt => attempt.starting_groups) == [1, 2] and found.winner == 1
+  expect found.ranking == [1, 0]
   expect found.groups.map(group => (group.id, group.weight)) == [(0, 0.5), (1, 0.5)]
   for at, group in found.groups {
     expect group.center[0].is_near(1.0 + 100.0 * F64(at), 1e-12)
@@ -26,28 +27,6 @@ test "two distant squares are two groups" {
   }
 
   expect found.memberships.map(member => member.label) == List.filled_by(16, i => i / 8)
-}
-
-test "the best score wins among the attempts that converged, and the earliest in a tie" {
-  expect best_of([]) is none
-  expect best_of([(false, 1.0)]) is none
-  expect best_of([(true, 3.0), (true, -2.0), (true, 1.0)]) == 1
-  expect best_of([(false, 1.0), (true, 3.0), (false, 0.0), (true, 2.0)]) == 3
-  expect best_of([(true, 3.0), (true, 2.0), (true, 2.0)]) == 1
-}
-
-fn best_of(outcomes: [(Bool, F64)]) -> Int? {
-  best_converged(outcomes.map(((converged, score)) => {
-    Attempt {
-      starting_groups: 1,
-      groups: 1,
-      iterations: 2,
-      converged,
-      log_likelihood: 0.0,
-      score,
-      collapses: [],
-    }
-  }))
 }
 
 test "if no fit converges, the failure has the attempts" {

@@ -1,0 +1,63 @@
+// Ranks the models that were fitted, each by its best attempt.
+
+import ./attempt { Attempt }
+
+// Attempts of the same model compete for one place in the ranking.
+data Model { groups: Int }
+
+fn model_of(attempt: Attempt) -> Model { Model { groups: attempt.groups } }
+
+// The first has the lower score, or is the earlier in a tie.
+spec fn beats(attempts: [Attempt], first: Int, second: Int) -> Bool {
+  0 <= first < attempts.size
+    and 0 <= second < attempts.size
+    and (attempts[first].score < attempts[second].score
+      or (attempts[first].score == attempts[second].score and first < second))
+}
+
+// It has only attempts that converged, from the best to the worst, and no model twice. Any other
+// attempt that converged is beaten by one of its own model that's there.
+pub spec fn is_ranking(ranking: [Int], attempts: [Attempt]) -> Bool {
+  every at in ranking { 0 <= at < attempts.size and attempts[at].converged }
+    and every later in 0..ranking.size {
+      every earlier in 0..later {
+        beats(attempts, ranking[earlier], ranking[later])
+          and not are_rivals(attempts[ranking[earlier]], attempts[ranking[later]])
+      }
+    }
+    and every at, attempt in attempts {
+      if attempt.converged {
+        any best in ranking {
+          are_rivals(attempts[best], attempt) and (best == at or beats(attempts, best, at))
+        }
+      }
+    }
+}
+
+spec fn are_rivals(a: Attempt, b: Attempt) -> Bool { a.groups == b.groups }
+
+// Returns the position of each model's best attempt that converged, from the best to the worst.
+pub fn rank(attempts: [Attempt]) -> List<Int> {
+  claim is_ranking(result, attempts)
+
+  var ranking = List<Int>(), ranked = Set<Model>()
+  while best_converged(attempts, ranked) is some(best) {
+    ranking.push(best)
+    ranked.add(model_of(attempts[best]))
+  }
+
+  ranking
+}
+
+// Returns the position of the lowest score among the attempts that converged and whose models
+// aren't ranked yet, and of the earliest in a tie.
+fn best_converged(attempts: [Attempt], ranked: Set<Model>) -> Int? {
+  var best: Int? = none
+  for at, attempt in attempts {
+    if not attempt.converged or ranked.has(model_of(attempt)) { continue }
+    if best is some(leader) and attempts[leader].score <= attempt.score { continue }
+    best = at
+  }
+
+  best
+}
