@@ -12,6 +12,7 @@ import ./fitting/mixture { Mixture }
 import ./fitting/problem
 import ./fitting/ranking { is_ranking, rank }
 import ./fitting/refitting
+import ./fitting/shape as shaping
 import ./fitting/sharing { Component }
 
 pub type Probability = membership.Probability
@@ -23,6 +24,7 @@ pub type Tolerance = fitting.Tolerance
 pub type Count = fitting.Count
 
 pub type Options = fitting.Options
+pub type Shape = shaping.Shape
 pub type Attempt = fitting.Attempt
 pub type Collapse = refitting.Collapse
 pub type Action = refitting.Action
@@ -279,14 +281,16 @@ fn fit_all(
   // No group that's returned is short of points, by the sum of its own probabilities.
   claim if succeeds {
     every label in 0..result.groups.size {
-      fitting.makes_a_group(shares_of(label, result.memberships), points[0].size, options)
+      shape = result.attempts[result.winner].shape
+      fitting.makes_a_group(shares_of(label, result.memberships), points[0].size, shape, options)
     }
   }
 
   // Nor has it collapsed in any other way: its own probabilities can be fitted with a bell.
   claim if succeeds {
     every label in 0..result.groups.size {
-      fitting.has_a_bell(shares_of(label, result.memberships), Dataset.new(points), options)
+      shape = result.attempts[result.winner].shape
+      fitting.has_a_bell(shares_of(label, result.memberships), Dataset.new(points), shape, options)
     }
   }
 
@@ -310,12 +314,12 @@ fn fit_all(
   claim if fails Problem.none_converged(tried) { are_runs(tried) }
 
   // Every run is given the caller's points and options.
-  claim before fitting.run(given_points, _, _, given_options) {
+  claim before fitting.run(given_points, _, _, _, given_options) {
     identical(given_points, Dataset.new(points)) and identical(given_options, options)
   }
 
   // The runs go by count and then by start, and no two starts of a count share a random number.
-  claim before fitting.run(_, _, seeds, _) {
+  claim before fitting.run(_, _, _, seeds, _) {
     start = fitting.run.calls.size % options.starts
     seeds.size == min_groups + fitting.run.calls.size / options.starts
       and every group, seed in seeds {
@@ -359,7 +363,7 @@ fn fit_all(
       prove fits.size == (groups - min_groups) * options.starts + start
       prove fits.size / options.starts == groups - min_groups
         and fits.size % options.starts == start
-      fits.push(fitting.run(standardized, whole, seeds, options))
+      fits.push(fitting.run(standardized, :full, whole, seeds, options))
     }
   }
 
@@ -374,8 +378,8 @@ fn fit_all(
 
   // The memberships are the shares that the winner's last iteration found to be sound.
   prove every column in sharing.explain(standardized, components).shares {
-    fitting.makes_a_group(column, points[0].size, options)
-      and fitting.has_a_bell(column, standardized, options)
+    fitting.makes_a_group(column, points[0].size, :full, options)
+      and fitting.has_a_bell(column, standardized, :full, options)
   } by {
     unfold fitting.is_explained(fits[winner], standardized, options)
   }
@@ -423,9 +427,10 @@ fn check_random_numbers(random_numbers: [F64], needed: i128) {
 // This bell is where a fit restarts if all its groups collapse, so points without one are refused.
 // That includes sound groups that are so far apart that together they look like a line.
 fn fit_whole(points: Dataset, min_points: Size) -> Gaussian {
-  Gaussian.fit(points, List.filled(points.size, 1.0), min_points) catch cause {
+  Gaussian.fit(points, List.filled(points.size, 1.0), :full, min_points) catch cause {
     match cause {
-      :too_few_points => fail Problem.too_few_points(gaussian.points_needed(points, min_points))
+      :too_few_points =>
+        fail Problem.too_few_points(Shape.full.points_needed(points.dimensions(), min_points))
       :flat(dimension) => fail Problem.flat(dimension)
     }
   }

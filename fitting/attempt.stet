@@ -5,6 +5,7 @@ import ./dataset { Dataset }
 import ./gaussian { Gaussian, total_of }
 import ./refitting { Collapse, Recovery, copies_of, is_logged, refit, removals, removals_of }
 import ./seeding { starting_shares }
+import ./shape { Shape }
 import ./sharing { Component, explain, share }
 
 pub type Count = Int where it >= 1
@@ -32,6 +33,7 @@ pub data Options {
 
 // How one fit went.
 pub data Attempt {
+  shape: Shape,
   starting_groups: Int,
   // How many groups it ended with, which is fewer if some were removed.
   groups: Int,
@@ -62,11 +64,15 @@ spec fn accounts_for_groups(attempt: Attempt) -> Bool {
   attempt.groups >= 1 and attempt.groups + removals(attempt.collapses) == attempt.starting_groups
 }
 
-// The score is the Bayesian information criterion of the groups that are left.
+// The score is the Bayesian information criterion of its shape and the groups that are left.
 spec fn has_right_score(attempt: Attempt, points: Size, dimensions: Size) -> Bool {
   weights = attempt.groups - 1
   centers = attempt.groups * dimensions
-  covariances = attempt.groups * (dimensions * (dimensions + 1) / 2)
+  covariances = match attempt.shape {
+    :full => attempt.groups * (dimensions * (dimensions + 1) / 2)
+    :diagonal => attempt.groups * dimensions
+  }
+
   parameters = weights + centers + covariances
   0 <= parameters <= Int.max_value()
     and attempt.score == F64(parameters) * F64(points).ln() - 2.0 * attempt.log_likelihood
@@ -101,35 +107,43 @@ pub spec fn is_consistent(fit: Fit, dataset: Dataset, options: Options) -> Bool 
 pub spec fn is_explained(fit: Fit, dataset: Dataset, options: Options) -> Bool {
   opaque
 
+  shape = fit.attempt.shape
   if explain(dataset, fit.components) returns explanation {
     identical(fit.attempt.log_likelihood, in_original_units(dataset, explanation.log_likelihood))
       and if fit.attempt.converged {
         every column in explanation.shares {
-          makes_a_group(column, dataset.dimensions(), options)
-            and has_a_bell(column, dataset, options)
+          makes_a_group(column, dataset.dimensions(), shape, options)
+            and has_a_bell(column, dataset, shape, options)
         }
       }
   }
 }
 
-// The shares add up to at least min_points, and to more points than there are dimensions.
-pub spec fn makes_a_group(shares: [F64], dimensions: Size, options: Options) -> Bool {
+// The shares add up to at least min_points, and to the least that the shape allows.
+pub spec fn makes_a_group(shares: [F64], dimensions: Size, shape: Shape, options: Options) -> Bool {
   opaque
 
-  total_of(shares).round() >= F64(max(options.min_points, dimensions + 1))
+  least = if shape == :full { dimensions + 1 } else { 2 }
+  total_of(shares).round() >= F64(max(options.min_points, least))
 }
 
 // A refit would find no collapse in these shares.
-pub spec fn has_a_bell(shares: [F64], dataset: Dataset, options: Options) -> Bool {
+pub spec fn has_a_bell(shares: [F64], dataset: Dataset, shape: Shape, options: Options) -> Bool {
   opaque
 
-  shares.size == dataset.size and Gaussian.fit(dataset, shares, options.min_points) returns _
+  shares.size == dataset.size and Gaussian.fit(dataset, shares, shape, options.min_points) returns _
 }
 
-// Fits one group for each random number. `whole` is the bell of all the points together.
-pub fn run(dataset: Dataset, whole: Gaussian, random_numbers: [F64], options: Options) -> Fit {
+// Fits one group for each random number. `whole` is this shape's bell for all the points.
+pub fn run(
+  dataset: Dataset,
+  shape: Shape,
+  whole: Gaussian,
+  random_numbers: [F64],
+  options: Options,
+) -> Fit {
   require random_numbers.size >= 1
-  claim result.attempt.starting_groups == random_numbers.size
+  claim result.attempt.shape == shape and result.attempt.starting_groups == random_numbers.size
   claim is_consistent(result, dataset, options)
 
   // A fit has only converged if its last two iterations had nearly the same likelihood.
@@ -148,7 +162,7 @@ pub fn run(dataset: Dataset, whole: Gaussian, random_numbers: [F64], options: Op
   claim every refit(_, ids, shares, _, iteration, _) returned _ {
     ids.size == shares.size and every at in 0..ids.size {
       shares[at].size == dataset.size
-        and if Gaussian.fit(dataset, shares[at], options.min_points) fails cause {
+        and if Gaussian.fit(dataset, shares[at], shape, options.min_points) fails cause {
           is_logged(result.attempt.collapses, iteration, ids[at], cause)
         }
     }
@@ -157,7 +171,13 @@ pub fn run(dataset: Dataset, whole: Gaussian, random_numbers: [F64], options: Op
   claim every refit(log: log) returned _ { log.is_prefix_of(result.attempt.collapses) }
   claim any refit(log: log) returned _ { log == result.attempt.collapses }
 
-  recovery = Recovery { min_points: options.min_points, max_restarts: options.max_restarts, whole }
+  recovery = Recovery {
+    shape,
+    min_points: options.min_points,
+    max_restarts: options.max_restarts,
+    whole,
+  }
+
   var shares = starting_shares(dataset, random_numbers)
   var ids = List.filled_by(random_numbers.size, id => id), collapses = List<Collapse>()
   var iterations = 0, previous = 0.0
@@ -170,7 +190,7 @@ pub fn run(dataset: Dataset, whole: Gaussian, random_numbers: [F64], options: Op
     invariant every refit(_, given_ids, given, _, iteration, _) returned _ {
       given_ids.size == given.size and every at in 0..given_ids.size {
         given[at].size == dataset.size
-          and if Gaussian.fit(dataset, given[at], options.min_points) fails cause {
+          and if Gaussian.fit(dataset, given[at], shape, options.min_points) fails cause {
             is_logged(collapses, iteration, given_ids[at], cause)
           }
       }
@@ -195,16 +215,19 @@ pub fn run(dataset: Dataset, whole: Gaussian, random_numbers: [F64], options: Op
 
     // The refit only saw the earlier shares. If a group would collapse on these, the fit goes on,
     // so that the next refit recovers it.
-    converged = has_settled and not has_collapsed and not would_collapse(dataset, shares, options)
+    converged =
+      has_settled and not has_collapsed and not would_collapse(dataset, shares, shape, options)
     if converged or iterations == options.max_iterations {
       log_likelihood = in_original_units(dataset, current)
       attempt = Attempt {
+        shape,
         starting_groups: random_numbers.size,
         groups: components.size,
         iterations,
         converged,
         log_likelihood,
-        score: penalty(components.size, dataset.dimensions(), dataset.size) - 2.0 * log_likelihood,
+        score: penalty(shape, components.size, dataset.dimensions(), dataset.size)
+          - 2.0 * log_likelihood,
         collapses,
       }
 
@@ -216,13 +239,14 @@ pub fn run(dataset: Dataset, whole: Gaussian, random_numbers: [F64], options: Op
   }
 }
 
-fn would_collapse(dataset: Dataset, shares: [List<F64>], options: Options) -> Bool {
+fn would_collapse(dataset: Dataset, shares: [List<F64>], shape: Shape, options: Options) -> Bool {
   proved require every column in shares { column.size == dataset.size }
-  claim result == any column in shares { not has_a_bell(column, dataset, options) }
-  claim result or every column in shares { makes_a_group(column, dataset.dimensions(), options) }
+  claim result == any column in shares { not has_a_bell(column, dataset, shape, options) }
+  claim result
+    or every column in shares { makes_a_group(column, dataset.dimensions(), shape, options) }
 
   for column in shares {
-    _ = Gaussian.fit(dataset, column, options.min_points) catch _ { return true }
+    _ = Gaussian.fit(dataset, column, shape, options.min_points) catch _ { return true }
   }
 
   false
@@ -233,9 +257,8 @@ fn in_original_units(dataset: Dataset, log_likelihood: F64) -> F64 {
   log_likelihood - F64(dataset.size) * math.sum_of(dataset.axes, axis => axis.scale.ln())
 }
 
-// Each group has a weight, a center and a symmetric covariance. The last weight follows from the
-// others.
-fn penalty(groups: Int, dimensions: Int, points: Int) -> F64 {
-  parameters = groups * (1 + dimensions + dimensions * (dimensions + 1) / 2) - 1
+// Each group has a weight and a center. The last weight follows from the others.
+fn penalty(shape: Shape, groups: Int, dimensions: Int, points: Int) -> F64 {
+  parameters = groups - 1 + groups * dimensions + shape.parameters(groups, dimensions)
   F64(parameters) * F64(points).ln()
 }

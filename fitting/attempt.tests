@@ -2,15 +2,22 @@ import math { tau }
 
 fn run_on(values: [F64], random_numbers: [F64], options: Options = Options {}) -> Fit {
   dataset = Dataset.new(values.map(x => [x]))
-  run(dataset, Gaussian.fit(dataset, List.filled(values.size, 1.0)), random_numbers, options)
+  run(
+    dataset,
+    :full,
+    Gaussian.fit(dataset, List.filled(values.size, 1.0), :full),
+    random_numbers,
+    options,
+  )
 }
 
 const overlapping = [0.0, 1.0, 1.5, 2.0, 2.5, 3.0, 4.0, 5.0, 6.0, 6.5, 7.0, 7.5, 8.0, 9.5]
 
 test "the penalty counts the free parameters" {
-  expect penalty(1, 1, 100) == 2.0 * 100.0.ln()
-  expect penalty(3, 2, 100) == 17.0 * 100.0.ln()
-  expect penalty(2, 4, 150) == 29.0 * 150.0.ln()
+  expect penalty(:full, 1, 1, 100) == 2.0 * 100.0.ln()
+  expect penalty(:full, 3, 2, 100) == 17.0 * 100.0.ln()
+  expect penalty(:full, 2, 4, 150) == 29.0 * 150.0.ln()
+  expect penalty(:diagonal, 2, 4, 150) == 17.0 * 150.0.ln()
 }
 
 test "one group converges at once, and is scored in the caller's units" {

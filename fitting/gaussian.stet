@@ -1,7 +1,8 @@
-// One bell shape in standard units: fitting it to its share of the points, and its density.
+// One bell in standard units: fitting it to its share of the points, and its density.
 
 import math { pi, tau }
 import ./dataset { Axis, Dataset }
+import ./shape { Shape }
 import ./ties { first_tied_with }
 
 // A spread is flat if it's thinner than this in some direction, in standard units. That's far above
@@ -23,7 +24,8 @@ const block_size = 256
 // earlier dimensions explain.
 pub type Cause = too_few_points | flat(dimension: Int)
 
-// Row i of the covariance and of its Cholesky factor has only the columns up to i.
+// Row i of the covariance and of its Cholesky factor has only the columns up to i. In a diagonal
+// bell it has column i alone, so that the work grows with the dimensions and not with their square.
 pub type Gaussian {
   pub readonly center: List<F64>,
   lower_covariance: List<List<F64>>,
@@ -34,15 +36,18 @@ pub type Gaussian {
   // No bell is flat, and its densities come from the covariance that it reports.
   claim cholesky(@lower_covariance, @limits) returns factor and identical(factor, @factor)
 
-// Returns the likeliest bell shape for the points, where each counts by its share.
-pub fn Gaussian.fit(dataset: Dataset, shares: [F64], min_points: Size = 0) -> Gaussian fails Cause {
+// Returns the likeliest bell of this shape for the points, where each counts by its share.
+pub fn Gaussian.fit(dataset: Dataset, shares: [F64], shape: Shape, min_points: Size = 0) -> Gaussian
+    fails Cause {
   require shares.size == dataset.size
 
   total = total_of(shares)
-  if not is_enough(total, dataset, min_points) { fail Cause.too_few_points }
+  if not is_enough(total, shape.points_needed(dataset.dimensions(), min_points)) {
+    fail Cause.too_few_points
+  }
 
   center = dataset.columns.map(column => math.dot(column, shares) / total)
-  var covariance = scatter(dataset, shares, center)
+  var covariance = scatter(dataset, shares, center, shape)
   for edit row in covariance {
     for edit entry in row { entry /= total }
   }
@@ -58,18 +63,14 @@ pub fn total_of(shares: [F64]) -> F64 { math.sum(shares) }
 
 // Says whether a group's shares add up to enough points. They're fractions, so the total is
 // rounded.
-fn is_enough(total: F64, dataset: Dataset, min_points: Size) -> Bool {
-  total.round() >= F64(points_needed(dataset, min_points))
-}
+fn is_enough(total: F64, needed: Int) -> Bool { total.round() >= F64(needed) }
 
-// It takes d + 1 points to span d dimensions, however few the caller would accept.
-pub fn points_needed(dataset: Dataset, min_points: Size) -> Int {
-  max(dataset.dimensions() + 1, min_points)
-}
+fn first_column(i: Int, row: [F64]) -> Int { i + 1 - row.size }
 
-// Returns the lower triangle of the sum of share * offset * offset, for offsets from the center.
-simd fn scatter(dataset: Dataset, shares: [F64], center: [F64]) -> List<List<F64>> {
-  var sums = List.filled_by(center.size, i => List.filled(i + 1, 0.0))
+// Returns the shape's rows of the sum of share * offset * offset, for offsets from the center.
+simd fn scatter(dataset: Dataset, shares: [F64], center: [F64], shape: Shape) -> List<List<F64>> {
+  var sums =
+    List.filled_by(center.size, i => List.filled(if shape.is_diagonal { 1 } else { i + 1 }, 0.0))
   var offsets = List.filled(center.size, [0.0; block_size]), weighted = [0.0; block_size]
   for from in 0..dataset.size by block_size {
     block_shares = shares[from..min(from + block_size, dataset.size)]
@@ -77,7 +78,10 @@ simd fn scatter(dataset: Dataset, shares: [F64], center: [F64]) -> List<List<F64
     for i, column in dataset.columns {
       subtract(column[from..from + size], center[i], edit offsets[i][..size])
       multiply(offsets[i][..size], block_shares, edit weighted[..size])
-      for j in 0..=i { sums[i][j] += math.dot(weighted[..size], offsets[j][..size]) }
+      first = first_column(i, sums[i])
+      for j in first..=i {
+        sums[i][j - first] += math.dot(weighted[..size], offsets[j][..size])
+      }
     }
   }
 
@@ -87,13 +91,15 @@ simd fn scatter(dataset: Dataset, shares: [F64], center: [F64]) -> List<List<F64
 fn cholesky(covariance: [List<F64>], limits: [F64]) -> List<List<F64>> fails Cause {
   var factor = List<List<F64>>()
   for i, entries in covariance {
+    first = first_column(i, entries)
     var row = List<F64>()
-    for j, above in factor {
+    for j, above in factor[first..] {
       row.push((entries[j] - math.dot(row, above[..j])) / above[j])
     }
 
-    unexplained = entries[i] - math.dot(row, row)
-    if not (unexplained > least_variance(covariance, limits, factor, row)) { fail Cause.flat(i) }
+    unexplained = entries[i - first] - math.dot(row, row)
+    least = least_variance(covariance[first..], limits[first..], factor[first..], row)
+    if not (unexplained > least) { fail Cause.flat(i) }
     row.push(unexplained.sqrt())
     factor.push(row)
   }
@@ -122,10 +128,14 @@ fn least_variance(covariance: [List<F64>], limits: [F64], factor: [List<F64>], r
   least
 }
 
-pub fn Gaussian.covariance(self, i: Int, j: Int) -> F64 { @lower_covariance[max(i, j)][min(i, j)] }
+pub fn Gaussian.covariance(self, i: Int, j: Int) -> F64 {
+  row = @lower_covariance[max(i, j)]
+  first = first_column(max(i, j), row)
+  if min(i, j) < first { 0.0 } else { row[min(i, j) - first] }
+}
 
 // Cuts the bell through its center, across its widest dimension, and returns the bells of the two
-// halves. They have to be narrower than this one: halves of its own shape overlap so much that one
+// halves. They have to be narrower than this one: halves of its own width overlap so much that one
 // can take the other's points, and when they're split in turn, the inner quarters coincide.
 pub fn Gaussian.split(self) -> (Gaussian, Gaussian) {
   // A bell over all the points is equally wide in every dimension.
@@ -137,10 +147,11 @@ pub fn Gaussian.split(self) -> (Gaussian, Gaussian) {
   step = (2.0 / (pi * variances[widest])).sqrt()
   shift = List.filled_by(@center.size, i => step * @covariance(i, widest))
   narrowed = List.filled_by(@center.size, i => {
-    List.filled_by(i + 1, j => @covariance(i, j) - shift[i] * shift[j])
+    row = @lower_covariance[i]
+    List.filled_by(row.size, at => row[at] - shift[i] * shift[first_column(i, row) + at])
   })
 
-  // A bell that's all but flat can't get any narrower, so its halves keep its shape.
+  // A bell that's all but flat can't get any narrower, so its halves keep its covariance.
   half = Gaussian {
     ..self,
     factor: cholesky(narrowed, @limits),
@@ -163,7 +174,7 @@ pub simd fn Gaussian.log_densities(self, dataset: Dataset, weight: F64, edit out
   require out.size == dataset.size
 
   var peak = weight.ln() - 0.5 * F64(@center.size) * tau.ln()
-  for i, row in @factor { peak -= row[i].ln() }
+  for i, row in @factor { peak -= row[row.size - 1].ln() }
   out.fill(peak)
 
   // Solving factor * z = offset gives coordinates in which the bell is round, with a variance of 1.
@@ -173,12 +184,13 @@ pub simd fn Gaussian.log_densities(self, dataset: Dataset, weight: F64, edit out
     size = block_out.size
     for i, row in @factor {
       subtract(dataset.columns[i][from..from + size], @center[i], edit rest[..size])
-      for j in 0..i {
-        subtract_multiple(solved[j][..size], row[j], edit rest[..size])
+      first = first_column(i, row)
+      for j in first..i {
+        subtract_multiple(solved[j][..size], row[j - first], edit rest[..size])
       }
 
       edit z = solved[i]
-      reciprocal = 1.0 / row[i]
+      reciprocal = 1.0 / row[i - first]
       for at in 0..size {
         z[at] = rest[at] * reciprocal
         block_out[at] -= 0.5 * z[at] * z[at]

@@ -3,7 +3,7 @@ import ./helpers { fit_equally, unscaled }
 const tilted: List<List<F64>> = [[3.0, 3.0], [-1.0, -1.0], [2.0, 0.0], [0.0, 2.0]]
 
 test "each point counts by its share" {
-  bell = Gaussian.fit(unscaled([[0.0], [4.0], [8.0], [99.0]]), [0.5, 1.0, 0.5, 0.0])
+  bell = Gaussian.fit(unscaled([[0.0], [4.0], [8.0], [99.0]]), [0.5, 1.0, 0.5, 0.0], :full)
   expect bell.center == [4.0] and bell.covariance(0, 0) == 8.0
 }
 
@@ -32,9 +32,9 @@ test "points in every block are counted, including a last one that isn't full" {
 }
 
 test "a group needs shares that round to one more point than it has dimensions" {
-  expect Gaussian.fit(unscaled(tilted), [1.0, 1.0, 0.5, 0.0]) succeeds
-  expect Gaussian.fit(unscaled(tilted), [1.0, 1.0, 0.49, 0.0]) fails :too_few_points
-  expect Gaussian.fit(unscaled(tilted), [0.0; 4]) fails :too_few_points
+  expect Gaussian.fit(unscaled(tilted), [1.0, 1.0, 0.5, 0.0], :full) succeeds
+  expect Gaussian.fit(unscaled(tilted), [1.0, 1.0, 0.49, 0.0], :full) fails :too_few_points
+  expect Gaussian.fit(unscaled(tilted), [0.0; 4], :full) fails :too_few_points
 }
 
 test "a group on one point, a line or a plane is flat" {
@@ -102,4 +102,31 @@ test "a tilted slab is flat just when it's thinner than a millionth of its own w
   } else {
     expect fit_equally(slab) succeeds
   }
+}
+
+test "a diagonal bell has the variances alone, and their density" {
+  bell = fit_equally(tilted.map(point => [point[0], 2.0 * point[1]]), :diagonal)
+  expect bell.center == [1.0, 2.0]
+  expect bell.covariance(0, 0) == 2.5 and bell.covariance(1, 1) == 10.0
+  expect bell.covariance(0, 1) == 0.0 and bell.covariance(1, 0) == 0.0
+
+  // The determinant is 25, and the squared distance from the center is 2.
+  var logs = [0.0]
+  bell.log_densities(unscaled([[3.0, 4.0]]), 0.25, edit logs)
+  expect logs[0].exp().is_near(0.25 * (-1.0).exp() / (5.0 * tau), 1e-15)
+}
+
+test "a diagonal bell needs two points, and a spread in each dimension by itself" {
+  expect fit_equally([[0.0, 0.0, 0.0], [1.0, 2.0, 3.0]], :diagonal) succeeds
+  expect fit_equally([[0.0, 0.0, 0.0], [1.0, 1e-9, 3.0]], :diagonal) fails :flat(1)
+  expect Gaussian.fit(unscaled(tilted), [1.0, 0.49, 0.0, 0.0], :diagonal) fails :too_few_points
+  expect Gaussian.fit(unscaled(tilted), [1.0; 4], :diagonal, 5) fails :too_few_points
+}
+
+test "the halves of a diagonal bell are diagonal, and only narrower across the cut" {
+  (_, above) = fit_equally([[-1.0, -4.0, -2.0], [1.0, 4.0, 2.0]], :diagonal).split()
+  expect above.center == [0.0, 4.0 * (2.0 / pi).sqrt(), 0.0]
+  expect above.covariance(0, 0) == 1.0 and above.covariance(2, 2) == 4.0
+  expect above.covariance(1, 1).is_near(16.0 * (1.0 - 2.0 / pi), 1e-14)
+  expect above.covariance(0, 1) == 0.0 and above.covariance(2, 1) == 0.0
 }

@@ -1,5 +1,6 @@
 import ./dataset { Axis, Dataset }
 import ./gaussian { Gaussian }
+import ./shape { Shape }
 import ./sharing { Component }
 
 // Takes the points as they are, so that the expected values can be worked out by hand.
@@ -8,8 +9,8 @@ pub fn unscaled(points: [List<F64>]) -> Dataset {
   Dataset { size: points.size, columns, axes: columns.map(_ => Axis { origin: 0.0, scale: 1.0 }) }
 }
 
-pub fn fit_equally(points: [List<F64>]) -> Gaussian {
-  Gaussian.fit(unscaled(points), List.filled(points.size, 1.0))
+pub fn fit_equally(points: [List<F64>], shape: Shape = :full) -> Gaussian {
+  Gaussian.fit(unscaled(points), List.filled(points.size, 1.0), shape)
 }
 
 // A group in one dimension, with a variance of 1.

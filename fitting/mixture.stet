@@ -15,17 +15,17 @@ const modest_exponent = 100
 // collapses, which differs from its position if an earlier group was removed.
 pub data Group { id: Int, weight: F64, center: List<F64>, covariance: List<List<F64>> }
 
-pub type Mixture { groups: List<Group>, shapes: List<Shape> }
+pub type Mixture { groups: List<Group>, contours: List<Contour> }
 
 // A group's covariance, as its standard deviations and the Cholesky factor of its correlations.
-data Shape { widths: List<F64>, factor: List<List<F64>> }
+data Contour { widths: List<F64>, factor: List<List<F64>> }
 
-// A point and a group's center, whitened by that group's shape. They're kept apart, since
+// A point and a group's center, whitened by that group's contour. They're kept apart, since
 // subtracting the center from a very far point wouldn't change it.
 data Separation { point: List<F64>, center: List<F64> }
 
 pub fn Mixture.new(groups: [Group]) -> Mixture {
-  Mixture { groups, shapes: groups.map(group => Shape.new(group.covariance)) }
+  Mixture { groups, contours: groups.map(group => Contour.new(group.covariance)) }
 }
 
 // Any finite point has one, however far out it lies.
@@ -34,10 +34,10 @@ pub fn Mixture.membership_of(self, point: [F64]) -> Membership {
 
   // Measuring from one of the centers keeps a large offset from costing precision.
   origin = @groups[0].center
-  offset = pulled_in(offset_of(point, origin), @shapes[0].widths)
+  offset = pulled_in(offset_of(point, origin), @contours[0].widths)
   separations = List.filled_by(@groups.size, at => Separation {
-    point: @shapes[at].whitened(offset),
-    center: @shapes[at].whitened(offset_of(@groups[at].center, origin)),
+    point: @contours[at].whitened(offset),
+    center: @contours[at].whitened(offset_of(@groups[at].center, origin)),
   })
 
   // Squared distances are taken relative to the least, so that what they have in common cancels.
@@ -48,7 +48,7 @@ pub fn Mixture.membership_of(self, point: [F64]) -> Membership {
 
   logs = List.filled_by(@groups.size, at => {
     excess = separations[at].excess_over(separations[nearest])
-    @groups[at].weight.ln() - @shapes[at].log_volume() - 0.5 * excess
+    @groups[at].weight.ln() - @contours[at].log_volume() - 0.5 * excess
   })
 
   highest = logs.max() else panic("there are no groups")
@@ -76,7 +76,7 @@ fn pulled_in(offset: [F64], widths: [F64]) -> List<F64> {
 }
 
 // A returned group isn't flat, so what's under each square root is well above 0.
-fn Shape.new(covariance: [List<F64>]) -> Shape {
+fn Contour.new(covariance: [List<F64>]) -> Contour {
   widths = List.filled_by(covariance.size, i => covariance[i][i].sqrt())
   var factor = List<List<F64>>()
   for i, entries in covariance {
@@ -84,15 +84,15 @@ fn Shape.new(covariance: [List<F64>]) -> Shape {
     factor.push(row + [(1.0 - math.dot(row, row)).sqrt()])
   }
 
-  Shape { widths, factor }
+  Contour { widths, factor }
 }
 
-fn Shape.log_volume(self) -> F64 {
+fn Contour.log_volume(self) -> F64 {
   math.sum_of_pairs(@widths, @factor, (width, row) => (width * row[row.size - 1]).ln())
 }
 
-// Returns the offset in coordinates where this shape is round, with a variance of 1.
-fn Shape.whitened(self, offset: [F64]) -> List<F64> {
+// Returns the offset in coordinates where this contour is round, with a variance of 1.
+fn Contour.whitened(self, offset: [F64]) -> List<F64> {
   solve(@factor, List.filled_by(offset.size, i => offset[i] / @widths[i]))
 }
 

@@ -1,5 +1,6 @@
 fn ended(groups: Int, score: F64, converged: Bool = true) -> Attempt {
   Attempt {
+    shape: :full,
     starting_groups: 3,
     groups,
     iterations: 2,

@@ -3,6 +3,7 @@
 import math
 import ./dataset { Dataset }
 import ./gaussian { Cause, Gaussian }
+import ./shape { Shape }
 import ./sharing { Component }
 
 pub type Action = restarted | removed
@@ -22,7 +23,7 @@ pub Collapse is Shown {
 }
 
 // When a group has collapsed, and what to do then. `whole` is the bell of all the points together.
-pub data Recovery { min_points: Size, max_restarts: Size, whole: Gaussian }
+pub data Recovery { shape: Shape, min_points: Size, max_restarts: Size, whole: Gaussian }
 
 pub spec fn removals(log: [Collapse]) -> Int { log.count(entry => entry.action == :removed) }
 
@@ -65,7 +66,7 @@ pub fn refit(
 
   // Each group that collapses is logged with its cause, and no other is.
   claim every at in 0..ids.size {
-    if Gaussian.fit(dataset, shares[at], recovery.min_points) fails cause {
+    if Gaussian.fit(dataset, shares[at], recovery.shape, recovery.min_points) fails cause {
       is_logged(log, iteration, ids[at], cause)
     }
   }
@@ -73,7 +74,7 @@ pub fn refit(
   claim every entry in log[old log.size..] {
     any at in 0..ids.size {
       ids[at] == entry.group
-        and Gaussian.fit(dataset, shares[at], recovery.min_points) fails cause
+        and Gaussian.fit(dataset, shares[at], recovery.shape, recovery.min_points) fails cause
         and cause == entry.cause
     }
   }
@@ -87,7 +88,7 @@ pub fn refit(
     }
 
     invariant every earlier in 0..at {
-      if Gaussian.fit(dataset, shares[earlier], recovery.min_points) fails cause {
+      if Gaussian.fit(dataset, shares[earlier], recovery.shape, recovery.min_points) fails cause {
         collapsed.has((ids[earlier], cause))
       }
     }
@@ -95,12 +96,17 @@ pub fn refit(
     invariant every pair in collapsed {
       any earlier in 0..at {
         ids[earlier] == pair.0
-          and Gaussian.fit(dataset, shares[earlier], recovery.min_points) fails cause
+          and Gaussian.fit(
+            dataset,
+            shares[earlier],
+            recovery.shape,
+            recovery.min_points,
+          ) fails cause
           and cause == pair.1
       }
     }
 
-    bell = Gaussian.fit(dataset, shares[at], recovery.min_points) catch cause {
+    bell = Gaussian.fit(dataset, shares[at], recovery.shape, recovery.min_points) catch cause {
       collapsed.push((id, cause))
       continue
     }

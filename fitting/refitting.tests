@@ -6,7 +6,13 @@ const owners = [0, 0, 2, 2, 2, 2, 1, 1]
 
 fn refit_groups(ids: [Int], max_restarts: Size, edit log: List<Collapse>) -> List<Component> {
   shares = ids.map(id => owners.map(owner => F64(Int(owner == id))))
-  recovery = Recovery { min_points: 0, max_restarts, whole: component_at(20.0, 0, 1.0).bell }
+  recovery = Recovery {
+    shape: :full,
+    min_points: 0,
+    max_restarts,
+    whole: component_at(20.0, 0, 1.0).bell,
+  }
+
   refit(unscaled(points), ids, shares, recovery, 7, edit log)
 }
 
@@ -54,7 +60,7 @@ test "the group that's split is the heaviest, wherever it stands" {
     3,
     id => component_at(10.0 * F64(id), id, if id == heaviest { 6.0 } else { 4.0 }),
   )
-  recovery = Recovery { min_points: 0, max_restarts: 1, whole: components[0].bell }
+  recovery = Recovery { shape: :full, min_points: 0, max_restarts: 1, whole: components[0].bell }
   (below, above) = components[heaviest].bell.split()
   expect recover(edit components, 3, 0, recovery) == :restarted
   expect components[heaviest] == Component { id: heaviest, weight: 3.0, bell: below }
