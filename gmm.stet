@@ -3,15 +3,16 @@
 
 pub module
 
-import ./fitting/attempt as fitting { Fit }
+import ./fitting/attempt as fitting
 import ./fitting/dataset { Dataset }
 import ./fitting/far { far_positions }
-import ./fitting/gaussian { Gaussian }
+import ./fitting/gaussian
 import ./fitting/membership
 import ./fitting/mixture { Mixture }
 import ./fitting/problem
 import ./fitting/ranking { is_ranking, rank }
 import ./fitting/refitting
+import ./fitting/search { Plan, Search, fit_shapes }
 import ./fitting/shape as shaping
 import ./fitting/sharing { Component }
 
@@ -32,26 +33,29 @@ pub type Cause = gaussian.Cause
 pub type Group = mixture.Group
 pub type Membership = membership.Membership
 pub type Problem = problem.Problem
+pub type Skipped = search.Skipped
 
 pub data Selection {
   // The winning mixture. A label is a position in this list.
   groups: List<Group>,
   // One for each point, in the order given.
   memberships: List<Membership>,
-  // Every fit that was tried, in order of starting count and then of start.
+  // Every fit that was tried, by shape as listed, then by starting count, and then by start.
   attempts: List<Attempt>,
   // The winner's position in `attempts`.
   winner: Int,
-  // For each final number of groups, the position of the best attempt that converged, if any did.
-  // It runs from the best score to the worst.
+  // For each shape and final number of groups, the position of the best attempt that converged, if
+  // any did. It runs from the best score to the worst.
   ranking: List<Int>,
   // The positions of the points that took no part in any attempt, in rising order.
   set_aside: List<Int>,
+  // The listed shapes that can't take the points that were kept, in the order listed.
+  skipped: List<Skipped>,
 }
 
-// Fits mixtures of min_groups to max_groups groups, and returns the best one that converged. It
-// needs max_groups * options.starts random numbers, each at least 0 and less than 1. Wild points
-// are left out of the fit, and listed in `set_aside`.
+// Fits mixtures of min_groups to max_groups groups in each of options.shapes, and returns the best
+// one that converged. It needs max_groups * options.starts random numbers, each at least 0 and less
+// than 1. Wild points are left out of the fit, and listed in `set_aside`.
 pub fn fit(
   points: [List<F64>],
   min_groups: Int,
@@ -153,12 +157,21 @@ spec fn unlisted<T: Exact>(items: [T], positions: [Int]) -> [T] {
 }
 
 // The far points are set aside together, if they're too few or flat and the others aren't.
+// They're judged as a full group, since any two wild points could make one of another shape.
 fn positions_to_set_aside(points: [List<F64>], options: Options) -> List<Int> {
   claim result
     == if options.set_aside_far_points
         and dataset.are_well_formed(points)
-        and not is_accepted(far_positions(points).map(at => points[at]), options)
-        and is_accepted(without(points, far_positions(points)), options) {
+        and not is_accepted(
+          far_positions(points).map(at => points[at]),
+          [:full],
+          options.min_points,
+        )
+        and is_accepted(
+          without(points, far_positions(points)),
+          options.shapes,
+          options.min_points,
+        ) {
           far_positions(points)
         } else {
           []
@@ -173,14 +186,17 @@ fn positions_to_set_aside(points: [List<F64>], options: Options) -> List<Int> {
   dataset.check_well_formed(points) catch _ { return [] }
 
   far = far_positions(points)
-  if far.is_empty() or is_accepted(far.map(at => points[at]), options) { return [] }
-  if is_accepted(without(points, far), options) { far } else { [] }
+  if far.is_empty() or is_accepted(far.map(at => points[at]), [:full], options.min_points) {
+    return []
+  }
+
+  if is_accepted(without(points, far), options.shapes, options.min_points) { far } else { [] }
 }
 
-// Says whether these points are neither too few nor flat, whatever their scale.
-fn is_accepted(points: [List<F64>], options: Options) -> Bool {
-  _ = fit_whole(Dataset.at_any_scale(points), options.min_points) catch _ { return false }
-  true
+// Says whether any of the shapes finds these points neither too few nor flat, whatever their scale.
+fn is_accepted(points: [List<F64>], shapes: [Shape], min_points: Size) -> Bool {
+  standardized = Dataset.at_any_scale(points) catch _ { return false }
+  shapes.any(shape => search.can_take(standardized, shape, min_points))
 }
 
 fn without(points: [List<F64>], positions: [Int]) -> List<List<F64>> {
@@ -237,11 +253,18 @@ fn fit_all(
   random_numbers: [F64],
   options: Options,
 ) -> Selection fails Problem {
+  spec plan = Plan.new(min_groups, max_groups, random_numbers, options)
+
   claim if succeeds { result.set_aside.is_empty() }
 
   // The rule for far points asks `is_accepted` what would happen here, and it's told the truth.
-  claim if succeeds or fails Problem.none_converged(_) { is_accepted(points, options) }
-  claim if fails Problem(reason) and is_about_spread(reason) { not is_accepted(points, options) }
+  claim if succeeds or fails Problem.none_converged(_) {
+    is_accepted(points, options.shapes, options.min_points)
+  }
+
+  claim if fails Problem(reason) and is_about_spread(reason) {
+    not is_accepted(points, options.shapes, options.min_points)
+  }
 
   // Every point has a membership, with a probability for each group of the winning mixture.
   claim if succeeds {
@@ -267,8 +290,8 @@ fn fit_all(
 
   // The groups, the probabilities and the winning score all come from the winning run's mixture.
   claim if succeeds {
-    fitting.run.calls[result.winner].result is some(won)
-      and fitting.is_consistent(won, Dataset.new(points), options)
+    won = fit_shapes(Dataset.new(points), options.shapes, plan).fits[result.winner]
+    fitting.is_consistent(won, Dataset.new(points), options)
       and every at, group in result.groups {
         identical(group, to_group(Dataset.new(points), won.components[at]))
       }
@@ -294,37 +317,23 @@ fn fit_all(
     }
   }
 
-  // Every start of every count is reported, with its real score, verdict and count of groups.
+  // The whole search is reported, so the claims of `fit_shapes` hold.
   claim if succeeds {
-    result.attempts.size == (max_groups - min_groups + 1) * options.starts
+    searched = fit_shapes(Dataset.new(points), options.shapes, plan)
+    identical(result.attempts, searched.fits.map(each_fit => each_fit.attempt))
+      and identical(result.skipped, searched.skipped)
   }
 
   claim if fails Problem.none_converged(tried) {
-    tried.size == (max_groups - min_groups + 1) * options.starts >= 1
+    searched = fit_shapes(Dataset.new(points), options.shapes, plan)
+    tried.size >= 1 and identical(tried, searched.fits.map(each_fit => each_fit.attempt))
   }
 
+  // Each attempt has its real score, verdict and count of groups.
   claim if succeeds {
     every attempt in result.attempts {
       fitting.is_truthful(attempt, points.size, points[0].size, options)
     }
-  }
-
-  // Each run is reported as it ended, with its whole log.
-  claim if succeeds { are_runs(result.attempts) }
-  claim if fails Problem.none_converged(tried) { are_runs(tried) }
-
-  // Every run is given the caller's points and options.
-  claim before fitting.run(given_points, _, _, _, given_options) {
-    identical(given_points, Dataset.new(points)) and identical(given_options, options)
-  }
-
-  // The runs go by count and then by start, and no two starts of a count share a random number.
-  claim before fitting.run(_, _, _, seeds, _) {
-    start = fitting.run.calls.size % options.starts
-    seeds.size == min_groups + fitting.run.calls.size / options.starts
-      and every group, seed in seeds {
-        identical(seed, random_numbers[group * options.starts + start])
-      }
   }
 
   // Malformed input is never fitted, and a refusal names a fault that's really there.
@@ -333,6 +342,8 @@ fn fit_all(
       and 1 <= min_groups <= max_groups
       and random_numbers.size >= max_groups * options.starts
       and every number in random_numbers { 0.0 <= number < 1.0 }
+      and options.shapes.size >= 1
+      and every shape: Shape { options.shapes.count_of(shape) <= 1 }
   }
 
   claim if fails Problem(reason) {
@@ -340,32 +351,23 @@ fn fit_all(
       :bad_group_range => min_groups < 1 or max_groups < min_groups
       :too_few_random_numbers(needed) => random_numbers.size < needed == max_groups * options.starts
       :bad_random_number(at) => random_numbers.get(at) is some(number) and not (0.0 <= number < 1.0)
+      :no_shapes => options.shapes.size == 0
+      :repeated_shape(shape) => options.shapes.count_of(shape) >= 2
       else => true
     }
   }
 
   if not (1 <= min_groups <= max_groups) { fail Problem.bad_group_range }
   check_random_numbers(random_numbers, i128(max_groups) * i128(options.starts))
+  check_shapes(options.shapes)
   standardized = Dataset.new(points)
-  whole = fit_whole(standardized, options.min_points)
 
-  var fits = List<Fit>()
-  for groups in min_groups..max_groups + 1 {
-    invariant fits.size == (groups - min_groups) * options.starts
-    invariant every done in fits { fitting.is_consistent(done, standardized, options) }
-    invariant are_results_of_runs(fits)
-
-    for start in 0..options.starts {
-      invariant are_results_of_runs(fits)
-
-      // Laid out this way, a count gets the same starting guesses whatever range it's part of.
-      seeds = List.filled_by(groups, group => random_numbers[group * options.starts + start])
-      prove fits.size == (groups - min_groups) * options.starts + start
-      prove fits.size / options.starts == groups - min_groups
-        and fits.size % options.starts == start
-      fits.push(fitting.run(standardized, :full, whole, seeds, options))
-    }
-  }
+  Search { fits, skipped } = fit_shapes(
+    standardized,
+    options.shapes,
+    Plan.new(min_groups, max_groups, random_numbers, options),
+  )
+  if fits.is_empty() { fail skipped[0].reason }
 
   attempts = fits.map(each_fit => each_fit.attempt)
   ranking = rank(attempts)
@@ -378,13 +380,13 @@ fn fit_all(
 
   // The memberships are the shares that the winner's last iteration found to be sound.
   prove every column in sharing.explain(standardized, components).shares {
-    fitting.makes_a_group(column, points[0].size, :full, options)
-      and fitting.has_a_bell(column, standardized, :full, options)
+    fitting.makes_a_group(column, points[0].size, attempts[winner].shape, options)
+      and fitting.has_a_bell(column, standardized, attempts[winner].shape, options)
   } by {
     unfold fitting.is_explained(fits[winner], standardized, options)
   }
 
-  Selection { groups, memberships, attempts, winner, ranking, set_aside: [] }
+  Selection { groups, memberships, attempts, winner, ranking, set_aside: [], skipped }
 }
 
 spec fn is_best(attempts: [Attempt], winner: Int) -> Bool {
@@ -393,18 +395,6 @@ spec fn is_best(attempts: [Attempt], winner: Int) -> Bool {
       attempts[winner].score < other.score
         or (attempts[winner].score == other.score and winner <= at)
     }
-  }
-}
-
-spec fn are_runs(attempts: [Attempt]) -> Bool {
-  attempts.size == fitting.run.calls.size and every at, call in fitting.run.calls {
-    call.result is some(made) and identical(attempts[at], made.attempt)
-  }
-}
-
-spec fn are_results_of_runs(fits: [Fit]) -> Bool {
-  fits.size == fitting.run.calls.size and every at, call in fitting.run.calls {
-    call.result is some(made) and identical(fits[at], made)
   }
 }
 
@@ -424,15 +414,10 @@ fn check_random_numbers(random_numbers: [F64], needed: i128) {
   }
 }
 
-// This bell is where a fit restarts if all its groups collapse, so points without one are refused.
-// That includes sound groups that are so far apart that together they look like a line.
-fn fit_whole(points: Dataset, min_points: Size) -> Gaussian {
-  Gaussian.fit(points, List.filled(points.size, 1.0), :full, min_points) catch cause {
-    match cause {
-      :too_few_points =>
-        fail Problem.too_few_points(Shape.full.points_needed(points.dimensions(), min_points))
-      :flat(dimension) => fail Problem.flat(dimension)
-    }
+fn check_shapes(shapes: [Shape]) {
+  if shapes.is_empty() { fail Problem.no_shapes }
+  for at, shape in shapes {
+    if shapes[..at].has(shape) { fail Problem.repeated_shape(shape) }
   }
 }
 

@@ -65,12 +65,8 @@ test "the defaults are those in the README" {
     min_points: 0,
     max_restarts: 2,
     set_aside_far_points: true,
+    shapes: [:full],
   }
-}
-
-test "the bell of all the points counts each of them equally" {
-  whole = fit_whole(Dataset.new(uniform(1, 50).map(x => [x])), 0)
-  expect whole.center[0].is_near(0.0, 1e-14) and whole.covariance(0, 0).is_near(1.0, 1e-14)
 }
 
 test "a range without counts is refused" {

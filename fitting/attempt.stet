@@ -20,15 +20,17 @@ pub data Options {
   tolerance: Tolerance = 1e-6,
   // A fit that hasn't converged after this many iterations is given up, and can't win.
   max_iterations: Count = 1000,
-  // A group with fewer points than this has collapsed. It always needs one more than there are
-  // dimensions. In a small sample, raise this so that a few points that line up by chance don't win
-  // a group of their own.
+  // A group with fewer points than this has collapsed. It always needs 2, and a full one needs one
+  // more than there are dimensions. In a small sample, raise this so that a few points that line up
+  // by chance don't win a group of their own.
   min_points: Size = 0,
   // How often a group is restarted in one fit. If it collapses again, it's removed.
   max_restarts: Size = 2,
   // Whether points that lie far from the rest are left out of the fit, if together they couldn't
   // make a group. README.md has the rule.
   set_aside_far_points: Bool = true,
+  // The shapes of group that compete, in the order that they're tried.
+  shapes: List<Shape> = [:full],
 }
 
 // How one fit went.

@@ -1,6 +1,7 @@
 // The reasons that a fit can be refused. Points and dimensions are numbered from 0.
 
 import ./attempt { Attempt }
+import ./shape { Shape }
 
 pub type Problem =
   | no_points
@@ -13,6 +14,8 @@ pub type Problem =
   | bad_group_range
   | too_few_random_numbers(needed: i128)
   | bad_random_number(position: Int)
+  | no_shapes
+  | repeated_shape(shape: Shape)
   | none_converged(attempts: List<Attempt>)
 
 pub Problem is Shown {
@@ -28,6 +31,8 @@ pub Problem is Shown {
       :bad_group_range => "min_groups has to be at least 1, and no more than max_groups"
       :too_few_random_numbers(needed) => "it takes {needed} random numbers (max_groups * starts)"
       :bad_random_number(position) => "random number {position} isn't at least 0 and less than 1"
+      :no_shapes => "the list of shapes is empty"
+      :repeated_shape(shape) => "the shape {shape.name} is listed more than once"
       :none_converged(_) => "no fit converged, so raise max_iterations or tolerance"
     }
   }

@@ -11,5 +11,7 @@ test message {
   :bad_group_range            => "min_groups has to be at least 1, and no more than max_groups"
   :too_few_random_numbers(20) => "it takes 20 random numbers (max_groups * starts)"
   :bad_random_number(7)       => "random number 7 isn't at least 0 and less than 1"
+  :no_shapes                  => "the list of shapes is empty"
+  :repeated_shape(:diagonal)  => "the shape diagonal is listed more than once"
   :none_converged([])         => "no fit converged, so raise max_iterations or tolerance"
 }

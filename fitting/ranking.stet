@@ -1,11 +1,12 @@
 // Ranks the models that were fitted, each by its best attempt.
 
 import ./attempt { Attempt }
+import ./shape { Shape }
 
 // Attempts of the same model compete for one place in the ranking.
-data Model { groups: Int }
+data Model { shape: Shape, groups: Int }
 
-fn model_of(attempt: Attempt) -> Model { Model { groups: attempt.groups } }
+fn model_of(attempt: Attempt) -> Model { Model { shape: attempt.shape, groups: attempt.groups } }
 
 // The first has the lower score, or is the earlier in a tie.
 spec fn beats(attempts: [Attempt], first: Int, second: Int) -> Bool {
@@ -34,7 +35,7 @@ pub spec fn is_ranking(ranking: [Int], attempts: [Attempt]) -> Bool {
     }
 }
 
-spec fn are_rivals(a: Attempt, b: Attempt) -> Bool { a.groups == b.groups }
+spec fn are_rivals(a: Attempt, b: Attempt) -> Bool { a.shape == b.shape and a.groups == b.groups }
 
 // Returns the position of each model's best attempt that converged, from the best to the worst.
 pub fn rank(attempts: [Attempt]) -> List<Int> {

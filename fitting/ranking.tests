@@ -30,3 +30,7 @@ test "each final number of groups has one place, if any of its attempts converge
 test "a tie between models goes to the earlier of their best attempts" {
   expect rank([ended(1, 5.0), ended(2, 4.0), ended(1, 4.0), ended(2, 4.0)]) == [1, 2]
 }
+
+test "each shape has its own place" {
+  expect rank([ended(1, 5.0), Attempt { ..ended(1, 4.0), shape: :diagonal }]) == [1, 0]
+}

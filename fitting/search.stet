@@ -1,0 +1,101 @@
+// Runs every start of every count, for each shape that can take the points.
+
+import ./attempt { Fit, Options, is_consistent, run }
+import ./dataset { Dataset }
+import ./gaussian { Gaussian }
+import ./problem { Problem }
+import ./shape { Shape }
+
+// What each shape is tried with.
+pub data Plan { min_groups: Int, max_groups: Int, random_numbers: List<F64>, options: Options }
+
+// A shape that can't take the points, and the refusal that it would give if it were listed alone.
+pub data Skipped { shape: Shape, reason: Problem }
+
+pub data Search { fits: List<Fit>, skipped: List<Skipped> }
+
+// A plan leaves out the list of shapes, so that no shape's fits can depend on what else is listed.
+pub fn Plan.new(min_groups: Int, max_groups: Int, random_numbers: [F64], options: Options) -> Plan {
+  Plan { min_groups, max_groups, random_numbers, options: Options { ..options, shapes: [] } }
+}
+
+pub fn fit_shapes(dataset: Dataset, shapes: [Shape], plan: Plan) -> Search {
+  var fits = List<Fit>(), skipped = List<Skipped>()
+  for shape in shapes {
+    own = fit_shape(dataset, shape, plan) catch reason {
+      skipped.push(Skipped { shape, reason })
+      continue
+    }
+
+    fits.append(own)
+  }
+
+  Search { fits, skipped }
+}
+
+fn fit_shape(dataset: Dataset, shape: Shape, plan: Plan) -> List<Fit> fails Problem {
+  spec starts = plan.options.starts
+
+  // Every start of every count is reported as its run ended, with its whole log.
+  claim if succeeds {
+    result.size == (plan.max_groups - plan.min_groups + 1) * starts and are_results_of_runs(result)
+  }
+
+  // Every run is given these points, this shape and the caller's options.
+  claim before run(given_points, given_shape, _, _, given_options) {
+    identical(given_points, dataset)
+      and given_shape == shape
+      and identical(given_options, plan.options)
+  }
+
+  // The runs go by count and then by start, and no two starts of a count share a random number.
+  claim before run(_, _, _, seeds, _) {
+    seeds.size == plan.min_groups + run.calls.size / starts and every group, seed in seeds {
+      identical(seed, plan.random_numbers[group * starts + run.calls.size % starts])
+    }
+  }
+
+  options = plan.options
+  whole = fit_whole(dataset, shape, options.min_points)
+  var fits = List<Fit>()
+  for groups in plan.min_groups..plan.max_groups + 1 {
+    invariant fits.size == (groups - plan.min_groups) * starts
+    invariant every done in fits { is_consistent(done, dataset, options) }
+    invariant are_results_of_runs(fits)
+
+    for start in 0..options.starts {
+      invariant are_results_of_runs(fits)
+
+      // Laid out this way, a count gets the same starting guesses whatever range it's part of.
+      seeds = List.filled_by(groups, group => plan.random_numbers[group * options.starts + start])
+      prove fits.size == (groups - plan.min_groups) * starts + start
+      prove fits.size / starts == groups - plan.min_groups and fits.size % starts == start
+      fits.push(run(dataset, shape, whole, seeds, options))
+    }
+  }
+
+  fits
+}
+
+spec fn are_results_of_runs(fits: [Fit]) -> Bool {
+  fits.size == run.calls.size
+    and every at, call in run.calls { call.result is some(made) and identical(fits[at], made) }
+}
+
+pub fn can_take(dataset: Dataset, shape: Shape, min_points: Size) -> Bool {
+  _ = fit_whole(dataset, shape, min_points) catch _ { return false }
+  true
+}
+
+// This bell is where a fit restarts if all its groups collapse, so a shape can't take points that
+// have none. That includes sound groups that are so far apart that together they look like a line.
+fn fit_whole(dataset: Dataset, shape: Shape, min_points: Size) -> Gaussian fails Problem {
+  Gaussian.fit(dataset, List.filled(dataset.size, 1.0), shape, min_points) catch cause {
+    match cause {
+      :too_few_points => {
+        fail Problem.too_few_points(shape.points_needed(dataset.dimensions(), min_points))
+      }
+      :flat(dimension) => fail Problem.flat(dimension)
+    }
+  }
+}

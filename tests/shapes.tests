@@ -1,0 +1,101 @@
+// Tries the shapes of group on cases that can be worked out by hand.
+
+import gmm { Options, Selection, Shape, Skipped }
+
+const numbers: List<F64> = List.filled_by(20, i => (F64(i) + 0.5) / 20.0)
+
+// One point for each whole a and b from -2 to 2.
+fn patch(point_at: fn(F64, F64) -> List<F64>) -> List<List<F64>> {
+  List.filled_by(25, at => point_at(F64(at / 5 - 2), F64(at % 5 - 2)))
+}
+
+const grid: List<List<F64>> =
+  patch((a, b) => [a, b]) + patch((a, b) => [10.0 + a, b]) + patch((a, b) => [a, 10.0 + b])
+
+fn fit(points: [List<F64>], min_groups: Int, max_groups: Int, shapes: [Shape]) -> Selection {
+  gmm.fit(points, min_groups, max_groups, numbers, Options { shapes })
+}
+
+fn are_near(a: [F64], b: [F64]) -> Bool {
+  a.size == b.size and every i, x in a { x.is_near(b[i], 1e-3) }
+}
+
+fn expect_winner(found: Selection, shape: Shape, groups: Int, score: F64) {
+  winner = found.attempts[found.winner]
+  expect winner.shape == shape and found.groups.size == groups
+  expect winner.score.is_near(score, 1e-3)
+}
+
+// The covariance is given row after row.
+fn expect_group(found: Selection, weight: F64, center: [F64], covariance: [F64]) {
+  group = found.groups.first_where(other => are_near(other.center, center))
+    else panic("no group is at {center}")
+  expect group.weight.is_near(weight, 1e-3)
+  expect are_near(group.covariance.flat_map(row => row), covariance)
+}
+
+fn diagonal(variances: [F64]) -> List<F64> {
+  size = variances.size
+  List.filled_by(size * size, at => if at / size == at % size { variances[at / size] } else { 0.0 })
+}
+
+test "an empty list of shapes is refused, and so is a repeat" {
+  points = each(grid, grid + [[9999.0, 0.0]])
+  expect fit(points, 1, 4, []) fails :no_shapes
+  expect fit(points, 1, 4, [:full, :diagonal, :full]) fails :repeated_shape(:full)
+}
+
+test "diagonal wins if the groups are stretched along different dimensions" {
+  points = patch((a, b) => [3.0 * a, b]) + patch((a, b) => [50.0 + a, 50.0 + 3.0 * b])
+  found = fit(points, 2, 2, Shape.all)
+  expect_winner(found, :diagonal, 2, 567.487)
+  expect_group(found, 0.5, [0.0, 0.0], diagonal([18.0, 2.0]))
+  expect_group(found, 0.5, [50.0, 50.0], diagonal([2.0, 18.0]))
+}
+
+test "if every shape is skipped, the first one's reason is given" {
+  // The second dimension is constant apart from rounding.
+  points: List<List<F64>> = [[0.0, 1e15], [1.0, 1e15 + 0.125]]
+  expect fit(points, 1, 1, [:full, :diagonal]) fails :too_few_points(3)
+  expect fit(points, 1, 1, [:diagonal, :full]) fails :flat(1)
+}
+
+test "no shape takes a constant dimension, an extreme scale or fewer points than min_points" {
+  shape = each(Shape.all)
+  expect fit(grid.map(point => point + [7.0]), 1, 1, [shape]) fails :flat(2)
+  expect fit(grid.map(point => [point[0], 1e200 * point[1]]), 1, 1, [shape]) fails :extreme_scale(1)
+
+  strict = Options { shapes: [shape], min_points: 76 }
+  expect gmm.fit(grid, 1, 1, numbers, strict) fails :too_few_points(76)
+}
+
+test "the far points are judged as a full group, whatever is listed" {
+  found = fit(grid + [[9999.0, 0.0], [0.0, 9999.0]], 1, 4, [:diagonal])
+  expect found.set_aside == [75, 76] and found.memberships.size == 77
+  expect_winner(found, :diagonal, 3, 754.890)
+}
+
+test "a far point is set aside if any listed shape would take the others" {
+  line: List<List<F64>> = List.filled_by(9, i => [F64(i + 1), F64(2 * i + 2)])
+  points = line + [[5.0, 9999.0]]
+  found = fit(points, 1, 1, [:full, :diagonal])
+  expect found.set_aside == [9] and found.skipped == [Skipped { shape: :full, reason: :flat(1) }]
+  expect_winner(found, :diagonal, 1, 106.496)
+  expect_group(found, 1.0, [5.0, 10.0], diagonal([6.667, 26.667]))
+
+  by_default = gmm.fit(points, 1, 1, numbers)
+  expect by_default.set_aside == [] and are_near(by_default.groups[0].center, [5.0, 1008.9])
+}
+
+test "if no fit converges, the failure has the attempts of every shape that was tried" {
+  _ = gmm.fit(grid, 1, 1, numbers, Options {
+    shapes: Shape.all,
+    starts: 1,
+    max_iterations: 1,
+  }) catch e {
+    expect e is :none_converged(attempts) and attempts.map(attempt => attempt.shape) == Shape.all
+    return
+  }
+
+  expect false
+}
