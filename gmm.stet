@@ -309,12 +309,10 @@ fn fit_all(
     }
   }
 
-  // Nor has it collapsed in any other way: its own probabilities can be fitted with a bell.
+  // Nor has it collapsed in any other way: the probabilities can be fitted with the shape's bells.
   claim if succeeds {
-    every label in 0..result.groups.size {
-      shape = result.attempts[result.winner].shape
-      fitting.has_a_bell(shares_of(label, result.memberships), Dataset.new(points), shape, options)
-    }
+    shares = range_list(0, result.groups.size).map(label => shares_of(label, result.memberships))
+    fitting.have_bells(shares, Dataset.new(points), result.attempts[result.winner].shape, options)
   }
 
   // The whole search is reported, so the claims of `fit_shapes` hold.
@@ -381,7 +379,6 @@ fn fit_all(
   // The memberships are the shares that the winner's last iteration found to be sound.
   prove every column in sharing.explain(standardized, components).shares {
     fitting.makes_a_group(column, points[0].size, attempts[winner].shape, options)
-      and fitting.has_a_bell(column, standardized, attempts[winner].shape, options)
   } by {
     unfold fitting.is_explained(fits[winner], standardized, options)
   }

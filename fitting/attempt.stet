@@ -1,6 +1,7 @@
 // One run of expectation-maximization from one starting guess, and its score.
 
 import math
+import ./bells { fit_bells }
 import ./dataset { Dataset }
 import ./gaussian { Gaussian, total_of }
 import ./refitting { Collapse, Recovery, copies_of, is_logged, refit, removals, removals_of }
@@ -73,6 +74,8 @@ spec fn has_right_score(attempt: Attempt, points: Size, dimensions: Size) -> Boo
   covariances = match attempt.shape {
     :full => attempt.groups * (dimensions * (dimensions + 1) / 2)
     :diagonal => attempt.groups * dimensions
+    :shared => dimensions * (dimensions + 1) / 2
+    :shared_diagonal => dimensions
   }
 
   parameters = weights + centers + covariances
@@ -113,10 +116,10 @@ pub spec fn is_explained(fit: Fit, dataset: Dataset, options: Options) -> Bool {
   if explain(dataset, fit.components) returns explanation {
     identical(fit.attempt.log_likelihood, in_original_units(dataset, explanation.log_likelihood))
       and if fit.attempt.converged {
-        every column in explanation.shares {
-          makes_a_group(column, dataset.dimensions(), shape, options)
-            and has_a_bell(column, dataset, shape, options)
-        }
+        have_bells(explanation.shares, dataset, shape, options)
+          and every column in explanation.shares {
+            makes_a_group(column, dataset.dimensions(), shape, options)
+          }
       }
   }
 }
@@ -130,10 +133,17 @@ pub spec fn makes_a_group(shares: [F64], dimensions: Size, shape: Shape, options
 }
 
 // A refit would find no collapse in these shares.
-pub spec fn has_a_bell(shares: [F64], dataset: Dataset, shape: Shape, options: Options) -> Bool {
+pub spec fn have_bells(
+  shares: [List<F64>],
+  dataset: Dataset,
+  shape: Shape,
+  options: Options,
+) -> Bool {
   opaque
 
-  shares.size == dataset.size and Gaussian.fit(dataset, shares, shape, options.min_points) returns _
+  if fit_bells(dataset, shares, shape, options.min_points) returns outcomes {
+    every outcome in outcomes { outcome is :sound(_) }
+  }
 }
 
 // Fits one group for each random number. `whole` is this shape's bell for all the points.
@@ -163,10 +173,9 @@ pub fn run(
   // A collapse in any iteration is in the final log, and no entry is ever changed or dropped.
   claim every refit(_, ids, shares, _, iteration, _) returned _ {
     ids.size == shares.size and every at in 0..ids.size {
-      shares[at].size == dataset.size
-        and if Gaussian.fit(dataset, shares[at], shape, options.min_points) fails cause {
-          is_logged(result.attempt.collapses, iteration, ids[at], cause)
-        }
+      if fit_bells(dataset, shares, shape, options.min_points)[at] is :collapsed(cause) {
+        is_logged(result.attempt.collapses, iteration, ids[at], cause)
+      }
     }
   }
 
@@ -191,10 +200,9 @@ pub fn run(
 
     invariant every refit(_, given_ids, given, _, iteration, _) returned _ {
       given_ids.size == given.size and every at in 0..given_ids.size {
-        given[at].size == dataset.size
-          and if Gaussian.fit(dataset, given[at], shape, options.min_points) fails cause {
-            is_logged(collapses, iteration, given_ids[at], cause)
-          }
+        if fit_bells(dataset, given, shape, options.min_points)[at] is :collapsed(cause) {
+          is_logged(collapses, iteration, given_ids[at], cause)
+        }
       }
     }
 
@@ -243,15 +251,11 @@ pub fn run(
 
 fn would_collapse(dataset: Dataset, shares: [List<F64>], shape: Shape, options: Options) -> Bool {
   proved require every column in shares { column.size == dataset.size }
-  claim result == any column in shares { not has_a_bell(column, dataset, shape, options) }
+  claim result != have_bells(shares, dataset, shape, options)
   claim result
     or every column in shares { makes_a_group(column, dataset.dimensions(), shape, options) }
 
-  for column in shares {
-    _ = Gaussian.fit(dataset, column, shape, options.min_points) catch _ { return true }
-  }
-
-  false
+  fit_bells(dataset, shares, shape, options.min_points).any(outcome => outcome is :collapsed(_))
 }
 
 // Stretching an axis thins the density at every point by the same factor.

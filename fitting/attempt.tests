@@ -18,6 +18,8 @@ test "the penalty counts the free parameters" {
   expect penalty(:full, 3, 2, 100) == 17.0 * 100.0.ln()
   expect penalty(:full, 2, 4, 150) == 29.0 * 150.0.ln()
   expect penalty(:diagonal, 2, 4, 150) == 17.0 * 150.0.ln()
+  expect penalty(:shared, 2, 4, 150) == 19.0 * 150.0.ln()
+  expect penalty(:shared_diagonal, 2, 4, 150) == 13.0 * 150.0.ln()
 }
 
 test "one group converges at once, and is scored in the caller's units" {

@@ -28,7 +28,7 @@ pub type Cause = too_few_points | flat(dimension: Int)
 // bell it has column i alone, so that the work grows with the dimensions and not with their square.
 pub type Gaussian {
   pub readonly center: List<F64>,
-  lower_covariance: List<List<F64>>,
+  pub readonly lower_covariance: List<List<F64>>,
   factor: List<List<F64>>,
   // For each dimension, the thinnest spread that isn't flat.
   limits: List<F64>,
@@ -36,15 +36,16 @@ pub type Gaussian {
   // No bell is flat, and its densities come from the covariance that it reports.
   claim cholesky(@lower_covariance, @limits) returns factor and identical(factor, @factor)
 
-// Returns the likeliest bell of this shape for the points, where each counts by its share.
-pub fn Gaussian.fit(dataset: Dataset, shares: [F64], shape: Shape, min_points: Size = 0) -> Gaussian
-    fails Cause {
+// A group's weight, center and spread, before it's judged for flatness. The covariance's rows are
+// laid out as a bell's are.
+pub data Moments { weight: F64, center: List<F64>, covariance: List<List<F64>> }
+
+// Measures a group in which each point counts by its share. Returns none if it has too few.
+pub fn moments_of(dataset: Dataset, shares: [F64], shape: Shape, min_points: Size) -> Moments? {
   require shares.size == dataset.size
 
   total = total_of(shares)
-  if not is_enough(total, shape.points_needed(dataset.dimensions(), min_points)) {
-    fail Cause.too_few_points
-  }
+  if not is_enough(total, shape.points_needed(dataset.dimensions(), min_points)) { return none }
 
   center = dataset.columns.map(column => math.dot(column, shares) / total)
   var covariance = scatter(dataset, shares, center, shape)
@@ -52,9 +53,34 @@ pub fn Gaussian.fit(dataset: Dataset, shares: [F64], shape: Shape, min_points: S
     for edit entry in row { entry /= total }
   }
 
+  Moments { weight: total, center, covariance }
+}
+
+// Each weight is divided first, so that the average of one group is exactly its own.
+pub fn average_covariance(dataset: Dataset, groups: [Moments], shape: Shape) -> List<List<F64>> {
+  total = math.sum_of(groups, group => group.weight)
+  List.filled_by(dataset.dimensions(), i => List.filled_by(row_size(i, shape), at => {
+    math.sum_of(groups, group => group.weight / total * group.covariance[i][at])
+  }))
+}
+
+pub fn Gaussian.new(
+  dataset: Dataset,
+  take center: List<F64>,
+  take covariance: List<List<F64>>,
+) -> Gaussian fails Cause {
   limits = dataset.axes.map(thinnest_along)
   Gaussian { center, factor: cholesky(covariance, limits), lower_covariance: covariance, limits }
 }
+
+// Returns the likeliest bell of this shape for one group by itself.
+pub fn Gaussian.fit(dataset: Dataset, shares: [F64], shape: Shape, min_points: Size = 0) -> Gaussian
+    fails Cause {
+  moments = moments_of(dataset, shares, shape, min_points) else fail Cause.too_few_points
+  Gaussian.new(dataset, moments.center, moments.covariance)
+}
+
+pub fn Gaussian.moved_to(self, center: [F64]) -> Gaussian { Gaussian { ..self, center } }
 
 fn thinnest_along(axis: Axis) -> F64 { max(thinnest, rounding * axis.origin.abs() / axis.scale) }
 
@@ -65,12 +91,15 @@ pub fn total_of(shares: [F64]) -> F64 { math.sum(shares) }
 // rounded.
 fn is_enough(total: F64, needed: Int) -> Bool { total.round() >= F64(needed) }
 
+fn row_size(i: Size, shape: Shape) -> Int {
+  if shape.is_diagonal { 1 } else { i + 1 }
+}
+
 fn first_column(i: Int, row: [F64]) -> Int { i + 1 - row.size }
 
 // Returns the shape's rows of the sum of share * offset * offset, for offsets from the center.
 simd fn scatter(dataset: Dataset, shares: [F64], center: [F64], shape: Shape) -> List<List<F64>> {
-  var sums =
-    List.filled_by(center.size, i => List.filled(if shape.is_diagonal { 1 } else { i + 1 }, 0.0))
+  var sums = List.filled_by(center.size, i => List.filled(row_size(i, shape), 0.0))
   var offsets = List.filled(center.size, [0.0; block_size]), weighted = [0.0; block_size]
   for from in 0..dataset.size by block_size {
     block_shares = shares[from..min(from + block_size, dataset.size)]

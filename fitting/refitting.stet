@@ -1,8 +1,9 @@
 // The maximization step, which refits each group to its shares, and recovers from collapses.
 
 import math
+import ./bells { fit_bells }
 import ./dataset { Dataset }
-import ./gaussian { Cause, Gaussian }
+import ./gaussian { Cause, Gaussian, Moments, average_covariance }
 import ./shape { Shape }
 import ./sharing { Component }
 
@@ -50,6 +51,8 @@ pub fn refit(
 ) -> List<Component> {
   require ids.size >= 1, shares.size == ids.size
   proved require every column in shares { column.size == dataset.size }
+  spec found = fit_bells(dataset, shares, recovery.shape, recovery.min_points)
+
   claim result.size >= 1
   claim result.size + removals(log) == ids.size + removals(old log)
 
@@ -66,19 +69,16 @@ pub fn refit(
 
   // Each group that collapses is logged with its cause, and no other is.
   claim every at in 0..ids.size {
-    if Gaussian.fit(dataset, shares[at], recovery.shape, recovery.min_points) fails cause {
-      is_logged(log, iteration, ids[at], cause)
-    }
+    if found[at] is :collapsed(cause) { is_logged(log, iteration, ids[at], cause) }
   }
 
   claim every entry in log[old log.size..] {
     any at in 0..ids.size {
-      ids[at] == entry.group
-        and Gaussian.fit(dataset, shares[at], recovery.shape, recovery.min_points) fails cause
-        and cause == entry.cause
+      ids[at] == entry.group and found[at] is :collapsed(cause) and cause == entry.cause
     }
   }
 
+  outcomes = fit_bells(dataset, shares, recovery.shape, recovery.min_points)
   var components = List<Component>(), collapsed = List<(Int, Cause)>()
   for at, id in ids {
     invariant components.size + collapsed.size == at
@@ -88,9 +88,7 @@ pub fn refit(
     }
 
     invariant every earlier in 0..at {
-      if Gaussian.fit(dataset, shares[earlier], recovery.shape, recovery.min_points) fails cause {
-        collapsed.has((ids[earlier], cause))
-      }
+      if outcomes[earlier] is :collapsed(cause) { collapsed.has((ids[earlier], cause)) }
     }
 
     invariant every pair in collapsed {
@@ -106,12 +104,10 @@ pub fn refit(
       }
     }
 
-    bell = Gaussian.fit(dataset, shares[at], recovery.shape, recovery.min_points) catch cause {
-      collapsed.push((id, cause))
-      continue
+    match outcomes[at] {
+      :sound(bell) => components.push(Component { id, weight: math.sum(shares[at]), bell })
+      :collapsed(cause) => collapsed.push((id, cause))
     }
-
-    components.push(Component { id, weight: math.sum(shares[at]), bell })
   }
 
   for done, (id, cause) in collapsed {
@@ -129,6 +125,10 @@ pub fn refit(
     restarts = log.count(entry => entry.group == id)
     action = recover(edit components, id, restarts, recovery)
     log.push(Collapse { iteration, group: id, cause, action })
+  }
+
+  if recovery.shape.is_shared and not collapsed.is_empty() {
+    share_again(dataset, edit components, recovery.shape)
   }
 
   total = math.sum_of(components, component => component.weight)
@@ -160,4 +160,21 @@ fn recover(edit components: List<Component>, id: Int, restarts: Int, recovery: R
   components[at] = Component { id: heaviest.id, weight, bell: below }
   components.push(Component { id, weight, bell: above })
   :restarted
+}
+
+// A restart leaves two halves narrower than the rest, so their covariances are averaged again.
+fn share_again(dataset: Dataset, edit components: List<Component>, shape: Shape) {
+  groups = components.map(component => Moments {
+    weight: component.weight,
+    center: component.bell.center,
+    covariance: component.bell.lower_covariance,
+  })
+
+  // If the bells are all but flat, their average may just fail the test that each of them passed.
+  first = components[0].bell
+  common = Gaussian.new(dataset, first.center, average_covariance(dataset, groups, shape)) catch _ {
+    copy first
+  }
+
+  for edit component in components { component.bell = common.moved_to(component.bell.center) }
 }

@@ -4,14 +4,14 @@ import ./helpers { component_at, unscaled }
 const points: List<List<F64>> = [[0.0], [2.0], [10.0], [10.0], [12.0], [12.0], [50.0], [50.0]]
 const owners = [0, 0, 2, 2, 2, 2, 1, 1]
 
-fn refit_groups(ids: [Int], max_restarts: Size, edit log: List<Collapse>) -> List<Component> {
+fn refit_groups(
+  ids: [Int],
+  max_restarts: Size,
+  edit log: List<Collapse>,
+  shape: Shape = :full,
+) -> List<Component> {
   shares = ids.map(id => owners.map(owner => F64(Int(owner == id))))
-  recovery = Recovery {
-    shape: :full,
-    min_points: 0,
-    max_restarts,
-    whole: component_at(20.0, 0, 1.0).bell,
-  }
+  recovery = Recovery { shape, min_points: 0, max_restarts, whole: component_at(20.0, 0, 1.0).bell }
 
   refit(unscaled(points), ids, shares, recovery, 7, edit log)
 }
@@ -65,4 +65,18 @@ test "the group that's split is the heaviest, wherever it stands" {
   expect recover(edit components, 3, 0, recovery) == :restarted
   expect components[heaviest] == Component { id: heaviest, weight: 3.0, bell: below }
   expect components[3] == Component { id: 3, weight: 3.0, bell: above }
+}
+
+test "after a restart, the halves and the other groups share one covariance again" {
+  var log = List<Collapse>()
+  components = refit_groups([0, 2, 3], 1, edit log, each(:shared, :shared_diagonal))
+  expect log == [Collapse { iteration: 7, group: 3, cause: :too_few_points, action: :restarted }]
+
+  step = (2.0 / math.pi).sqrt()
+  for at, center in [1.0, 11.0 - step, 11.0 + step] {
+    expect components[at].bell.center[0].is_near(center, 1e-14)
+    expect components[at].bell.lower_covariance == components[0].bell.lower_covariance
+  }
+
+  expect components[0].bell.covariance(0, 0).is_near(1.0 - 2.0 / 3.0 * step * step, 1e-14)
 }

@@ -90,10 +90,12 @@ pub fn can_take(dataset: Dataset, shape: Shape, min_points: Size) -> Bool {
 // This bell is where a fit restarts if all its groups collapse, so a shape can't take points that
 // have none. That includes sound groups that are so far apart that together they look like a line.
 fn fit_whole(dataset: Dataset, shape: Shape, min_points: Size) -> Gaussian fails Problem {
-  Gaussian.fit(dataset, List.filled(dataset.size, 1.0), shape, min_points) catch cause {
+  // One group has nobody to share with, so it has to span the dimensions by itself.
+  alone = if shape == :shared { Shape.full } else { shape }
+  Gaussian.fit(dataset, List.filled(dataset.size, 1.0), alone, min_points) catch cause {
     match cause {
       :too_few_points => {
-        fail Problem.too_few_points(shape.points_needed(dataset.dimensions(), min_points))
+        fail Problem.too_few_points(alone.points_needed(dataset.dimensions(), min_points))
       }
       :flat(dimension) => fail Problem.flat(dimension)
     }

@@ -1,12 +1,15 @@
 // The shapes that a mixture's groups can have.
 
-// A diagonal covariance has variances, and exactly 0 elsewhere.
-pub table Shape | is_diagonal: Bool {
-  full          | false
-  diagonal      | true
+// A diagonal covariance has variances, and exactly 0 elsewhere. A shared one serves every group,
+// and is the average of their own, by weight.
+pub table Shape   | is_diagonal: Bool | is_shared: Bool {
+  full            | false             | false
+  diagonal        | true              | false
+  shared          | false             | true
+  shared_diagonal | true              | true
 }
 
-// A group that spans d dimensions by itself takes d + 1 points, and a variance takes 2, however few
+// A group that spans d dimensions by itself takes d + 1 points, and any other takes 2, however few
 // the caller would accept.
 pub fn Shape.points_needed(self, dimensions: Size, min_points: Size) -> Int {
   max(if self == :full { dimensions + 1 } else { 2 }, min_points)
@@ -14,6 +17,6 @@ pub fn Shape.points_needed(self, dimensions: Size, min_points: Size) -> Int {
 
 // How many free numbers the covariances of a mixture hold.
 pub fn Shape.parameters(self, groups: Int, dimensions: Int) -> Int {
-  each_has = if @is_diagonal { dimensions } else { dimensions * (dimensions + 1) / 2 }
-  groups * each_has
+  entries = if @is_diagonal { dimensions } else { dimensions * (dimensions + 1) / 2 }
+  if @is_shared { entries } else { groups * entries }
 }
