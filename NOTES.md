@@ -1,7 +1,7 @@
 # Notes
 
 ## Open questions
-None.
+- **Is a duplicate a collapse?** Under a shared shape, two groups in one tight population are drawn to the same center, and no longer go flat there. Rule 4 forbids returning both. So a group that comes within a thousandth of a standard deviation of an earlier one collapses, with the new cause `duplicate`, and is restarted or removed as usual. Twenty 0s, a 9 and an 11, with exactly three shared groups, give two. The alternatives are another distance, or an exception to rule 4.
 
 ## Rules that must always hold
 1. Each point that I pass gets exactly one label: its most probable group, and the earliest of them in a tie.

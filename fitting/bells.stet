@@ -4,6 +4,9 @@ import ./dataset { Dataset }
 import ./gaussian { Cause, Gaussian, Moments, average_covariance, moments_of }
 import ./shape { Shape }
 
+// Groups that share a covariance are the same if they're fewer standard deviations apart than this.
+const least_distance = 1e-3
+
 pub type Outcome = sound(Gaussian) | collapsed(Cause)
 
 // Returns an outcome for each group. Flatness is judged on the covariance that the shape gives it.
@@ -16,14 +19,27 @@ pub fn fit_bells(
   claim result.size == shares.size
 
   groups = shares.map(column => moments_of(dataset, column, shape, min_points))
-  fitted = if shape.is_shared { sharing_one_covariance(dataset, groups, shape) } else { groups }
-  fitted.map(moments => outcome_of(dataset, moments))
+  if shape.is_shared { return fit_sharing(dataset, groups, shape) }
+  groups.map(group => outcome_of(dataset, group))
 }
 
 // A group that's none has too few points, so it's left out of the average.
-fn sharing_one_covariance(dataset: Dataset, groups: [Moments?], shape: Shape) -> List<Moments?> {
+fn fit_sharing(dataset: Dataset, groups: [Moments?], shape: Shape) -> List<Outcome> {
   covariance = average_covariance(dataset, groups.filter_map(group => group), shape)
-  groups.map(group => group.map(own => Moments { ..own, covariance }))
+  var outcomes = List<Outcome>()
+  for group in groups {
+    outcome = outcome_of(dataset, group.map(own => Moments { ..own, covariance }))
+    is_duplicate = outcomes.any(earlier => coincide(earlier, outcome))
+    outcomes.push(if is_duplicate { :collapsed(:duplicate) } else { outcome })
+  }
+
+  outcomes
+}
+
+// Two groups in a population that's tighter than their shared covariance are drawn to its center.
+// They can't go flat there, so without this test the same group would be returned twice.
+fn coincide(a: Outcome, b: Outcome) -> Bool {
+  a is :sound(first) and b is :sound(second) and first.distance_to(second.center) < least_distance
 }
 
 fn outcome_of(dataset: Dataset, group: Moments?) -> Outcome {

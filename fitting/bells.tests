@@ -27,3 +27,12 @@ test "if the average is flat, the groups in it all collapse as flat" {
   expect fit_on_line([[0.0, 0.0], [5.0], [1.0, 1.0]], :shared)
     == [:collapsed(:flat(0)), :collapsed(:too_few_points), :collapsed(:flat(0))]
 }
+
+test "a group that shares is a duplicate within a thousandth of a width of an earlier one" {
+  gap = each(0.0, 0.00199, 0.00201)
+  groups: List<List<F64>> = [[-2.0, 2.0], [8.0, 12.0], [gap - 2.0, gap + 2.0]]
+  outcomes = fit_on_line(groups, each(:shared, :shared_diagonal))
+  expect outcomes[..2].all(outcome => outcome is :sound(_))
+  expect (outcomes[2] == :collapsed(:duplicate)) == (gap < 0.002)
+  expect fit_on_line(groups, :full).all(outcome => outcome is :sound(_))
+}

@@ -21,8 +21,9 @@ const rounding = 2.0 * F64.epsilon()
 const block_size = 256
 
 // Why a group has collapsed. A flat one has no spread in that dimension, apart from what the
-// earlier dimensions explain.
-pub type Cause = too_few_points | flat(dimension: Int)
+// earlier dimensions explain. A duplicate has come to lie on an earlier group, whose covariance it
+// shares.
+pub type Cause = too_few_points | flat(dimension: Int) | duplicate
 
 // Row i of the covariance and of its Cholesky factor has only the columns up to i. In a diagonal
 // bell it has column i alone, so that the work grows with the dimensions and not with their square.
@@ -163,6 +164,19 @@ pub fn Gaussian.covariance(self, i: Int, j: Int) -> F64 {
   if min(i, j) < first { 0.0 } else { row[min(i, j) - first] }
 }
 
+// Returns how far the point is from the center, in the bell's standard deviations in that
+// direction.
+pub fn Gaussian.distance_to(self, point: [F64]) -> F64 {
+  var solved = List<F64>()
+  for i, row in @factor {
+    first = first_column(i, row)
+    explained = math.dot(solved[first..], row[..i - first])
+    solved.push((point[i] - @center[i] - explained) / row[i - first])
+  }
+
+  math.dot(solved, solved).sqrt()
+}
+
 // Cuts the bell through its center, across its widest dimension, and returns the bells of the two
 // halves. They have to be narrower than this one: halves of its own width overlap so much that one
 // can take the other's points, and when they're split in turn, the inner quarters coincide.
@@ -203,7 +217,7 @@ pub simd fn Gaussian.log_densities(self, dataset: Dataset, weight: F64, edit out
   require out.size == dataset.size
 
   var peak = weight.ln() - 0.5 * F64(@center.size) * tau.ln()
-  for i, row in @factor { peak -= row[row.size - 1].ln() }
+  for row in @factor { peak -= row[row.size - 1].ln() }
   out.fill(peak)
 
   // Solving factor * z = offset gives coordinates in which the bell is round, with a variance of 1.

@@ -130,3 +130,9 @@ test "the halves of a diagonal bell are diagonal, and only narrower across the c
   expect above.covariance(1, 1).is_near(16.0 * (1.0 - 2.0 / pi), 1e-14)
   expect above.covariance(0, 1) == 0.0 and above.covariance(2, 1) == 0.0
 }
+
+test "a distance is in standard deviations in the point's own direction" {
+  expect fit_equally(tilted).distance_to([3.0, 3.0]).is_near(2.0.sqrt(), 1e-14)
+  expect fit_equally(tilted).distance_to([3.0, -1.0]).is_near(8.0.sqrt(), 1e-14)
+  expect fit_equally(tilted, :diagonal).distance_to([3.0, -1.0]).is_near(3.2.sqrt(), 1e-14)
+}

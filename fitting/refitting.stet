@@ -17,6 +17,7 @@ pub Collapse is Shown {
     reason = match @cause {
       :too_few_points => "had too few points"
       :flat(dimension) => "went flat in dimension {dimension}"
+      :duplicate => "became a duplicate of an earlier one"
     }
 
     "iteration {@iteration}: group {@group} {reason}, and was {@action.name}"

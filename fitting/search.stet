@@ -98,6 +98,7 @@ fn fit_whole(dataset: Dataset, shape: Shape, min_points: Size) -> Gaussian fails
         fail Problem.too_few_points(alone.points_needed(dataset.dimensions(), min_points))
       }
       :flat(dimension) => fail Problem.flat(dimension)
+      :duplicate => panic("a group by itself is no duplicate")
     }
   }
 }

@@ -144,6 +144,16 @@ test "groups whose average is flat collapse together" {
   expect found.ranking == [0]
 }
 
+test "groups that share aren't returned twice on one value" {
+  points: List<List<F64>> = (List.filled(20, 0.0) + [9.0, 11.0]).map(x => [x])
+  found = fit(points, 3, 3, [each(:shared, :shared_diagonal)])
+  expect found.groups.size == 2
+  expect_group(found, 20.0 / 22.0, [0.0], [2.0 / 22.0])
+  expect_group(found, 2.0 / 22.0, [10.0], [2.0 / 22.0])
+  expect found.attempts[found.winner].collapses.last() is some(entry)
+    and "{entry}".ends_with("became a duplicate of an earlier one, and was removed")
+}
+
 test "shapes that amount to the same model tie, and the one that's listed first wins" {
   found = fit(bits, 1, 1, Shape.all.reversed())
   expect found.attempts.size == 20
