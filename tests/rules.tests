@@ -1,8 +1,8 @@
 // Tries the rules of NOTES.md on generated points, through the package's public interface.
 
-import gmm { Attempt, Group, Options, Selection }
+import gmm { Attempt, Group, Options, Selection, Shape, Skipped }
 import random
-import ./textbook { Bell, total }
+import ./textbook { Bell, form_named, total }
 
 type Dimensions = Int where 1 <= it <= 3
 type Groups = Int where 1 <= it <= 4
@@ -69,6 +69,23 @@ fn kept_of<T: Copy>(items: [T], set_aside: [Int]) -> List<T> {
   List.filled_by(items.size, at => at).filter(at => not set_aside.has(at)).map(at => items[at])
 }
 
+fn expect_shape(groups: [Group], shape: Shape) {
+  form = form_named(shape.name)
+  for group in groups {
+    expect not form.is_shared or group.covariance == groups[0].covariance
+    for i, row in group.covariance {
+      expect not form.is_diagonal or every j, entry in row { i == j or entry == 0.0 }
+    }
+  }
+}
+
+fn plain_ranking(attempts: [Attempt]) -> List<Int> {
+  converged = List.filled_by(attempts.size, at => at).filter(at => attempts[at].converged)
+  models = converged.group_by(at => (attempts[at].shape, attempts[at].groups))
+  best = models.map((_, rivals) => rivals.sorted_by(at => (F64(attempts[at].score), at))[0])
+  best.sorted_by(at => (F64(attempts[at].score), at))
+}
+
 fn expect_sound(found: Selection, points: [List<F64>], options: Options = quick) {
   expect found.memberships.size == points.size
   for member in found.memberships {
@@ -89,7 +106,10 @@ fn expect_sound(found: Selection, points: [List<F64>], options: Options = quick)
 
   expect found.groups.map(group => group.id) == replay_log(winner, options)
   expect total(found.groups.map(group => group.weight)).is_near(1.0, 1e-14)
-  needed = F64(max(points[0].size + 1, options.min_points))
+  expect_shape(found.groups, winner.shape)
+  expect found.ranking == plain_ranking(found.attempts) and found.ranking[0] == found.winner
+
+  needed = F64(max(if winner.shape == :full { points[0].size + 1 } else { 2 }, options.min_points))
   fitted = kept_of(found.memberships, found.set_aside)
   for label, group in found.groups {
     expect (group.weight * F64(fitted.size)).round() >= needed
@@ -128,23 +148,27 @@ fn expect_textbook_answers(found: Selection, points: [List<F64>]) {
 
   winner = found.attempts[found.winner]
   expect winner.log_likelihood.is_near(textbook.log_likelihood(bells, points), 1e-4)
-  expect winner.score.is_near(textbook.information_criterion(bells, points), 1e-4)
+  expect winner.score.is_near(
+    textbook.information_criterion(bells, points, form_named(winner.shape.name)),
+    1e-4,
+  )
 }
 
 test "each iteration is the textbook's" (seed: Int, dimensions: Dimensions, groups: Groups) {
   expect_textbook_iterations(clouds(seed, 60, dimensions, groups), uniform(seed, groups))
 }
 
-fn expect_textbook_iterations(points: [List<F64>], numbers: [F64]) {
+fn expect_textbook_iterations(points: [List<F64>], numbers: [F64], shape: Shape = :full) {
   // With an infinite tolerance, the fit stops at once. The textbook takes it from there.
   (dimensions, groups) = (points[0].size, numbers.size)
-  early = gmm.fit(points, groups, groups, numbers, Options { starts: 1, tolerance: F64.infinity() })
-  late = gmm.fit(points, groups, groups, numbers, Options { starts: 1, tolerance: 1e-3 })
+  options = Options { starts: 1, shapes: [shape] }
+  early = gmm.fit(points, groups, groups, numbers, Options { ..options, tolerance: F64.infinity() })
+  late = gmm.fit(points, groups, groups, numbers, Options { ..options, tolerance: 1e-3 })
   if not late.attempts[0].collapses.is_empty() { return }
 
   var bells = bells_of(early)
   for _ in early.attempts[0].iterations..late.attempts[0].iterations {
-    bells = textbook.step(bells, points)
+    bells = textbook.step(bells, points, form_named(shape.name))
   }
 
   for at, group in late.groups {
@@ -227,7 +251,10 @@ test "each attempt is the fit that its own random numbers give, and the winner's
     own = List.filled_by(count, group => numbers[3 * group + start])
     alone = gmm.fit(points, count, count, own, Options { ..options, starts: 1 })
     expect alone.attempts == [attempt]
-    expect attempt.score.is_near(textbook.information_criterion(bells_of(alone), points), 1e-4)
+    expect attempt.score.is_near(
+      textbook.information_criterion(bells_of(alone), points, form_named("full")),
+      1e-4,
+    )
     if at == found.winner {
       expect found.groups == alone.groups and found.memberships == alone.memberships
     }
@@ -280,7 +307,9 @@ fn expect_spread_ratings(counts: [Size], numbers: [F64], tolerance: gmm.Toleranc
   for rating, count in counts { points.grow_by(count, [F64(rating)]) }
 
   found = gmm.fit(points, 2, 2, numbers, Options { starts: 1, tolerance })
-  for bell in textbook.step(bells_of(found), points) { expect bell.covariance[0][0] > 1e-18 }
+  for bell in textbook.step(bells_of(found), points, form_named("full")) {
+    expect bell.covariance[0][0] > 1e-18
+  }
 }
 
 test "a small sample is sound, even if the fit stops while its groups are still moving" (
@@ -459,10 +488,23 @@ test "just the points that the rule names are set aside, and the rest are fitted
   min_points: Groups,
 ) {
   points = spoiled(seed, size, dimensions)
-  on = Options { starts: 1, tolerance: 1e-2, min_points }
+  options = Options { starts: 1, tolerance: 1e-2, min_points }
+  expect_rule_for_far_points(points, seed, options)
+  expect_rule_for_far_points(points, seed, Options { ..options, shapes: some_shapes(seed) })
+}
+
+// One to four shapes, in any order.
+fn some_shapes(seed: Int) -> List<Shape> {
+  var rng = random.stream(seed, 5), shapes: List<Shape> = copy Shape.all[..]
+  rng.shuffle(edit shapes)
+  shapes.truncate(1 + rng.below(shapes.size))
+  shapes
+}
+
+fn expect_rule_for_far_points(points: [List<F64>], seed: Int, on: Options) {
   off = Options { ..on, set_aside_far_points: false }
-  far = List.filled_by(size, at => at).filter(at => textbook.is_far(points[at], points))
-  applies = is_too_few_or_flat(far.map(at => points[at]), off)
+  far = List.filled_by(points.size, at => at).filter(at => textbook.is_far(points[at], points))
+  applies = is_too_few_or_flat(far.map(at => points[at]), Options { ..off, shapes: [:full] })
     and not is_too_few_or_flat(kept_of(points, far), off)
   expected = if applies { far } else { List<Int>() }
 
@@ -508,4 +550,133 @@ test "a point at any distance gets a sound membership in groups that are all but
 
   expect found.set_aside == [30] or is_refused(points[..30], quick)
   expect_sound(found, points)
+}
+
+test "each shape's iterations, memberships and score are the textbook's" (
+  seed: Int,
+  dimensions: Dimensions,
+  groups: Groups,
+  shape: Shape,
+) {
+  (points, numbers) = (clouds(seed, 40, dimensions, groups), uniform(seed, groups))
+  expect_textbook_iterations(points, numbers, shape)
+
+  options = Options { ..quick, starts: 1, shapes: [shape] }
+  expect_textbook_answers(gmm.fit(points, groups, groups, numbers, options), points)
+}
+
+test "every shape gives a sound answer where most groups collapse" (
+  seed: Int,
+  size: SpoiledSize,
+  dimensions: Dimensions,
+  groups: Groups,
+  shape: Shape,
+) {
+  options = Options { ..quick, starts: 1, shapes: [shape] }
+  for points in [spoiled(seed, size, dimensions), clouds(seed, size, dimensions, 2)] {
+    found = gmm.fit(points, 2 * groups, 2 * groups, uniform(seed, 8), options) catch e {
+      expect e is :flat(_) | :extreme_scale(_)
+      continue
+    }
+
+    expect_sound(found, points, options)
+  }
+}
+
+test "any floats at all are fitted soundly or refused, whatever shapes are listed" (
+  values: List<F64>,
+  dimensions: Dimensions,
+  seed: Int,
+) {
+  points =
+    List.filled_by(values.size / dimensions, at => copy values[at * dimensions..][..dimensions])
+  options = Options { ..quick, starts: 1, shapes: some_shapes(seed) }
+  found = gmm.fit(points, 1, 3, uniform(seed, 3), options) catch e {
+    expect e is :no_points | :not_finite(_) | :flat(_) | :extreme_scale(_) | :too_few_points(_)
+    return
+  }
+
+  expect_sound(found, points)
+}
+
+type AnySize = Int where 1 <= it <= 24
+
+test "a shape gives the attempts or the refusal that it gives when it's listed alone" (
+  seed: Int,
+  size: AnySize,
+  dimensions: Dimensions,
+) {
+  (points, numbers) = (spoiled(seed, size, dimensions), uniform(seed, 4))
+  options = Options { starts: 2, tolerance: 1e-2, shapes: some_shapes(seed) }
+  found = gmm.fit(points, 1, 2, numbers, options) catch _ {
+    for shape in options.shapes {
+      expect is_refused(points, Options { ..options, shapes: [shape] })
+    }
+
+    return
+  }
+
+  var attempts = List<Attempt>(), skipped = List<Skipped>()
+  for shape in options.shapes {
+    only = Options { ..options, shapes: [shape], set_aside_far_points: false }
+    alone = gmm.fit(kept_of(points, found.set_aside), 1, 2, numbers, only) catch reason {
+      skipped.push(Skipped { shape, reason })
+      continue
+    }
+
+    attempts.extend(alone.attempts)
+  }
+
+  expect found.attempts == attempts and found.skipped == skipped
+}
+
+fn expect_same_model(points: [List<F64>], numbers: [F64], first: Shape, second: Shape) {
+  options = Options { starts: 1, tolerance: 1e-2, shapes: [first, second] }
+  found = gmm.fit(points, numbers.size, numbers.size, numbers, options)
+  expect found.attempts[1] == Attempt { ..found.attempts[0], shape: second } and found.winner == 0
+}
+
+test "shapes tie exactly with one group, and in one dimension" (
+  seed: Int,
+  size: SampleSize,
+  dimensions: Dimensions,
+  groups: Groups,
+) {
+  points = clouds(seed, size, dimensions, groups)
+  expect_same_model(points, uniform(seed, 1), :full, :shared)
+  expect_same_model(points, uniform(seed, 1), :shared_diagonal, :diagonal)
+
+  line = clouds(seed, size, 1, groups)
+  expect_same_model(line, uniform(seed, groups + 1), :diagonal, :full)
+  expect_same_model(line, uniform(seed, groups + 1), :shared, :shared_diagonal)
+
+  // Only one group can have this many points, so the others are removed along the way.
+  options = Options { ..quick, starts: 1, min_points: size, shapes: [:shared, :full] }
+  found = gmm.fit(points, groups, groups, uniform(seed, groups), options)
+  expect found.attempts[0].score == found.attempts[1].score
+}
+
+type AnyExponent = Int where -200 <= it <= 200
+
+test "the units may get the input refused, but change neither the groups nor their shape" (
+  seed: Int,
+  dimensions: Dimensions,
+  exponent: AnyExponent,
+  repeats: Repeats,
+) {
+  var rng = random.stream(seed, 6), points = clouds(seed, 40, dimensions, 2)
+  reach = 10.0.powi(5 + rng.below(100))
+  for _ in 0..repeats {
+    points.push(List.filled_by(dimensions, _ => reach * rng.normal()))
+  }
+
+  var converted = copy points
+  for edit point in converted { point[0] *= 1.8 * 10.0.powi(exponent) }
+
+  options = Options { starts: 1, tolerance: 1e-2, shapes: some_shapes(seed) }
+  found = gmm.fit(points, 2, 2, uniform(seed, 2), options)
+  other = gmm.fit(converted, 2, 2, uniform(seed, 2), options) catch :extreme_scale(0) { return }
+  expect other.set_aside == found.set_aside and other.winner == found.winner
+  expect other.memberships.map(member => member.label)
+    == found.memberships.map(member => member.label)
 }

@@ -55,17 +55,42 @@ pub fn log_likelihood(bells: [Bell], points: [List<F64>]) -> F64 {
   total(points.map(point => total(bells.map(bell => weighted_density(bell, point))).ln()))
 }
 
-pub fn information_criterion(bells: [Bell], points: [List<F64>]) -> F64 {
+// What a shape's name says of its covariances.
+pub data Form { is_diagonal: Bool, is_shared: Bool }
+
+pub fn form_named(name: Str) -> Form {
+  Form { is_diagonal: name.contains("diagonal"), is_shared: name.contains("shared") }
+}
+
+pub fn information_criterion(bells: [Bell], points: [List<F64>], form: Form) -> F64 {
   var parameters = bells.size - 1
-  for bell in bells {
-    for i in 0..bell.center.size { parameters += 1 + (i + 1) }  // A mean, and a row of a triangle.
+  for group, bell in bells {
+    parameters += bell.center.size
+    if form.is_shared and group > 0 { continue }
+    for i in 0..bell.center.size {
+      parameters += if form.is_diagonal { 1 } else { i + 1 }
+    }
   }
 
   F64(parameters) * F64(points.size).ln() - 2.0 * log_likelihood(bells, points)
 }
 
 // One iteration of expectation-maximization.
-pub fn step(bells: [Bell], points: [List<F64>]) -> List<Bell> {
+pub fn step(bells: [Bell], points: [List<F64>], form: Form) -> List<Bell> {
+  own = own_bells(bells, points)
+  size = points[0].size
+  own.map(bell => {
+    covariance = List.filled_by(size, i => List.filled_by(size, j => {
+      if form.is_diagonal and i != j { return 0.0 }
+      if not form.is_shared { return bell.covariance[i][j] }
+      total(own.map(other => other.weight * other.covariance[i][j]))
+    }))
+
+    Bell { ..bell, covariance }
+  })
+}
+
+fn own_bells(bells: [Bell], points: [List<F64>]) -> List<Bell> {
   rows = points.map(point => probabilities(bells, point))
   dimensions = points[0].size
   List.filled_by(bells.size, group => {
