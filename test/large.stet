@@ -1,6 +1,6 @@
 // Sizes that are too slow for an ordinary test, where rounding has the most room to build up.
 
-import gmm { Options }
+import gmm { Options, Shape }
 import random
 
 fn check(holds: Bool, what: Str) {
@@ -23,6 +23,19 @@ fn main() {
 
   wide = List.filled_by(4_000, at => List.filled_by(50, _ => F64(at % 2) * 4.0 + rng.normal()))
   check(gmm.fit(wide, 1, 3, numbers, options).groups.size == 2, "many dimensions make two groups")
+
+  all_shapes = Options { ..options, shapes: Shape.all }
+  round = gmm.fit(coded, 1, 3, numbers, all_shapes)
+  check(round.groups.size == 2, "the shapes agree on two groups")
+  check(
+    round.attempts[round.winner].shape == :shared_diagonal,
+    "round groups get the simplest shape",
+  )
+
+  few = List.filled_by(60, at => List.filled_by(1_000, _ => F64(at % 2) * 4.0 + rng.normal()))
+  diagonal = gmm.fit(few, 1, 3, numbers, all_shapes)
+  check(diagonal.skipped.size == 2, "full and shared can't take fewer points than dimensions")
+  check(diagonal.groups.size == 2, "the diagonal shapes find two groups among them")
 
   repeated: List<List<F64>> =
     List.filled_by(1_000_000, at => [if at % 4 == 0 { rng.normal() } else { 9.1 }])
