@@ -195,6 +195,13 @@ fn positions_to_set_aside(points: [List<F64>], options: Options) -> List<Int> {
 
 // Says whether any of the shapes finds these points neither too few nor flat, whatever their scale.
 fn is_accepted(points: [List<F64>], shapes: [Shape], min_points: Size) -> Bool {
+  // Unless the scale is extreme, it's the verdict on the points as they are.
+  claim if Dataset.new(points) returns given {
+    result == any shape in shapes { search.can_take(given, shape, min_points) }
+  }
+
+  claim if Dataset.new(points) fails Problem.flat(_) { not result }
+
   standardized = Dataset.at_any_scale(points) catch _ { return false }
   shapes.any(shape => search.can_take(standardized, shape, min_points))
 }
@@ -259,7 +266,7 @@ fn fit_all(
 
   // The rule for far points asks `is_accepted` what would happen here, and it's told the truth.
   claim if succeeds or fails Problem.none_converged(_) {
-    is_accepted(points, options.shapes, options.min_points)
+    if is_accepted(points, options.shapes, options.min_points) returns accepted { accepted }
   }
 
   claim if fails Problem(reason) and is_about_spread(reason) {
@@ -305,14 +312,22 @@ fn fit_all(
   claim if succeeds {
     every label in 0..result.groups.size {
       shape = result.attempts[result.winner].shape
-      fitting.makes_a_group(shares_of(label, result.memberships), points[0].size, shape, options)
+      gaussian.makes_a_group(
+        shares_of(label, result.memberships),
+        points[0].size,
+        shape,
+        options.min_points,
+      )
     }
   }
 
   // Nor has it collapsed in any other way: the probabilities can be fitted with the shape's bells.
   claim if succeeds {
-    shares = range_list(0, result.groups.size).map(label => shares_of(label, result.memberships))
-    fitting.have_bells(shares, Dataset.new(points), result.attempts[result.winner].shape, options)
+    won = fit_shapes(Dataset.new(points), options.shapes, plan).fits[result.winner]
+    shares = sharing.explain(Dataset.new(points), won.components).shares
+    shares.size == result.groups.size
+      and are_shares(result.memberships, shares)
+      and fitting.have_bells(shares, Dataset.new(points), won.attempt.shape, options.min_points)
   }
 
   // The whole search is reported, so the claims of `fit_shapes` hold.
@@ -367,6 +382,7 @@ fn fit_all(
   )
   if fits.is_empty() { fail skipped[0].reason }
 
+  prove any shape in options.shapes { search.can_take(standardized, shape, options.min_points) }
   attempts = fits.map(each_fit => each_fit.attempt)
   ranking = rank(attempts)
   winner = ranking.first() else fail Problem.none_converged(attempts)
@@ -378,9 +394,18 @@ fn fit_all(
 
   // The memberships are the shares that the winner's last iteration found to be sound.
   prove every column in sharing.explain(standardized, components).shares {
-    fitting.makes_a_group(column, points[0].size, attempts[winner].shape, options)
+    gaussian.makes_a_group(column, points[0].size, attempts[winner].shape, options.min_points)
   } by {
-    unfold fitting.is_explained(fits[winner], standardized, options)
+    unfold fitting.is_explained(fits[winner], standardized, options.min_points)
+  }
+
+  prove fitting.have_bells(
+    sharing.explain(standardized, components).shares,
+    standardized,
+    attempts[winner].shape,
+    options.min_points,
+  ) by {
+    unfold fitting.is_explained(fits[winner], standardized, options.min_points)
   }
 
   Selection { groups, memberships, attempts, winner, ranking, set_aside: [], skipped }
@@ -412,8 +437,19 @@ fn check_random_numbers(random_numbers: [F64], needed: i128) {
 }
 
 fn check_shapes(shapes: [Shape]) {
+  claim if succeeds {
+    shapes.size >= 1 and every shape: Shape { shapes.count_of(shape) <= 1 }
+  }
+
+  claim if fails Problem(reason) {
+    (reason is :no_shapes and shapes.size == 0)
+      or (reason is :repeated_shape(shape) and shapes.count_of(shape) >= 2)
+  }
+
   if shapes.is_empty() { fail Problem.no_shapes }
   for at, shape in shapes {
+    invariant every other: Shape { shapes[..at].count_of(other) <= 1 }
+
     if shapes[..at].has(shape) { fail Problem.repeated_shape(shape) }
   }
 }

@@ -3,7 +3,7 @@
 import math
 import ./bells { fit_bells }
 import ./dataset { Dataset }
-import ./gaussian { Gaussian, total_of }
+import ./gaussian { Gaussian, makes_a_group }
 import ./refitting { Collapse, Recovery, copies_of, is_logged, refit, removals, removals_of }
 import ./seeding { starting_shares }
 import ./shape { Shape }
@@ -105,31 +105,23 @@ pub spec fn is_consistent(fit: Fit, dataset: Dataset, options: Options) -> Bool 
   is_truthful(fit.attempt, dataset.size, dataset.dimensions(), options)
     and fit.attempt.groups == fit.components.size
     and are_survivors(fit.components.map(component => component.id), fit.attempt)
-    and is_explained(fit, dataset, options)
+    and is_explained(fit, dataset, options.min_points)
 }
 
 // The likelihood is that of the mixture, and if the fit converged, no group has collapsed.
-pub spec fn is_explained(fit: Fit, dataset: Dataset, options: Options) -> Bool {
+pub spec fn is_explained(fit: Fit, dataset: Dataset, min_points: Size) -> Bool {
   opaque
 
   shape = fit.attempt.shape
   if explain(dataset, fit.components) returns explanation {
     identical(fit.attempt.log_likelihood, in_original_units(dataset, explanation.log_likelihood))
       and if fit.attempt.converged {
-        have_bells(explanation.shares, dataset, shape, options)
+        have_bells(explanation.shares, dataset, shape, min_points)
           and every column in explanation.shares {
-            makes_a_group(column, dataset.dimensions(), shape, options)
+            makes_a_group(column, dataset.dimensions(), shape, min_points)
           }
       }
   }
-}
-
-// The shares add up to at least min_points, and to the least that the shape allows.
-pub spec fn makes_a_group(shares: [F64], dimensions: Size, shape: Shape, options: Options) -> Bool {
-  opaque
-
-  least = if shape == :full { dimensions + 1 } else { 2 }
-  total_of(shares).round() >= F64(max(options.min_points, least))
 }
 
 // A refit would find no collapse in these shares.
@@ -137,11 +129,11 @@ pub spec fn have_bells(
   shares: [List<F64>],
   dataset: Dataset,
   shape: Shape,
-  options: Options,
+  min_points: Size,
 ) -> Bool {
   opaque
 
-  if fit_bells(dataset, shares, shape, options.min_points) returns outcomes {
+  if fit_bells(dataset, shares, shape, min_points) returns outcomes {
     every outcome in outcomes { outcome is :sound(_) }
   }
 }
@@ -225,8 +217,9 @@ pub fn run(
 
     // The refit only saw the earlier shares. If a group would collapse on these, the fit goes on,
     // so that the next refit recovers it.
-    converged =
-      has_settled and not has_collapsed and not would_collapse(dataset, shares, shape, options)
+    converged = has_settled
+      and not has_collapsed
+      and not would_collapse(dataset, shares, shape, options.min_points)
     if converged or iterations == options.max_iterations {
       log_likelihood = in_original_units(dataset, current)
       attempt = Attempt {
@@ -249,13 +242,13 @@ pub fn run(
   }
 }
 
-fn would_collapse(dataset: Dataset, shares: [List<F64>], shape: Shape, options: Options) -> Bool {
-  proved require every column in shares { column.size == dataset.size }
-  claim result != have_bells(shares, dataset, shape, options)
-  claim result
-    or every column in shares { makes_a_group(column, dataset.dimensions(), shape, options) }
+fn would_collapse(dataset: Dataset, shares: [List<F64>], shape: Shape, min_points: Size) -> Bool {
+  claim result != have_bells(shares, dataset, shape, min_points)
+  claim result or every column in shares {
+    makes_a_group(column, dataset.dimensions(), shape, min_points)
+  }
 
-  fit_bells(dataset, shares, shape, options.min_points).any(outcome => outcome is :collapsed(_))
+  fit_bells(dataset, shares, shape, min_points).any(outcome => outcome is :collapsed(_))
 }
 
 // Stretching an axis thins the density at every point by the same factor.

@@ -1,7 +1,7 @@
 // Fits the bells of all the groups together, and finds the groups that have collapsed.
 
 import ./dataset { Dataset }
-import ./gaussian { Cause, Gaussian, Moments, average_covariance, moments_of }
+import ./gaussian { Cause, Gaussian, Moments, average_covariance, makes_a_group, moments_of }
 import ./shape { Shape }
 
 // Groups that share a covariance are the same if they're fewer standard deviations apart than this.
@@ -17,6 +17,10 @@ pub fn fit_bells(
   min_points: Size,
 ) -> List<Outcome> {
   claim result.size == shares.size
+  claim every at, column in shares {
+    (result[at] is :collapsed(:too_few_points))
+      != makes_a_group(column, dataset.dimensions(), shape, min_points)
+  }
 
   groups = shares.map(column => moments_of(dataset, column, shape, min_points))
   if shape.is_shared { return fit_sharing(dataset, groups, shape) }
@@ -25,6 +29,11 @@ pub fn fit_bells(
 
 // A group that's none has too few points, so it's left out of the average.
 fn fit_sharing(dataset: Dataset, groups: [Moments?], shape: Shape) -> List<Outcome> {
+  claim result.size == groups.size
+  claim every at, group in groups {
+    (result[at] is :collapsed(:too_few_points)) == (group is none)
+  }
+
   covariance = average_covariance(dataset, groups.filter_map(group => group), shape)
   var outcomes = List<Outcome>()
   for group in groups {
@@ -43,6 +52,8 @@ fn coincide(a: Outcome, b: Outcome) -> Bool {
 }
 
 fn outcome_of(dataset: Dataset, group: Moments?) -> Outcome {
+  claim (result is :collapsed(:too_few_points)) == (group is none)
+
   moments = group else return :collapsed(:too_few_points)
   bell = Gaussian.new(dataset, moments.center, moments.covariance) catch cause {
     return :collapsed(cause)

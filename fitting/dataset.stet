@@ -51,6 +51,14 @@ pub fn Dataset.new(points: [List<F64>]) -> Dataset {
 
   claim if succeeds { are_well_formed(points) }
   claim if fails Problem(reason) { is_true_of(points, reason) }
+  claim if fails Problem(reason) {
+    reason is :no_points
+      | :no_dimensions
+      | :wrong_size(_)
+      | :not_finite(_)
+      | :flat(_)
+      | :extreme_scale(_)
+  }
 
   check_well_formed(points)
 

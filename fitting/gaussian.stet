@@ -41,9 +41,18 @@ pub type Gaussian {
 // laid out as a bell's are.
 pub data Moments { weight: F64, center: List<F64>, covariance: List<List<F64>> }
 
+// The shares add up to at least min_points, and to the least that the shape allows.
+pub spec fn makes_a_group(shares: [F64], dimensions: Size, shape: Shape, min_points: Size) -> Bool {
+  opaque
+
+  least = if shape == :full { dimensions + 1 } else { 2 }
+  total_of(shares).round() >= F64(max(min_points, least))
+}
+
 // Measures a group in which each point counts by its share. Returns none if it has too few.
 pub fn moments_of(dataset: Dataset, shares: [F64], shape: Shape, min_points: Size) -> Moments? {
   require shares.size == dataset.size
+  claim (result is not none) == makes_a_group(shares, dataset.dimensions(), shape, min_points)
 
   total = total_of(shares)
   if not is_enough(total, shape.points_needed(dataset.dimensions(), min_points)) { return none }
@@ -70,6 +79,8 @@ pub fn Gaussian.new(
   take center: List<F64>,
   take covariance: List<List<F64>>,
 ) -> Gaussian fails Cause {
+  claim if fails cause { cause is :flat(_) }
+
   limits = dataset.axes.map(thinnest_along)
   Gaussian { center, factor: cholesky(covariance, limits), lower_covariance: covariance, limits }
 }
@@ -86,7 +97,7 @@ pub fn Gaussian.moved_to(self, center: [F64]) -> Gaussian { Gaussian { ..self, c
 fn thinnest_along(axis: Axis) -> F64 { max(thinnest, rounding * axis.origin.abs() / axis.scale) }
 
 // The code and the claims both add up by this, so that a proof knows that they round alike.
-pub fn total_of(shares: [F64]) -> F64 { math.sum(shares) }
+fn total_of(shares: [F64]) -> F64 { math.sum(shares) }
 
 // Says whether a group's shares add up to enough points. They're fractions, so the total is
 // rounded.
@@ -119,6 +130,8 @@ simd fn scatter(dataset: Dataset, shares: [F64], center: [F64], shape: Shape) ->
 }
 
 fn cholesky(covariance: [List<F64>], limits: [F64]) -> List<List<F64>> fails Cause {
+  claim if fails cause { cause is :flat(_) }
+
   var factor = List<List<F64>>()
   for i, entries in covariance {
     first = first_column(i, entries)

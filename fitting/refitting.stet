@@ -94,14 +94,7 @@ pub fn refit(
 
     invariant every pair in collapsed {
       any earlier in 0..at {
-        ids[earlier] == pair.0
-          and Gaussian.fit(
-            dataset,
-            shares[earlier],
-            recovery.shape,
-            recovery.min_points,
-          ) fails cause
-          and cause == pair.1
+        ids[earlier] == pair.0 and outcomes[earlier] is :collapsed(cause) and cause == pair.1
       }
     }
 

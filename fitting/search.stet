@@ -8,6 +8,7 @@ import ./shape { Shape }
 
 // What each shape is tried with.
 pub data Plan { min_groups: Int, max_groups: Int, random_numbers: List<F64>, options: Options }
+  where 1 <= min_groups <= max_groups
 
 // A shape that can't take the points, and the refusal that it would give if it were listed alone.
 pub data Skipped { shape: Shape, reason: Problem }
@@ -20,6 +21,15 @@ pub fn Plan.new(min_groups: Int, max_groups: Int, random_numbers: [F64], options
 }
 
 pub fn fit_shapes(dataset: Dataset, shapes: [Shape], plan: Plan) -> Search {
+  claim every fit in result.fits { is_consistent(fit, dataset, plan.options) }
+
+  // A shape is skipped just if it can't take the points, and comes with its own reason.
+  claim result.fits.is_empty()
+    == every shape in shapes { not can_take(dataset, shape, plan.options.min_points) }
+  claim result.skipped.map(entry => entry.shape)
+    == shapes.filter(shape => not can_take(dataset, shape, plan.options.min_points))
+  claim every entry in result.skipped { entry.reason is :too_few_points(_) | :flat(_) }
+
   var fits = List<Fit>(), skipped = List<Skipped>()
   for shape in shapes {
     own = fit_shape(dataset, shape, plan) catch reason {
@@ -36,9 +46,18 @@ pub fn fit_shapes(dataset: Dataset, shapes: [Shape], plan: Plan) -> Search {
 fn fit_shape(dataset: Dataset, shape: Shape, plan: Plan) -> List<Fit> fails Problem {
   spec starts = plan.options.starts
 
+  claim succeeds == can_take(dataset, shape, plan.options.min_points)
+  claim if fails reason { reason is :too_few_points(_) | :flat(_) }
+  claim if succeeds {
+    every fit in result {
+      fit.attempt.shape == shape and is_consistent(fit, dataset, plan.options)
+    }
+  }
+
   // Every start of every count is reported as its run ended, with its whole log.
   claim if succeeds {
-    result.size == (plan.max_groups - plan.min_groups + 1) * starts and are_results_of_runs(result)
+    result.size == (plan.max_groups - plan.min_groups + 1) * starts >= 1
+      and are_results_of_runs(result)
   }
 
   // Every run is given these points, this shape and the caller's options.
@@ -60,7 +79,10 @@ fn fit_shape(dataset: Dataset, shape: Shape, plan: Plan) -> List<Fit> fails Prob
   var fits = List<Fit>()
   for groups in plan.min_groups..plan.max_groups + 1 {
     invariant fits.size == (groups - plan.min_groups) * starts
-    invariant every done in fits { is_consistent(done, dataset, options) }
+    invariant every done in fits {
+      done.attempt.shape == shape and is_consistent(done, dataset, options)
+    }
+
     invariant are_results_of_runs(fits)
 
     for start in 0..options.starts {
