@@ -3,8 +3,8 @@
 import math
 import ./bells { fit_bells }
 import ./dataset { Dataset }
-import ./gaussian { Gaussian, makes_a_group }
-import ./refitting { Collapse, Recovery, copies_of, is_logged, refit, removals, removals_of }
+import ./gaussian { Gaussian, is_diagonal, makes_a_group }
+import ./refitting { Collapse, Recovery, has_shape, is_logged, refit, removals, removals_of }
 import ./seeding { starting_shares }
 import ./shape { Shape }
 import ./sharing { Component, explain, share }
@@ -104,6 +104,7 @@ pub spec fn are_survivors(ids: [Int], attempt: Attempt) -> Bool {
 pub spec fn is_consistent(fit: Fit, dataset: Dataset, options: Options) -> Bool {
   is_truthful(fit.attempt, dataset.size, dataset.dimensions(), options)
     and fit.attempt.groups == fit.components.size
+    and has_shape(fit.components, fit.attempt.shape)
     and are_survivors(fit.components.map(component => component.id), fit.attempt)
     and is_explained(fit, dataset, options.min_points)
 }
@@ -147,8 +148,12 @@ pub fn run(
   options: Options,
 ) -> Fit {
   require random_numbers.size >= 1
+  proved require if shape.is_diagonal { is_diagonal(whole.lower_covariance) }
   claim result.attempt.shape == shape and result.attempt.starting_groups == random_numbers.size
   claim is_consistent(result, dataset, options)
+
+  // The mixture has its shape in every iteration, even just after a restart.
+  claim before share(_, mixture, _) { has_shape(mixture, shape) }
 
   // A fit has only converged if its last two iterations had nearly the same likelihood.
   claim share.calls.size == result.attempt.iterations

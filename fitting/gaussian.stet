@@ -37,6 +37,11 @@ pub type Gaussian {
   // No bell is flat, and its densities come from the covariance that it reports.
   claim cholesky(@lower_covariance, @limits) returns factor and identical(factor, @factor)
 
+// It holds the variances and nothing else.
+pub spec fn is_diagonal(covariance: [List<F64>]) -> Bool {
+  every row in covariance { row.size == 1 }
+}
+
 // A group's weight, center and spread, before it's judged for flatness. The covariance's rows are
 // laid out as a bell's are.
 pub data Moments { weight: F64, center: List<F64>, covariance: List<List<F64>> }
@@ -53,6 +58,7 @@ pub spec fn makes_a_group(shares: [F64], dimensions: Size, shape: Shape, min_poi
 pub fn moments_of(dataset: Dataset, shares: [F64], shape: Shape, min_points: Size) -> Moments? {
   require shares.size == dataset.size
   claim (result is not none) == makes_a_group(shares, dataset.dimensions(), shape, min_points)
+  claim if shape.is_diagonal and result is some(moments) { is_diagonal(moments.covariance) }
 
   total = total_of(shares)
   if not is_enough(total, shape.points_needed(dataset.dimensions(), min_points)) { return none }
@@ -68,6 +74,8 @@ pub fn moments_of(dataset: Dataset, shares: [F64], shape: Shape, min_points: Siz
 
 // Each weight is divided first, so that the average of one group is exactly its own.
 pub fn average_covariance(dataset: Dataset, groups: [Moments], shape: Shape) -> List<List<F64>> {
+  claim if shape.is_diagonal { is_diagonal(result) }
+
   total = math.sum_of(groups, group => group.weight)
   List.filled_by(dataset.dimensions(), i => List.filled_by(row_size(i, shape), at => {
     math.sum_of(groups, group => group.weight / total * group.covariance[i][at])
@@ -80,6 +88,7 @@ pub fn Gaussian.new(
   take covariance: List<List<F64>>,
 ) -> Gaussian fails Cause {
   claim if fails cause { cause is :flat(_) }
+  claim if succeeds { identical(result.lower_covariance, old covariance) }
 
   limits = dataset.axes.map(thinnest_along)
   Gaussian { center, factor: cholesky(covariance, limits), lower_covariance: covariance, limits }
@@ -88,6 +97,8 @@ pub fn Gaussian.new(
 // Returns the likeliest bell of this shape for one group by itself.
 pub fn Gaussian.fit(dataset: Dataset, shares: [F64], shape: Shape, min_points: Size = 0) -> Gaussian
     fails Cause {
+  claim if succeeds and shape.is_diagonal { is_diagonal(result.lower_covariance) }
+
   moments = moments_of(dataset, shares, shape, min_points) else fail Cause.too_few_points
   Gaussian.new(dataset, moments.center, moments.covariance)
 }
@@ -111,6 +122,8 @@ fn first_column(i: Int, row: [F64]) -> Int { i + 1 - row.size }
 
 // Returns the shape's rows of the sum of share * offset * offset, for offsets from the center.
 simd fn scatter(dataset: Dataset, shares: [F64], center: [F64], shape: Shape) -> List<List<F64>> {
+  claim if shape.is_diagonal { is_diagonal(result) }
+
   var sums = List.filled_by(center.size, i => List.filled(row_size(i, shape), 0.0))
   var offsets = List.filled(center.size, [0.0; block_size]), weighted = [0.0; block_size]
   for from in 0..dataset.size by block_size {
@@ -172,6 +185,8 @@ fn least_variance(covariance: [List<F64>], limits: [F64], factor: [List<F64>], r
 }
 
 pub fn Gaussian.covariance(self, i: Int, j: Int) -> F64 {
+  claim if is_diagonal(@lower_covariance) and i != j { result == 0.0 }
+
   row = @lower_covariance[max(i, j)]
   first = first_column(max(i, j), row)
   if min(i, j) < first { 0.0 } else { row[min(i, j) - first] }
@@ -194,6 +209,10 @@ pub fn Gaussian.distance_to(self, point: [F64]) -> F64 {
 // halves. They have to be narrower than this one: halves of its own width overlap so much that one
 // can take the other's points, and when they're split in turn, the inner quarters coincide.
 pub fn Gaussian.split(self) -> (Gaussian, Gaussian) {
+  claim if is_diagonal(@lower_covariance) {
+    is_diagonal(result.0.lower_covariance) and is_diagonal(result.1.lower_covariance)
+  }
+
   // A bell over all the points is equally wide in every dimension.
   variances = List.filled_by(@center.size, i => @covariance(i, i))
   widest = first_tied_with(variances.max() else panic("there are no dimensions"), variances)

@@ -3,7 +3,7 @@
 import math
 import ./bells { fit_bells }
 import ./dataset { Dataset }
-import ./gaussian { Cause, Gaussian, Moments, average_covariance }
+import ./gaussian { Cause, Gaussian, Moments, average_covariance, is_diagonal }
 import ./shape { Shape }
 import ./sharing { Component }
 
@@ -41,6 +41,25 @@ pub spec fn is_logged(log: [Collapse], iteration: Int, id: Int, cause: Cause) ->
   log.any(entry => entry.iteration == iteration and entry.group == id and entry.cause == cause)
 }
 
+pub spec fn has_shape(components: [Component], shape: Shape) -> Bool {
+  match shape {
+    :full => true
+    :diagonal => are_diagonal(components)
+    :shared => share_a_covariance(components)
+    :shared_diagonal => are_diagonal(components) and share_a_covariance(components)
+  }
+}
+
+spec fn are_diagonal(components: [Component]) -> Bool {
+  every component in components { is_diagonal(component.bell.lower_covariance) }
+}
+
+spec fn share_a_covariance(components: [Component]) -> Bool {
+  every a in components {
+    every b in components { identical(a.bell.lower_covariance, b.bell.lower_covariance) }
+  }
+}
+
 // Returns the groups that have these ids and shares, in order of id, without those that it removes.
 pub fn refit(
   dataset: Dataset,
@@ -52,8 +71,10 @@ pub fn refit(
 ) -> List<Component> {
   require ids.size >= 1, shares.size == ids.size
   proved require every column in shares { column.size == dataset.size }
+  proved require if recovery.shape.is_diagonal { is_diagonal(recovery.whole.lower_covariance) }
   spec found = fit_bells(dataset, shares, recovery.shape, recovery.min_points)
 
+  claim has_shape(result, recovery.shape)
   claim result.size >= 1
   claim result.size + removals(log) == ids.size + removals(old log)
 
@@ -83,6 +104,10 @@ pub fn refit(
   var components = List<Component>(), collapsed = List<(Int, Cause)>()
   for at, id in ids {
     invariant components.size + collapsed.size == at
+    invariant every component in components {
+      any outcome in outcomes { outcome is :sound(bell) and identical(bell, component.bell) }
+    }
+
     invariant every other: Int {
       copies_of(other, components) + collapsed.count(pair => pair.0 == other)
         == ids[..at].count_of(other)
@@ -116,6 +141,9 @@ pub fn refit(
 
     invariant every pair in collapsed[..done] { is_logged(log, iteration, pair.0, pair.1) }
 
+    invariant if recovery.shape.is_diagonal { are_diagonal(components) }
+    invariant if recovery.shape.is_shared and done == 0 { share_a_covariance(components) }
+
     restarts = log.count(entry => entry.group == id)
     action = recover(edit components, id, restarts, recovery)
     log.push(Collapse { iteration, group: id, cause, action })
@@ -125,8 +153,10 @@ pub fn refit(
     share_again(dataset, edit components, recovery.shape)
   }
 
+  prove has_shape(components, recovery.shape)
   total = math.sum_of(components, component => component.weight)
   for edit component in components { component.weight /= total }
+  prove has_shape(components, recovery.shape)
   components.sort_by(component => component.id)
   components
 }
@@ -136,6 +166,10 @@ pub fn refit(
 fn recover(edit components: List<Component>, id: Int, restarts: Int, recovery: Recovery) -> Action {
   claim components.size == old components.size + Int(result == :restarted)
   claim components.size >= 1
+  claim if are_diagonal(old components) and is_diagonal(recovery.whole.lower_covariance) {
+    are_diagonal(components)
+  }
+
   claim every other: Int {
     copies_of(other, components)
       == copies_of(other, old components) + Int(other == id and result == :restarted)
@@ -158,6 +192,10 @@ fn recover(edit components: List<Component>, id: Int, restarts: Int, recovery: R
 
 // A restart leaves two halves narrower than the rest, so their covariances are averaged again.
 fn share_again(dataset: Dataset, edit components: List<Component>, shape: Shape) {
+  claim share_a_covariance(components)
+  claim if shape.is_diagonal and are_diagonal(old components) { are_diagonal(components) }
+  claim every id: Int { copies_of(id, components) == copies_of(id, old components) }
+
   groups = components.map(component => Moments {
     weight: component.weight,
     center: component.bell.center,

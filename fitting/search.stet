@@ -2,7 +2,7 @@
 
 import ./attempt { Fit, Options, is_consistent, run }
 import ./dataset { Dataset }
-import ./gaussian { Gaussian }
+import ./gaussian { Gaussian, is_diagonal }
 import ./problem { Problem }
 import ./shape { Shape }
 
@@ -112,6 +112,8 @@ pub fn can_take(dataset: Dataset, shape: Shape, min_points: Size) -> Bool {
 // This bell is where a fit restarts if all its groups collapse, so a shape can't take points that
 // have none. That includes sound groups that are so far apart that together they look like a line.
 fn fit_whole(dataset: Dataset, shape: Shape, min_points: Size) -> Gaussian fails Problem {
+  claim if succeeds and shape.is_diagonal { is_diagonal(result.lower_covariance) }
+
   // One group has nobody to share with, so it has to span the dimensions by itself.
   alone = if shape == :shared { Shape.full } else { shape }
   Gaussian.fit(dataset, List.filled(dataset.size, 1.0), alone, min_points) catch cause {
