@@ -12,7 +12,7 @@ import ./fitting/mixture { Mixture }
 import ./fitting/problem
 import ./fitting/ranking { is_ranking, rank }
 import ./fitting/refitting
-import ./fitting/search { Plan, Search, fit_shapes }
+import ./fitting/search { Plan, Search, attempts_of, fit_shapes, ignores_other_shapes, in_shape }
 import ./fitting/shape as shaping
 import ./fitting/sharing { Component }
 
@@ -136,11 +136,59 @@ pub proof fn is_as_if_kept_alone(
   }
 }
 
+// A shape's attempts are just what it gives when it's listed alone, on the points that were kept.
+pub proof fn is_as_if_listed_alone(
+  points: [List<F64>],
+  min_groups: Int,
+  max_groups: Int,
+  random_numbers: [F64],
+  options: Options,
+  shape: Shape,
+) {
+  require options.shapes.has(shape)
+
+  spec only = Options { ..options, shapes: [shape], set_aside_far_points: false }
+
+  claim if fit(points, min_groups, max_groups, random_numbers, options) returns found {
+    kept = unlisted(points, found.set_aside)
+    if fit(kept, min_groups, max_groups, random_numbers, only) returns alone {
+      identical(in_shape(shape, found.attempts), alone.attempts)
+    }
+  }
+
+  claim if fit(points, min_groups, max_groups, random_numbers, options) returns found {
+    kept = unlisted(points, found.set_aside)
+    if fit(kept, min_groups, max_groups, random_numbers, only) fails Problem.none_converged(tried) {
+      identical(in_shape(shape, found.attempts), tried)
+    }
+  }
+
+  if fit(points, min_groups, max_groups, random_numbers, options) returns found {
+    kept = unlisted(points, found.set_aside)
+    plan = Plan.new(min_groups, max_groups, random_numbers, only)
+    if fit(kept, min_groups, max_groups, random_numbers, only) returns alone {
+      ignores_other_shapes(
+        found.attempts,
+        alone.attempts,
+        Dataset.new(kept),
+        options.shapes,
+        shape,
+        plan,
+      )
+    }
+
+    if fit(kept, min_groups, max_groups, random_numbers, only) fails Problem.none_converged(tried) {
+      ignores_other_shapes(found.attempts, tried, Dataset.new(kept), options.shapes, shape, plan)
+    }
+  }
+}
+
 spec fn is_same_fit(found: Selection, alone: Selection) -> Bool {
   identical(found.groups, alone.groups)
     and identical(found.attempts, alone.attempts)
     and found.winner == alone.winner
     and found.ranking == alone.ranking
+    and identical(found.skipped, alone.skipped)
     and identical(unlisted(found.memberships, found.set_aside), alone.memberships)
 }
 
@@ -333,13 +381,16 @@ fn fit_all(
   // The whole search is reported, so the claims of `fit_shapes` hold.
   claim if succeeds {
     searched = fit_shapes(Dataset.new(points), options.shapes, plan)
-    identical(result.attempts, searched.fits.map(each_fit => each_fit.attempt))
+    identical(result.attempts, attempts_of(searched.fits))
       and identical(result.skipped, searched.skipped)
+      and search.are_own_attempts(result.attempts, Dataset.new(points), options.shapes, plan)
   }
 
   claim if fails Problem.none_converged(tried) {
     searched = fit_shapes(Dataset.new(points), options.shapes, plan)
-    tried.size >= 1 and identical(tried, searched.fits.map(each_fit => each_fit.attempt))
+    tried.size >= 1
+      and identical(tried, attempts_of(searched.fits))
+      and search.are_own_attempts(tried, Dataset.new(points), options.shapes, plan)
   }
 
   // Each attempt has its real score, verdict and count of groups.
@@ -356,7 +407,7 @@ fn fit_all(
       and random_numbers.size >= max_groups * options.starts
       and every number in random_numbers { 0.0 <= number < 1.0 }
       and options.shapes.size >= 1
-      and every shape: Shape { options.shapes.count_of(shape) <= 1 }
+      and every at, shape in options.shapes { not options.shapes[..at].has(shape) }
   }
 
   claim if fails Problem(reason) {
@@ -438,7 +489,7 @@ fn check_random_numbers(random_numbers: [F64], needed: i128) {
 
 fn check_shapes(shapes: [Shape]) {
   claim if succeeds {
-    shapes.size >= 1 and every shape: Shape { shapes.count_of(shape) <= 1 }
+    shapes.size >= 1 and every at, shape in shapes { not shapes[..at].has(shape) }
   }
 
   claim if fails Problem(reason) {
@@ -448,8 +499,6 @@ fn check_shapes(shapes: [Shape]) {
 
   if shapes.is_empty() { fail Problem.no_shapes }
   for at, shape in shapes {
-    invariant every other: Shape { shapes[..at].count_of(other) <= 1 }
-
     if shapes[..at].has(shape) { fail Problem.repeated_shape(shape) }
   }
 }

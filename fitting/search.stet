@@ -1,6 +1,6 @@
 // Runs every start of every count, for each shape that can take the points.
 
-import ./attempt { Fit, Options, is_consistent, run }
+import ./attempt { Attempt, Fit, Options, is_consistent, run }
 import ./dataset { Dataset }
 import ./gaussian { Gaussian, is_diagonal }
 import ./problem { Problem }
@@ -20,7 +20,64 @@ pub fn Plan.new(min_groups: Int, max_groups: Int, random_numbers: [F64], options
   Plan { min_groups, max_groups, random_numbers, options: Options { ..options, shapes: [] } }
 }
 
+pub spec fn attempts_of(fits: [Fit]) -> [Attempt] { fits.map(fit => fit.attempt) }
+
+pub spec fn in_shape(shape: Shape, attempts: [Attempt]) -> [Attempt] {
+  attempts.filter(attempt => attempt.shape == shape)
+}
+
+// Each listed shape that can take the points has just what `fit_shape` gives, and no other has any.
+pub spec fn are_own_attempts(
+  attempts: [Attempt],
+  dataset: Dataset,
+  shapes: [Shape],
+  plan: Plan,
+) -> Bool {
+  opaque
+
+  min_points = plan.options.min_points
+  every attempt in attempts {
+    shapes.has(attempt.shape) and can_take(dataset, attempt.shape, min_points)
+  }
+    and every shape in shapes {
+      if can_take(dataset, shape, min_points) {
+        fit_shape(dataset, shape, plan) returns own
+          and identical(in_shape(shape, attempts), attempts_of(own))
+      }
+    }
+}
+
+pub proof fn ignores_other_shapes(
+  together: [Attempt],
+  alone: [Attempt],
+  dataset: Dataset,
+  shapes: [Shape],
+  shape: Shape,
+  plan: Plan,
+) {
+  require shapes.has(shape), are_own_attempts(together, dataset, shapes, plan)
+  require alone.size >= 1, are_own_attempts(alone, dataset, [shape], plan)
+  claim identical(in_shape(shape, together), alone)
+
+  prove every attempt in alone { attempt.shape == shape }
+  prove alone[0].shape == shape and can_take(dataset, shape, plan.options.min_points)
+
+  filter_all(alone, attempt => attempt.shape == shape)
+}
+
+spec fn place_of(fit: Fit, shapes: [Shape]) -> Int {
+  shapes.find(fit.attempt.shape) else shapes.size
+}
+
 pub fn fit_shapes(dataset: Dataset, shapes: [Shape], plan: Plan) -> Search {
+  proved require every at, shape in shapes { not shapes[..at].has(shape) }
+
+  // Each shape has its own attempts, and they go by shape as listed.
+  claim are_own_attempts(attempts_of(result.fits), dataset, shapes, plan)
+  claim every at in 1..result.fits.size {
+    place_of(result.fits[at - 1], shapes) <= place_of(result.fits[at], shapes)
+  }
+
   claim every fit in result.fits { is_consistent(fit, dataset, plan.options) }
 
   // A shape is skipped just if it can't take the points, and comes with its own reason.
@@ -28,15 +85,31 @@ pub fn fit_shapes(dataset: Dataset, shapes: [Shape], plan: Plan) -> Search {
     == every shape in shapes { not can_take(dataset, shape, plan.options.min_points) }
   claim result.skipped.map(entry => entry.shape)
     == shapes.filter(shape => not can_take(dataset, shape, plan.options.min_points))
-  claim every entry in result.skipped { entry.reason is :too_few_points(_) | :flat(_) }
+  claim every entry in result.skipped {
+    entry.reason is :too_few_points(_) | :flat(_)
+      and fit_shape(dataset, entry.shape, plan) fails reason
+      and identical(reason, entry.reason)
+  }
 
   var fits = List<Fit>(), skipped = List<Skipped>()
-  for shape in shapes {
+  for done, shape in shapes {
+    invariant every fit in fits {
+      shapes[..done].has(fit.attempt.shape) and place_of(fit, shapes) < done
+    }
+
+    invariant every earlier in shapes[..done] {
+      if can_take(dataset, earlier, plan.options.min_points) {
+        fit_shape(dataset, earlier, plan) returns its
+          and identical(in_shape(earlier, attempts_of(fits)), attempts_of(its))
+      }
+    }
+
     own = fit_shape(dataset, shape, plan) catch reason {
       skipped.push(Skipped { shape, reason })
       continue
     }
 
+    proof joins_by_shape(fits, own, shape)
     fits.append(own)
   }
 
@@ -97,6 +170,27 @@ fn fit_shape(dataset: Dataset, shape: Shape, plan: Plan) -> List<Fit> fails Prob
   }
 
   fits
+}
+
+// Adding the fits of a new shape leaves those of every other shape alone.
+proof fn joins_by_shape(fits: [Fit], own: [Fit], shape: Shape) {
+  require every fit in fits { fit.attempt.shape != shape }
+  require every fit in own { fit.attempt.shape == shape }
+  claim every other: Shape {
+    identical(
+      in_shape(other, attempts_of(fits + own)),
+      if other == shape { attempts_of(own) } else { in_shape(other, attempts_of(fits)) },
+    )
+  } by {
+    prove identical(attempts_of(fits + own), attempts_of(fits) + attempts_of(own))
+    filter_join(attempts_of(fits), attempts_of(own), attempt => attempt.shape == other)
+    if other == shape {
+      filter_none(attempts_of(fits), attempt => attempt.shape == other)
+      filter_all(attempts_of(own), attempt => attempt.shape == other)
+    } else {
+      filter_none(attempts_of(own), attempt => attempt.shape == other)
+    }
+  }
 }
 
 spec fn are_results_of_runs(fits: [Fit]) -> Bool {
