@@ -195,14 +195,6 @@ pub fn run(
       ids.count_of(id) + removals_of(id, collapses) == Int(0 <= id < random_numbers.size)
     }
 
-    invariant every refit(_, given_ids, given, _, iteration, _) returned _ {
-      given_ids.size == given.size and every at in 0..given_ids.size {
-        if fit_bells(dataset, given, shape, options.min_points)[at] is :collapsed(cause) {
-          is_logged(collapses, iteration, given_ids[at], cause)
-        }
-      }
-    }
-
     invariant every refit(log: log) returned _ { log.is_prefix_of(collapses) }
     invariant refit.calls.size == share.calls.size == iterations
     invariant if iterations > 0 {

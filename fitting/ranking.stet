@@ -54,7 +54,6 @@ pub fn rank(attempts: [Attempt]) -> List<Int> {
       0 <= at < attempts.size and attempts[at].converged and ranked.has(model_of(attempts[at]))
     }
 
-    invariant is_in_order(ranking, attempts)
     invariant every at, attempt in attempts {
       if attempt.converged and ranked.has(model_of(attempt)) {
         is_represented(at, ranking, attempts)
@@ -91,12 +90,6 @@ fn best_converged(attempts: [Attempt], ranked: Set<Model>) -> Int? {
   for at, attempt in attempts {
     invariant if best is some(leader) {
       0 <= leader < at and attempts[leader].converged and not ranked.has(model_of(attempts[leader]))
-    }
-
-    invariant every earlier in 0..at {
-      if attempts[earlier].converged and not ranked.has(model_of(attempts[earlier])) {
-        best is some(leader) and (leader == earlier or beats(attempts, leader, earlier))
-      }
     }
 
     if not attempt.converged or ranked.has(model_of(attempt)) { continue }

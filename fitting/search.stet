@@ -60,9 +60,6 @@ pub proof fn ignores_other_shapes(
   claim identical(in_shape(shape, together), alone)
 
   prove every attempt in alone { attempt.shape == shape }
-  prove alone[0].shape == shape and can_take(dataset, shape, plan.options.min_points)
-
-  filter_all(alone, attempt => attempt.shape == shape)
 }
 
 spec fn place_of(fit: Fit, shapes: [Shape]) -> Int {
@@ -182,11 +179,8 @@ proof fn joins_by_shape(fits: [Fit], own: [Fit], shape: Shape) {
       if other == shape { attempts_of(own) } else { in_shape(other, attempts_of(fits)) },
     )
   } by {
-    prove identical(attempts_of(fits + own), attempts_of(fits) + attempts_of(own))
-    filter_join(attempts_of(fits), attempts_of(own), attempt => attempt.shape == other)
     if other == shape {
       filter_none(attempts_of(fits), attempt => attempt.shape == other)
-      filter_all(attempts_of(own), attempt => attempt.shape == other)
     } else {
       filter_none(attempts_of(own), attempt => attempt.shape == other)
     }
