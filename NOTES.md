@@ -2,6 +2,7 @@
 
 ## Open questions
 - **Is a duplicate a collapse?** Under a shared shape, two groups in one tight population are drawn to the same center, and no longer go flat there. Rule 4 forbids returning both. So a group that comes within a thousandth of a standard deviation of an earlier one collapses, with the new cause `duplicate`, and is restarted or removed as usual. Twenty 0s, a 9 and an 11, with exactly three shared groups, give two. The alternatives are another distance, or an exception to rule 4.
+- **Should a restart cut the earliest of two equally heavy groups?** Today rounding chooses, so the units can. That changed the labels in about 1 of 5,000 trials with up to 25 points and 6 groups, and in none once the earliest was taken. It's left as it was, since the default list has to keep its answers.
 
 ## Rules that must always hold
 1. Each point that I pass gets exactly one label: its most probable group, and the earliest of them in a tie.
@@ -9,7 +10,7 @@
 3. The winner converged, and no fit of any shape that converged has a better score.
 4. A group that collapses is restarted or removed, and the log says so. No group goes missing silently, and I'm never given a collapsed one, or the same one twice.
 5. A fit's score is its real likelihood on the points that were kept, with its shape's penalty for the groups that it really has.
-6. The same points and random numbers give the same answer. My units may get the input refused, but never change the groups or their shape, unless rounding decides a tie between scores, or one in the points themselves, as on a grid.
+6. The same points and random numbers give the same answer. My units may get the input refused, but never change the groups or their shape, unless rounding decides a tie: between scores, between the weights of groups at a restart, or in the points themselves, as on a grid.
 7. Input that can't be fitted is refused with the reason. I never get a NaN or a crash.
 8. The groups, the attempts, the winner and the kept points' memberships are exactly what I'd get by passing only the points that were kept, with `set_aside_far_points` off.
 9. No point is left out of the fit unless it's listed in `set_aside`.
@@ -20,7 +21,7 @@
 - Points, dimensions, groups and attempts are numbered from 0, and iterations from 1.
 - The winner may have fewer groups than the range asks for. A fit that lost some competes with those that it has left, and can beat one that kept them all.
 - Full and shared can't take points that are flat as a whole, even if they're sound groups on a slanted line, a few million of their widths apart.
-- By default a full group needs only enough points to span the dimensions. So one population of 30 points in 2 dimensions gets an extra group about 1 time in 6.
+- By default a full group needs only enough points to span the dimensions. So one population of 30 points in 2 dimensions gets an extra group about 1 time in 6, or 1 in 4 with all four shapes listed.
 - If scores tie, the earlier attempt wins: the shape that's listed first, then the lower starting count, and then the earlier start.
 - A group's number of points is the sum of its shares, rounded to the nearest whole number. For a group that's returned, those are its probabilities in `memberships`, for the points that were kept.
 - A group is flat if, in some direction, it's thinner than about a billionth of the standard deviation of all the points that were kept, or about a millionth of its own, or about 4e-16 of the points' mean, which their own rounding could explain. The points as a whole are held to the same rule.

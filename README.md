@@ -1,6 +1,6 @@
 # gmm
 
-A Stet package that explains points as overlapping bell-shaped groups: a Gaussian mixture with full covariances, fitted by expectation-maximization. It tries a range of group counts, recovers when a group collapses, and returns the fit with the best Bayesian information criterion (BIC).
+A Stet package that explains points as overlapping bell-shaped groups: a Gaussian mixture, fitted by expectation-maximization. It tries a range of group counts in each shape that you list, recovers when a group collapses, and returns the fit with the best Bayesian information criterion (BIC).
 
 Add it with `stet add DIR local/gmm`, where DIR is this folder.
 
@@ -33,57 +33,83 @@ demo/main.stet is a longer example, which also prints the scores and the log of 
 | `starts` | 5 | How many starting guesses are tried for each count, which is at least 1. |
 | `tolerance` | 1e-6 | A fit has converged once an iteration with no collapse changes the mean log-likelihood by no more than this, and leaves no group about to collapse. |
 | `max_iterations` | 1000 | A fit that hasn't converged by then is reported, but can't win. |
-| `min_points` | 0 | A group with fewer points has collapsed. It always needs one more than there are dimensions. Raise it for a sample of a few dozen points, where some that line up by chance can win a group of their own. |
+| `min_points` | 0 | A group with fewer points has collapsed. It always needs the least that its shape allows, as below. Raise it for a sample of a few dozen points, where some that line up by chance can win a group of their own. |
 | `max_restarts` | 2 | How often each group is restarted in one fit. If it collapses again, it's removed. |
 | `set_aside_far_points` | true | Whether wild points are left out of the fit, by the rule below. |
+| `shapes` | `[:full]` | The shapes of group that compete. An empty list or a repeat is refused. |
 
 ## What you get
 | Field | What it holds |
 |-|-|
 | `groups` | The winning mixture: each group's `weight`, `center` and `covariance` in your units, and the `id` that the log calls it by. |
 | `memberships` | For each point, its `probabilities` for the groups and its `label`, which is a position in `groups`. |
-| `attempts` | Every fit that was tried: its `score` (lower is better), `log_likelihood`, whether it `converged`, its `iterations`, its `starting_groups` and final `groups`, and its log of `collapses`. |
+| `attempts` | Every fit that was tried, by shape as listed, then count, then start: its `shape`, `score` (lower is better), `log_likelihood`, whether it `converged`, its `iterations`, its `starting_groups` and final `groups`, and its log of `collapses`. |
 | `winner` | The winning fit's position in `attempts`. |
+| `ranking` | For each shape and final number of groups, the position of the best attempt that converged, if any did. It runs from the best score to the worst, and ties go to the earlier attempt. |
 | `set_aside` | The positions of the points that were left out of the fit, in rising order. |
+| `skipped` | Each listed `shape` that can't take the points, with its `reason`. |
 
-A group collapses when it has too few points, or goes flat by shrinking onto a point, a line or a plane. It's then restarted as half of the heaviest group, or removed. So the winner can have fewer than `min_groups` groups. As with any such search, it's the best fit that was found, and more starts may find a better one.
+A group collapses when it has too few points, or goes flat by shrinking onto a point, a line or a plane. Under a shared shape, it also collapses as a `duplicate` if it comes within a thousandth of a standard deviation of an earlier group. It's then restarted as half of the heaviest group, or removed. So the winner can have fewer than `min_groups` groups. As with any such search, it's the best fit that was found, and more starts may find a better one.
 
-`fit` fails with a `gmm.Problem`, which prints as a sentence, if the input is malformed, if there are too few points, if a dimension is constant or follows from the others, or if no fit converges. Points count as following a line or a plane if they lie within about a millionth of their width from it, even where that's because tight groups are very far apart.
+`fit` fails with a `gmm.Problem`, which prints as a sentence, if the input is malformed, if no listed shape can take the points, or if no fit converges. Points count as following a line or a plane if they lie within about a millionth of their width from it, even where that's because tight groups are very far apart.
+
+## Shapes
+A full covariance for each group can cost more than a modest sample can pay for. To let simpler ones compete, pass `gmm.Options { shapes: [:full, :diagonal, :shared, :shared_diagonal] }`. For k groups in d dimensions:
+
+| Shape | Covariance | Its parameters in the penalty | Least points in a group | It helps when |
+|-|-|-|-|-|
+| `full` | Each group's own | k·d(d+1)/2 | d + 1 | Groups are tilted in different ways, and each has many more points than dimensions. |
+| `diagonal` | Each group's own variances, and exactly 0 elsewhere | k·d | 2 | Groups differ in width, and the dimensions are about independent within each. |
+| `shared` | One for all: the groups' own, averaged by weight | d(d+1)/2 | 2 | Groups are tilted alike, even if one is small or always reads the same in some dimension. |
+| `shared_diagonal` | That average's variances, and exactly 0 elsewhere | d | 2 | Groups are alike and not tilted, or there are very few points for the dimensions. |
+
+On 150 points from three round populations in 10 dimensions, full alone found three groups in none of 100 trials, and the four shapes together in all of them. Every shape gets the same starting guesses, and covariances always come back as whole matrices.
+
+Flatness is judged on the covariance that the shape gives. So a diagonal group may lie on a slanted line, and a group that shares may be flat by itself. A group with too few points is left out of the average, and if the average is flat, the groups in it all collapse.
+
+Every shape needs enough points for one group, and no dimension that's constant or extreme in scale. Full and shared also need more points than dimensions, and no dimension that follows from the others. A shape that can't take the points is skipped. If all are, the input is refused with the first one's reason.
 
 ## Wild points
 A wild value, such as 9999 for "missing", could drag a group away or merge clear populations. So such points are set aside:
 
 1. In each dimension, put the n values in order, and leave out n / 10 of them, rounded down, at each end. The rest are the *middle*, whose width is its highest value less its lowest.
 2. A point is *far* if, in any dimension, it lies more than 10 widths below or above the middle. A middle with no width makes no point far. This is worked out once, on all the points.
-3. The far points are set aside, all together, if alone they would be refused as too few, flat or extreme in scale, and the other points alone would not. Otherwise nothing is set aside.
+3. The far points are set aside, all together, if alone they're too few or flat for a full group, and some listed shape would take the other points. Both lots are judged at any scale. Otherwise nothing is set aside.
+4. If the points that are kept are extreme in scale, they're refused.
+
+All shapes are fitted to the same points, so a far population that's too small for a full group is set aside under every shape.
 
 You then get just what the other points would give with the option off, so those in `set_aside` don't count toward a likelihood, a penalty, a weight or a group's number of points. Each still has its membership in its own position, with the returned mixture's probabilities, however far out it lies. Malformed input is refused first, with the points numbered as you passed them.
 
 The rule has limits, and a wild value that it keeps can still merge populations:
 - Nothing is set aside among fewer than 10 points.
-- Nothing is set aside when the far points together could make a group. That lets a small population that's far away keep its group, but in one dimension, two different wild values can be enough. Raising `min_points` above their number sets them aside.
+- Nothing is set aside when the far points together could make a full group. That lets a small population that's far away keep its group, but in one dimension, two different wild values can be enough. Raising `min_points` above their number sets them aside.
 - A code that fills more than a tenth of a column isn't far.
 
 ## Speed
-An iteration takes time in proportion to points × groups × dimensions², on one core. With the defaults and 1 to 8 groups, bench/main.stet took 1 s for 10,000 points in 2 dimensions, 70 s for 100,000 in 10, and 8 minutes and 200 MB for a million in 3. Counts above the true one converge slowly, so a looser `tolerance` or a narrower range saves the most.
+An iteration takes time in proportion to points × groups × dimensions², on one core, or to points × groups × dimensions for the diagonal shapes. With the defaults and 1 to 8 groups, bench/main.stet took 1 s for 10,000 points in 2 dimensions, 70 s for 100,000 in 10, and 8 minutes and 200 MB for a million in 3. Counts above the true one converge slowly, so a looser `tolerance` or a narrower range saves the most. Each listed shape adds its own time: on 10,000 points in 10 dimensions, full took 9 s, shared 7 s, and each diagonal shape 2 s.
 
 ## What's proved
 These hold for every call of `fit` that returns or fails.
 
 - **Labels.** Each point that you pass gets one label. It's the group with the highest of the point's probabilities, and the earliest in a tie.
-- **No point is left out unless it's listed.** The groups, the attempts, the winner and the other points' memberships are exactly what the points that aren't in `set_aside` give alone, with the option off.
-- **What's set aside.** It's all the points that were found to be far, in rising order, if the option is on, they would be refused alone and the others wouldn't. Otherwise it's none. So setting points aside never leaves the rest to be refused as too few, flat or extreme. Finding which points are far is only tested.
+- **No point is left out unless it's listed.** The groups, the attempts, the winner, the ranking, the skipped shapes and the other points' memberships are exactly what the points that aren't in `set_aside` give alone, with the option off.
+- **What's set aside.** It's all the points that were found to be far, in rising order, if the option is on, the full shape wouldn't take them and some listed shape would take the others. Otherwise it's none. So setting points aside never leaves the rest to be refused as too few or flat. Finding which points are far, and judging a lot whose scale is extreme, are only tested.
 - **A point that's set aside** has its membership in its own position, worked out from that point and the groups that you get. The formula that does so is only tested.
-- **Malformed input** is never fitted: no points or coordinates, unequal sizes, a coordinate that isn't finite, a bad range of counts, or random numbers that are too few or out of range. A refusal for one of those reasons names a fault that's really there, with the points numbered as you passed them. The refusals for too few points, a flat dimension and an extreme scale are only tested, so it isn't proved that sound input is accepted.
+- **Malformed input** is never fitted: no points or coordinates, unequal sizes, a coordinate that isn't finite, a bad range of counts, a list of shapes that's empty or has a repeat, or random numbers that are too few or out of range. A refusal for one of those reasons names a fault that's really there, with the points numbered as you passed them. The refusals for too few points, a flat dimension and an extreme scale are only tested, so it isn't proved that sound input is accepted.
 
 The rest are about the points that were kept.
 
-- **Attempts.** Unless the input is refused, every start of every count is run on those points, and reported in order, even if none converges. Start `s` is given `random_numbers[g * starts + s]` for its group `g`. Turning those into a starting guess is only tested.
-- **The winner** converged. No attempt that converged has a lower score, and a tie goes to the earliest. The failure "no fit converged" only comes when none did.
+- **Attempts.** Unless the input is refused, every start of every count is run on those points, for each listed shape that can take them, and reported in order, even if none converges. Under every shape, start `s` is given `random_numbers[g * starts + s]` for its group `g`. Turning those into a starting guess is only tested.
+- **Shapes don't affect each other.** In an answer, a shape's attempts are exactly those that it gives when it's listed alone, with setting aside off.
+- **Skipped shapes.** `skipped` has just the listed shapes that failed the test of the points as a whole, in order, each with its own reason. That test, and which reason you get if all are skipped, are only tested.
+- **Every fit has its shape,** in every iteration, even just after a restart. A diagonal covariance is 0 off its diagonal, and a shared one is the same for every group, before they're put in your units. That it's the average by weight is only tested.
+- **The ranking** has the best attempt that converged for each shape and final number of groups, and no other. It runs from the best score to the worst, and all ties go to the earlier attempt.
+- **The winner** converged. No attempt of any shape that converged has a lower score, and a tie goes to the earliest. The failure "no fit converged" only comes when none did.
 - **Convergence.** An attempt that converged had no collapse in its last iteration, and that iteration changed the log-likelihood by no more than the tolerance allows. Any other attempt ran for `max_iterations`. That a fit stops as soon as it can is only tested.
-- **Scores.** Each attempt's score is the BIC of its `log_likelihood`, with the penalty for the groups that it has left.
+- **Scores.** Each attempt's score is the BIC of its `log_likelihood`, with its shape's penalty for the groups that it has left.
 - **One mixture.** The groups, the probabilities and the winner's log-likelihood are all worked out from the mixture that the winning attempt ended with. The formulas that do so, and the conversion to and from your units, are only tested.
-- **No collapsed group is returned.** Each group's probabilities add up, once rounded, to at least `min_points` and to more than the number of dimensions. Its covariance passed the test for flatness before it was put in your units, and so does the spread of its own probabilities. That this test draws the line in the right place is only tested.
+- **No collapsed group is returned.** Each group's probabilities add up, once rounded, to at least `min_points` and the least for its shape. Its covariance passed the test for flatness before it was put in your units, and a refit to the probabilities would find no collapse. That the tests for flatness and duplicates draw their lines in the right place is only tested.
 - **The log.** Each collapse that's found, in any iteration of any attempt, is in the log that you get, with its iteration, group and cause. Refitting never logs a group that wasn't found to have collapsed. Finding a collapse, and choosing between a restart and a removal, are only tested.
 - **No group goes missing.** Each attempt ends with at least one group, and with as many as it started with, less the removals in its log. The returned groups' ids are those that the winner started with, in order, less those that its log removes.
 
@@ -91,10 +117,11 @@ It's checked on every call that each probability is between 0 and 1, and that ea
 
 ## What's only tested
 Besides the jobs named above:
-- The iterations, probabilities, likelihood and score agree with a separate version of the textbook's formulas, in up to five dimensions. A point's probabilities add up to 1, and so do the weights.
-- The same input gives the same answer. A change of units leaves the labels, the weights and the log alone, for points with no ties of their own and no extreme scale.
+- The iterations, probabilities, likelihood and score agree with a separate version of the textbook's formulas, in up to five dimensions for full, and three for the other shapes. A point's probabilities add up to 1, and so do the weights.
+- The same input gives the same answer. A change of units leaves the labels, the weights and the log alone, unless rounding decides a tie. With far points and any list of shapes, it changes neither what's set aside, the winner nor the labels, though it may get the input refused.
+- Shapes that amount to the same model, with one group or in one dimension, tie exactly.
 - Known populations are recovered, and in one dimension, a stray point doesn't merge them, even with the option off.
 - The far points are those that a separate version of the rule finds, and a code in up to a tenth of a column changes no group.
 - The probabilities of a point that's set aside agree with the textbook's formula, and aren't NaN even at the largest F64.
-- Groups that are restarted together don't come back as copies of each other.
+- Groups that are restarted together don't come back as copies of each other, and nor do groups that share a covariance.
 - Odd input is fitted soundly or refused, with no crash and no NaN. It isn't proved that `fit` never panics.
