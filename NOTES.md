@@ -1,8 +1,7 @@
 # Notes
 
 ## Open questions
-- **Is a duplicate a collapse?** Under a shared shape, two groups in one tight population are drawn to the same center, and no longer go flat there. Rule 4 forbids returning both. So a group that comes within a thousandth of a standard deviation of an earlier one collapses, with the new cause `duplicate`, and is restarted or removed as usual. Twenty 0s, a 9 and an 11, with exactly three shared groups, give two. The alternatives are another distance, or an exception to rule 4.
-- **Should a restart cut the earliest of two equally heavy groups?** Today rounding chooses, so the units can. That changed the labels in about 1 of 5,000 trials with up to 25 points and 6 groups, and in none once the earliest was taken. It's left as it was, since the default list has to keep its answers.
+- **Should points that are set aside count toward `min_percent`?** The ticket takes the percentage "of my points", but rule 8 says that I get just what the kept points would give alone. They clash when setting points aside lowers the number, and there rule 8 wins. So what to set aside is decided by the percentage of all the points, and a group then needs the percentage of those that were kept. With 2 of 102 points set aside, 5% lets a group have 5 points, and not 6. To ask for 6, rule 8 would need an exception.
 
 ## Rules that must always hold
 1. Each point that I pass gets exactly one label: its most probable group, and the earliest of them in a tie.
@@ -10,12 +9,14 @@
 3. The winner converged, and no fit of any shape that converged has a better score.
 4. A group that collapses is restarted or removed, and the log says so. No group goes missing silently, and I'm never given a collapsed one, or the same one twice.
 5. A fit's score is its real likelihood on the points that were kept, with its shape's penalty for the groups that it really has.
-6. The same points and random numbers give the same answer. My units may get the input refused, but never change the groups or their shape, unless rounding decides a tie: between scores, between the weights of groups at a restart, or in the points themselves, as on a grid.
+6. The same points and random numbers give the same answer. My units may get the input refused, but never change the groups or their shape, unless rounding decides a tie between scores, or in the points themselves, as on a grid.
 7. Input that can't be fitted is refused with the reason. I never get a NaN or a crash.
 8. The groups, the attempts, the winner and the kept points' memberships are exactly what I'd get by passing only the points that were kept, with `set_aside_far_points` off.
 9. No point is left out of the fit unless it's listed in `set_aside`.
 10. Every fit has the shape that it names, even just after a restart.
 11. A shape's attempts are exactly what it gives when listed alone, on the kept points, with setting aside off.
+12. No group that I'm given has fewer points than `min_points`, or than `min_percent` of the points that were kept, rounded up.
+13. My units never decide which of two equally heavy groups is cut.
 
 ## Other rules
 - Points, dimensions, groups and attempts are numbered from 0, and iterations from 1.
@@ -26,6 +27,7 @@
 - A group's number of points is the sum of its shares, rounded to the nearest whole number. For a group that's returned, those are its probabilities in `memberships`, for the points that were kept.
 - A group is flat if, in some direction, it's thinner than about a billionth of the standard deviation of all the points that were kept, or about a millionth of its own, or about 4e-16 of the points' mean, which their own rounding could explain. The points as a whole are held to the same rule.
 - A restart cuts the heaviest group in two, across its widest dimension, or the earliest of them in a tie. If the halves would be flat, they keep that group's covariance, and several such restarts at once could still make the same group twice.
+- Weights that differ from the greatest by less than a billionth of it are tied with it, and a restart cuts the lowest id among them. That includes the halves from earlier restarts in the same iteration.
 - Under a shared shape, a restart cuts by the shared covariance. The narrower halves are then averaged with the other groups by weight, so that all share one again.
 - If every group collapses at once, the first is restarted over all the points, whatever `max_restarts` says. So a mixture is never empty.
 - A count above the number of points isn't refused. Its extra groups collapse and are removed.
