@@ -6,6 +6,7 @@ import ./dataset { Dataset }
 import ./gaussian { Cause, Gaussian, Moments, average_covariance, is_diagonal }
 import ./shape { Shape }
 import ./sharing { Component }
+import ./ties { is_tied_with }
 
 pub type Action = restarted | removed
 
@@ -175,7 +176,7 @@ fn recover(edit components: List<Component>, id: Int, restarts: Int, recovery: R
       == copies_of(other, old components) + Int(other == id and result == :restarted)
   }
 
-  at = components.find_max_by(component => component.weight) else {
+  at = find_heaviest(components) else {
     components.push(Component { id, weight: 1.0, bell: recovery.whole })
     return :restarted
   }
@@ -188,6 +189,13 @@ fn recover(edit components: List<Component>, id: Int, restarts: Int, recovery: R
   components[at] = Component { id: heaviest.id, weight, bell: below }
   components.push(Component { id, weight, bell: above })
   :restarted
+}
+
+// Returns the position of the lowest id among the heaviest groups. After a restart, the groups may
+// be out of order.
+fn find_heaviest(components: [Component]) -> Int? {
+  greatest = try components.map(component => component.weight).max()
+  components.find_min_by(component => (not is_tied_with(greatest, component.weight), component.id))
 }
 
 // A restart leaves two halves narrower than the rest, so their covariances are averaged again.

@@ -67,6 +67,33 @@ test "the group that's split is the heaviest, wherever it stands" {
   expect components[3] == Component { id: 3, weight: 3.0, bell: above }
 }
 
+// Returns the id of the group that a restart cuts, among groups with these ids and weights.
+fn id_cut(groups: [(Int, F64)]) -> Int? {
+  components = groups.map(((id, weight)) => component_at(0.0, id, weight))
+  components[try find_heaviest(components)].id
+}
+
+test id_cut {
+  []                                       => none
+  [(0, 4.0), (1, 4.0)]                     => 0
+  [(2, 4.0), (3, 4.0), (1, 4.0), (0, 3.0)] => 1
+  [(0, 3.9999999961), (1, 4.0)]            => 0
+  [(0, 3.9999999959), (1, 4.0)]            => 1
+  [(0, 999_999_999.5), (1, 1e9)]           => 0
+  [(0, 999_999_999.0), (1, 1e9)]           => 1
+  [(0, 3.999999994), (1, 3.999999997), (2, 4.0)] => 1
+}
+
+test "the halves from an earlier restart in the iteration are cut by id too" {
+  // Group 2 is cut for group 0, whose half then has the lower id, and is cut for group 3.
+  shares = [-1, 2, -1].map(id => owners.map(owner => F64(Int(owner == id))))
+  whole = component_at(20.0, 0, 1.0).bell
+  recovery = Recovery { shape: each(Shape.all), min_points: 0, max_restarts: 1, whole }
+  var log = List<Collapse>()
+  components = refit(unscaled(points), [0, 2, 3], shares, recovery, 1, edit log)
+  expect components.map(component => component.weight) == [0.25, 0.5, 0.25]
+}
+
 test "after a restart, the halves and the other groups share one covariance again" {
   var log = List<Collapse>()
   components = refit_groups([0, 2, 3], 1, edit log, each(:shared, :shared_diagonal))

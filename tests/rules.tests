@@ -237,6 +237,51 @@ test "the units don't change a fit in which many groups collapse" (seed: Int, si
   for min_points in [0, size / 3] { expect_same_in_other_units(seed, size, min_points) }
 }
 
+test "the units don't choose which of two equally heavy groups is cut" {
+  values = [11.0, 17.0, 49.0, 85.0, 135.0, 142.0]
+  numbers = List.filled_by(20, i => (F64(i) + 0.5) / 20.0)
+  plain = gmm.fit(values.map(x => [x]), 4, 4, numbers, Options { starts: 1 })
+
+  (unit, score) = each((1.0, 65.494), (10.0, 93.125))
+  found = gmm.fit(values.map(x => [x * unit]), 4, 4, numbers, Options { starts: 1 })
+  expect found.groups.size == 3 and found.attempts[0].score.is_near(score, 1e-3)
+  for at, center in [66.768, 13.994, 138.5] {
+    expect (found.groups[at].center[0] / unit).is_near(center, 1e-3)
+  }
+
+  expect found.memberships.map(member => member.label) == [1, 1, 0, 0, 2, 2]
+  expect found.attempts[0].collapses == plain.attempts[0].collapses
+}
+
+// So few points for each group that many groups are equally heavy when others are restarted.
+fn expect_same_cuts_in_other_units(seed: Int, shape: Shape) {
+  var rng = random.new(seed)
+  (size, dimensions, groups) = (5 + rng.below(20), 1 + rng.below(2), 3 + rng.below(6))
+  points = List.filled_by(size, _ => List.filled_by(dimensions, _ => 150.0 * rng.float()))
+  converted = points.map(point => point.map(x => 1.8 * x + 32.0))
+  numbers = List.filled_by(groups, _ => rng.float())
+  options = Options { ..quick, starts: 1, shapes: [shape] }
+  found = gmm.fit(points, groups, groups, numbers, options)
+  other = gmm.fit(converted, groups, groups, numbers, options)
+  expect other.attempts[0].collapses == found.attempts[0].collapses
+  expect other.memberships.map(member => member.label)
+    == found.memberships.map(member => member.label)
+}
+
+test "the units don't change a crowded fit, under any shape" (seed: Int, shape: Shape) {
+  expect_same_cuts_in_other_units(seed, shape)
+}
+
+test "the units don't change crowded fits whose heaviest groups differ only by rounding" {
+  (seed, shape) = each(
+    (1688, Shape.full),
+    (10249, Shape.diagonal),
+    (2286, Shape.shared),
+    (4211, Shape.shared_diagonal),
+  )
+  expect_same_cuts_in_other_units(seed, shape)
+}
+
 test "each attempt is the fit that its own random numbers give, and the winner's is returned" (
   seed: Int,
   groups: Groups,
