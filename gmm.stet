@@ -24,6 +24,8 @@ pub type Tolerance = fitting.Tolerance
 
 pub type Count = fitting.Count
 
+pub type Percent = fitting.Percent
+
 pub type Options = fitting.Options
 pub type Shape = shaping.Shape
 pub type Attempt = fitting.Attempt
@@ -207,19 +209,13 @@ spec fn unlisted<T: Exact>(items: [T], positions: [Int]) -> [T] {
 // The far points are set aside together, if they're too few or flat and the others aren't.
 // They're judged as a full group, since any two wild points could make one of another shape.
 fn positions_to_set_aside(points: [List<F64>], options: Options) -> List<Int> {
+  spec least = options.min_points_among(points.size)
+
   claim result
     == if options.set_aside_far_points
         and dataset.are_well_formed(points)
-        and not is_accepted(
-          far_positions(points).map(at => points[at]),
-          [:full],
-          options.min_points,
-        )
-        and is_accepted(
-          without(points, far_positions(points)),
-          options.shapes,
-          options.min_points,
-        ) {
+        and not is_accepted(far_positions(points).map(at => points[at]), [:full], least)
+        and is_accepted(without(points, far_positions(points)), options.shapes, least) {
           far_positions(points)
         } else {
           []
@@ -233,12 +229,12 @@ fn positions_to_set_aside(points: [List<F64>], options: Options) -> List<Int> {
   // Malformed points all stay, so that the refusal numbers them as the caller did.
   dataset.check_well_formed(points) catch _ { return [] }
 
+  // Both lots are held to the percentage of all the points, since any lot would meet its own.
+  min_points = options.min_points_among(points.size)
   far = far_positions(points)
-  if far.is_empty() or is_accepted(far.map(at => points[at]), [:full], options.min_points) {
-    return []
-  }
+  if far.is_empty() or is_accepted(far.map(at => points[at]), [:full], min_points) { return [] }
 
-  if is_accepted(without(points, far), options.shapes, options.min_points) { far } else { [] }
+  if is_accepted(without(points, far), options.shapes, min_points) { far } else { [] }
 }
 
 // Says whether any of the shapes finds these points neither too few nor flat, whatever their scale.
@@ -309,16 +305,17 @@ fn fit_all(
   options: Options,
 ) -> Selection fails Problem {
   spec plan = Plan.new(min_groups, max_groups, random_numbers, options)
+  spec min_points = options.min_points_among(points.size)
 
   claim if succeeds { result.set_aside.is_empty() }
 
   // The rule for far points asks `is_accepted` what would happen here, and it's told the truth.
   claim if succeeds or fails Problem.none_converged(_) {
-    if is_accepted(points, options.shapes, options.min_points) returns accepted { accepted }
+    if is_accepted(points, options.shapes, min_points) returns accepted { accepted }
   }
 
   claim if fails Problem(reason) and is_about_spread(reason) {
-    not is_accepted(points, options.shapes, options.min_points)
+    not is_accepted(points, options.shapes, min_points)
   }
 
   // Every point has a membership, with a probability for each group of the winning mixture.
@@ -364,7 +361,7 @@ fn fit_all(
         shares_of(label, result.memberships),
         points[0].size,
         shape,
-        options.min_points,
+        min_points,
       )
     }
   }
@@ -375,7 +372,7 @@ fn fit_all(
     shares = sharing.explain(Dataset.new(points), won.components).shares
     shares.size == result.groups.size
       and are_shares(result.memberships, shares)
-      and fitting.have_bells(shares, Dataset.new(points), won.attempt.shape, options.min_points)
+      and fitting.have_bells(shares, Dataset.new(points), won.attempt.shape, min_points)
   }
 
   // The whole search is reported, so the claims of `fit_shapes` hold.
@@ -433,7 +430,7 @@ fn fit_all(
   )
   if fits.is_empty() { fail skipped[0].reason }
 
-  prove any shape in options.shapes { search.can_take(standardized, shape, options.min_points) }
+  prove any shape in options.shapes { search.can_take(standardized, shape, min_points) }
   attempts = fits.map(each_fit => each_fit.attempt)
   ranking = rank(attempts)
   winner = ranking.first() else fail Problem.none_converged(attempts)
@@ -445,18 +442,18 @@ fn fit_all(
 
   // The memberships are the shares that the winner's last iteration found to be sound.
   prove every column in sharing.explain(standardized, components).shares {
-    gaussian.makes_a_group(column, points[0].size, attempts[winner].shape, options.min_points)
+    gaussian.makes_a_group(column, points[0].size, attempts[winner].shape, min_points)
   } by {
-    unfold fitting.is_explained(fits[winner], standardized, options.min_points)
+    unfold fitting.is_explained(fits[winner], standardized, min_points)
   }
 
   prove fitting.have_bells(
     sharing.explain(standardized, components).shares,
     standardized,
     attempts[winner].shape,
-    options.min_points,
+    min_points,
   ) by {
-    unfold fitting.is_explained(fits[winner], standardized, options.min_points)
+    unfold fitting.is_explained(fits[winner], standardized, min_points)
   }
 
   Selection { groups, memberships, attempts, winner, ranking, set_aside: [], skipped }

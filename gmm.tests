@@ -63,6 +63,7 @@ test "the defaults are those in the README" {
     tolerance: 1e-6,
     max_iterations: 1000,
     min_points: 0,
+    min_percent: 0,
     max_restarts: 2,
     set_aside_far_points: true,
     shapes: [:full],

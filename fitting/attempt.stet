@@ -10,6 +10,7 @@ import ./shape { Shape }
 import ./sharing { Component, explain, share }
 
 pub type Count = Int where it >= 1
+pub type Percent = Int where 0 <= it <= 100
 pub type Tolerance = F64 where it >= 0.0
 pub type Score = F64 where it.is_finite()
 
@@ -25,6 +26,8 @@ pub data Options {
   // more than there are dimensions. In a small sample, raise this so that a few points that line up
   // by chance don't win a group of their own.
   min_points: Size = 0,
+  // The same as a percentage of the points, rounded up. The larger of the two numbers applies.
+  min_percent: Percent = 0,
   // How often a group is restarted in one fit. If it collapses again, it's removed.
   max_restarts: Size = 2,
   // Whether points that lie far from the rest are left out of the fit, if together they couldn't
@@ -32,6 +35,15 @@ pub data Options {
   set_aside_far_points: Bool = true,
   // The shapes of group that compete, in the order that they're tried.
   shapes: List<Shape> = [:full],
+}
+
+// The fewest points that the caller allows in a group, in a sample of this size.
+pub fn Options.min_points_among(self, points: Size) -> Size {
+  // It's the least number that meets both options.
+  claim result >= @min_points and 100 * result >= @min_percent * points
+  claim result == @min_points or 100 * (result - 1) < @min_percent * points
+
+  max(@min_points, (@min_percent * points).ceil_div(100))
 }
 
 // How one fit went.
@@ -106,7 +118,7 @@ pub spec fn is_consistent(fit: Fit, dataset: Dataset, options: Options) -> Bool 
     and fit.attempt.groups == fit.components.size
     and has_shape(fit.components, fit.attempt.shape)
     and are_survivors(fit.components.map(component => component.id), fit.attempt)
-    and is_explained(fit, dataset, options.min_points)
+    and is_explained(fit, dataset, options.min_points_among(dataset.size))
 }
 
 // The likelihood is that of the mixture, and if the fit converged, no group has collapsed.
@@ -170,7 +182,8 @@ pub fn run(
   // A collapse in any iteration is in the final log, and no entry is ever changed or dropped.
   claim every refit(_, ids, shares, _, iteration, _) returned _ {
     ids.size == shares.size and every at in 0..ids.size {
-      if fit_bells(dataset, shares, shape, options.min_points)[at] is :collapsed(cause) {
+      if fit_bells(dataset, shares, shape, options.min_points_among(dataset.size))[at]
+          is :collapsed(cause) {
         is_logged(result.attempt.collapses, iteration, ids[at], cause)
       }
     }
@@ -179,12 +192,8 @@ pub fn run(
   claim every refit(log: log) returned _ { log.is_prefix_of(result.attempt.collapses) }
   claim any refit(log: log) returned _ { log == result.attempt.collapses }
 
-  recovery = Recovery {
-    shape,
-    min_points: options.min_points,
-    max_restarts: options.max_restarts,
-    whole,
-  }
+  min_points = options.min_points_among(dataset.size)
+  recovery = Recovery { shape, min_points, max_restarts: options.max_restarts, whole }
 
   var shares = starting_shares(dataset, random_numbers)
   var ids = List.filled_by(random_numbers.size, id => id), collapses = List<Collapse>()
@@ -214,9 +223,8 @@ pub fn run(
 
     // The refit only saw the earlier shares. If a group would collapse on these, the fit goes on,
     // so that the next refit recovers it.
-    converged = has_settled
-      and not has_collapsed
-      and not would_collapse(dataset, shares, shape, options.min_points)
+    converged =
+      has_settled and not has_collapsed and not would_collapse(dataset, shares, shape, min_points)
     if converged or iterations == options.max_iterations {
       log_likelihood = in_original_units(dataset, current)
       attempt = Attempt {

@@ -35,7 +35,7 @@ pub spec fn are_own_attempts(
 ) -> Bool {
   opaque
 
-  min_points = plan.options.min_points
+  min_points = plan.options.min_points_among(dataset.size)
   every attempt in attempts {
     shapes.has(attempt.shape) and can_take(dataset, attempt.shape, min_points)
   }
@@ -68,6 +68,7 @@ spec fn place_of(fit: Fit, shapes: [Shape]) -> Int {
 
 pub fn fit_shapes(dataset: Dataset, shapes: [Shape], plan: Plan) -> Search {
   proved require every at, shape in shapes { not shapes[..at].has(shape) }
+  spec min_points = plan.options.min_points_among(dataset.size)
 
   // Each shape has its own attempts, and they go by shape as listed.
   claim are_own_attempts(attempts_of(result.fits), dataset, shapes, plan)
@@ -78,10 +79,9 @@ pub fn fit_shapes(dataset: Dataset, shapes: [Shape], plan: Plan) -> Search {
   claim every fit in result.fits { is_consistent(fit, dataset, plan.options) }
 
   // A shape is skipped just if it can't take the points, and comes with its own reason.
-  claim result.fits.is_empty()
-    == every shape in shapes { not can_take(dataset, shape, plan.options.min_points) }
+  claim result.fits.is_empty() == every shape in shapes { not can_take(dataset, shape, min_points) }
   claim result.skipped.map(entry => entry.shape)
-    == shapes.filter(shape => not can_take(dataset, shape, plan.options.min_points))
+    == shapes.filter(shape => not can_take(dataset, shape, min_points))
   claim every entry in result.skipped {
     entry.reason is :too_few_points(_) | :flat(_)
       and fit_shape(dataset, entry.shape, plan) fails reason
@@ -95,7 +95,7 @@ pub fn fit_shapes(dataset: Dataset, shapes: [Shape], plan: Plan) -> Search {
     }
 
     invariant every earlier in shapes[..done] {
-      if can_take(dataset, earlier, plan.options.min_points) {
+      if can_take(dataset, earlier, min_points) {
         fit_shape(dataset, earlier, plan) returns its
           and identical(in_shape(earlier, attempts_of(fits)), attempts_of(its))
       }
@@ -116,7 +116,7 @@ pub fn fit_shapes(dataset: Dataset, shapes: [Shape], plan: Plan) -> Search {
 fn fit_shape(dataset: Dataset, shape: Shape, plan: Plan) -> List<Fit> fails Problem {
   spec starts = plan.options.starts
 
-  claim succeeds == can_take(dataset, shape, plan.options.min_points)
+  claim succeeds == can_take(dataset, shape, plan.options.min_points_among(dataset.size))
   claim if fails reason { reason is :too_few_points(_) | :flat(_) }
   claim if succeeds {
     every fit in result {
@@ -145,7 +145,7 @@ fn fit_shape(dataset: Dataset, shape: Shape, plan: Plan) -> List<Fit> fails Prob
   }
 
   options = plan.options
-  whole = fit_whole(dataset, shape, options.min_points)
+  whole = fit_whole(dataset, shape, options.min_points_among(dataset.size))
   var fits = List<Fit>()
   for groups in plan.min_groups..plan.max_groups + 1 {
     invariant fits.size == (groups - plan.min_groups) * starts
