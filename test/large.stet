@@ -21,6 +21,14 @@ fn main() {
   check(cleaned.set_aside.size == 30_000, "a code in a tenth of a column is set aside")
   check(cleaned.groups.size == 2, "the other points make two groups")
 
+  var distant = copy many
+  for at in 0..distant.size by 25 { distant[at][1] += 1e3 }
+  for (min_percent, groups, set_aside) in [(4, 3, 0), (5, 2, 12_000), (96, 1, 12_000)] {
+    sized = gmm.fit(distant, 1, 3, numbers, Options { starts: 2, tolerance: 1e-4, min_percent })
+    check(sized.groups.size == groups, "{min_percent}% leaves {groups} groups")
+    check(sized.set_aside.size == set_aside, "{min_percent}% sets {set_aside} far points aside")
+  }
+
   wide = List.filled_by(4_000, at => List.filled_by(50, _ => F64(at % 2) * 4.0 + rng.normal()))
   check(gmm.fit(wide, 1, 3, numbers, options).groups.size == 2, "many dimensions make two groups")
 

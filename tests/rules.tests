@@ -1,6 +1,6 @@
 // Tries the rules of NOTES.md on generated points, through the package's public interface.
 
-import gmm { Attempt, Group, Options, Selection, Shape, Skipped }
+import gmm { Attempt, Group, Options, Percent, Selection, Shape, Skipped }
 import random
 import ./textbook { Bell, form_named, total }
 
@@ -115,6 +115,7 @@ fn expect_sound(found: Selection, points: [List<F64>], options: Options = quick)
     expect (group.weight * F64(fitted.size)).round() >= needed
     shares = fitted.map(member => F64(member.probabilities[label]))
     expect total(shares).round() >= needed
+    expect 100.0 * total(shares).round() >= F64(options.min_percent * fitted.size)
     expect group.center.all(x => x.is_finite())
     for i, row in group.covariance {
       expect row[i] > 0.0
@@ -546,11 +547,19 @@ fn some_shapes(seed: Int) -> List<Shape> {
   shapes
 }
 
+// Replaces the percentage with the min_points that a caller would work out by hand.
+fn in_whole_points(options: Options, size: Size) -> Options {
+  var min_points = options.min_points
+  while 100 * min_points < options.min_percent * size { min_points += 1 }
+  Options { ..options, min_points, min_percent: 0 }
+}
+
 fn expect_rule_for_far_points(points: [List<F64>], seed: Int, on: Options) {
   off = Options { ..on, set_aside_far_points: false }
   far = List.filled_by(points.size, at => at).filter(at => textbook.is_far(points[at], points))
-  applies = is_too_few_or_flat(far.map(at => points[at]), Options { ..off, shapes: [:full] })
-    and not is_too_few_or_flat(kept_of(points, far), off)
+  by_hand = in_whole_points(off, points.size)
+  applies = is_too_few_or_flat(far.map(at => points[at]), Options { ..by_hand, shapes: [:full] })
+    and not is_too_few_or_flat(kept_of(points, far), by_hand)
   expected = if applies { far } else { List<Int>() }
 
   numbers = uniform(seed, 2)
@@ -724,4 +733,36 @@ test "the units may get the input refused, but change neither the groups nor the
   expect other.set_aside == found.set_aside and other.winner == found.winner
   expect other.memberships.map(member => member.label)
     == found.memberships.map(member => member.label)
+}
+
+test "a percentage gives just what its number of points does, whatever shapes are listed" (
+  seed: Int,
+  size: SpoiledSize,
+  dimensions: Dimensions,
+  min_points: Groups,
+  min_percent: Percent,
+) {
+  (points, numbers) = (clouds(seed, size, dimensions, 3), uniform(seed, 3))
+  options = Options {
+    starts: 1,
+    tolerance: 1e-2,
+    min_points,
+    min_percent,
+    set_aside_far_points: false,
+    shapes: some_shapes(seed),
+  }
+
+  found = gmm.fit(points, 3, 3, numbers, options)
+  expect found == gmm.fit(points, 3, 3, numbers, in_whole_points(options, size))
+  expect_sound(found, points, options)
+}
+
+test "the rule for far points holds at any percentage" (
+  seed: Int,
+  size: SpoiledSize,
+  dimensions: Dimensions,
+  min_percent: Percent,
+) {
+  options = Options { starts: 1, tolerance: 1e-2, min_percent, shapes: some_shapes(seed) }
+  expect_rule_for_far_points(spoiled(seed, size, dimensions), seed, options)
 }
