@@ -176,6 +176,15 @@ fn recover(edit components: List<Component>, id: Int, restarts: Int, recovery: R
       == copies_of(other, old components) + Int(other == id and result == :restarted)
   }
 
+  // A restart halves the lowest id among the heaviest, and changes no other group.
+  claim if result == :restarted and old components.size > 0 {
+    any cut, was in old components {
+      is_first_of_heaviest(cut, old components)
+        and identical(components[cut].weight, was.weight / 2.0)
+        and every i, other in old components { i == cut or identical(components[i], other) }
+    }
+  }
+
   at = find_heaviest(components) else {
     components.push(Component { id, weight: 1.0, bell: recovery.whole })
     return :restarted
@@ -194,8 +203,21 @@ fn recover(edit components: List<Component>, id: Int, restarts: Int, recovery: R
 // Returns the position of the lowest id among the heaviest groups. After a restart, the groups may
 // be out of order.
 fn find_heaviest(components: [Component]) -> Int? {
+  claim (result is none) == components.is_empty()
+  claim if result is some(at) { is_first_of_heaviest(at, components) }
+
   greatest = try components.map(component => component.weight).max()
   components.find_min_by(component => (not is_tied_with(greatest, component.weight), component.id))
+}
+
+// If any group is among the heaviest, then so is the one at this position, and its id is no higher.
+spec fn is_first_of_heaviest(at: Int, components: [Component]) -> Bool {
+  greatest = components.map(component => component.weight).max() else return false
+  0 <= at < components.size and every other in components {
+    if is_tied_with(greatest, other.weight) {
+      is_tied_with(greatest, components[at].weight) and components[at].id <= other.id
+    }
+  }
 }
 
 // A restart leaves two halves narrower than the rest, so their covariances are averaged again.
