@@ -110,6 +110,7 @@ pub fn fit(
     return fit_all(points, min_groups, max_groups, random_numbers, off)
   }
 
+  // The fit takes min_percent of the kept points alone, so that the others can't change its groups.
   found = fit_all(without(points, set_aside), min_groups, max_groups, random_numbers, off)
   memberships = all_memberships(points, set_aside, found)
   Selection { ..found, memberships, set_aside }
@@ -239,15 +240,20 @@ fn positions_to_set_aside(points: [List<F64>], options: Options) -> List<Int> {
 
 // Says whether any of the shapes finds these points neither too few nor flat, whatever their scale.
 fn is_accepted(points: [List<F64>], shapes: [Shape], min_points: Size) -> Bool {
+  points.size >= min_points and has_spread(points, shapes)
+}
+
+// Says whether any of the shapes has a bell for all of these points together.
+fn has_spread(points: [List<F64>], shapes: [Shape]) -> Bool {
   // Unless the scale is extreme, it's the verdict on the points as they are.
   claim if Dataset.new(points) returns given {
-    result == any shape in shapes { search.can_take(given, shape, min_points) }
+    result == any shape in shapes { search.has_whole_bell(given, shape) }
   }
 
   claim if Dataset.new(points) fails Problem.flat(_) { not result }
 
   standardized = Dataset.at_any_scale(points) catch _ { return false }
-  shapes.any(shape => search.can_take(standardized, shape, min_points))
+  shapes.any(shape => search.has_whole_bell(standardized, shape))
 }
 
 fn without(points: [List<F64>], positions: [Int]) -> List<List<F64>> {

@@ -95,11 +95,10 @@ pub fn Gaussian.new(
 }
 
 // Returns the likeliest bell of this shape for one group by itself.
-pub fn Gaussian.fit(dataset: Dataset, shares: [F64], shape: Shape, min_points: Size = 0) -> Gaussian
-    fails Cause {
+pub fn Gaussian.fit(dataset: Dataset, shares: [F64], shape: Shape) -> Gaussian fails Cause {
   claim if succeeds and shape.is_diagonal { is_diagonal(result.lower_covariance) }
 
-  moments = moments_of(dataset, shares, shape, min_points) else fail Cause.too_few_points
+  moments = moments_of(dataset, shares, shape, 0) else fail Cause.too_few_points
   Gaussian.new(dataset, moments.center, moments.covariance)
 }
 

@@ -120,7 +120,7 @@ test "a diagonal bell needs two points, and a spread in each dimension by itself
   expect fit_equally([[0.0, 0.0, 0.0], [1.0, 2.0, 3.0]], :diagonal) succeeds
   expect fit_equally([[0.0, 0.0, 0.0], [1.0, 1e-9, 3.0]], :diagonal) fails :flat(1)
   expect Gaussian.fit(unscaled(tilted), [1.0, 0.49, 0.0, 0.0], :diagonal) fails :too_few_points
-  expect Gaussian.fit(unscaled(tilted), [1.0; 4], :diagonal, 5) fails :too_few_points
+  expect moments_of(unscaled(tilted), [1.0; 4], :diagonal, 5) is none
 }
 
 test "the halves of a diagonal bell are diagonal, and only narrower across the cut" {

@@ -145,7 +145,10 @@ fn fit_shape(dataset: Dataset, shape: Shape, plan: Plan) -> List<Fit> fails Prob
   }
 
   options = plan.options
-  whole = fit_whole(dataset, shape, options.min_points_among(dataset.size))
+  min_points = options.min_points_among(dataset.size)
+  if dataset.size < min_points { fail too_few_for(dataset, shape, min_points) }
+
+  whole = fit_whole(dataset, shape)
   var fits = List<Fit>()
   for groups in plan.min_groups..plan.max_groups + 1 {
     invariant fits.size == (groups - plan.min_groups) * starts
@@ -192,25 +195,34 @@ spec fn are_results_of_runs(fits: [Fit]) -> Bool {
     and every at, call in run.calls { call.result is some(made) and identical(fits[at], made) }
 }
 
-pub fn can_take(dataset: Dataset, shape: Shape, min_points: Size) -> Bool {
-  _ = fit_whole(dataset, shape, min_points) catch _ { return false }
+pub spec fn can_take(dataset: Dataset, shape: Shape, min_points: Size) -> Bool {
+  dataset.size >= min_points and has_whole_bell(dataset, shape)
+}
+
+pub fn has_whole_bell(dataset: Dataset, shape: Shape) -> Bool {
+  _ = fit_whole(dataset, shape) catch _ { return false }
   true
 }
 
 // This bell is where a fit restarts if all its groups collapse, so a shape can't take points that
 // have none. That includes sound groups that are so far apart that together they look like a line.
-fn fit_whole(dataset: Dataset, shape: Shape, min_points: Size) -> Gaussian fails Problem {
+fn fit_whole(dataset: Dataset, shape: Shape) -> Gaussian fails Problem {
   claim if succeeds and shape.is_diagonal { is_diagonal(result.lower_covariance) }
 
-  // One group has nobody to share with, so it has to span the dimensions by itself.
-  alone = if shape == :shared { Shape.full } else { shape }
-  Gaussian.fit(dataset, List.filled(dataset.size, 1.0), alone, min_points) catch cause {
+  Gaussian.fit(dataset, List.filled(dataset.size, 1.0), alone(shape)) catch cause {
     match cause {
-      :too_few_points => {
-        fail Problem.too_few_points(alone.points_needed(dataset.dimensions(), min_points))
-      }
+      :too_few_points => fail too_few_for(dataset, shape, 0)
       :flat(dimension) => fail Problem.flat(dimension)
       :duplicate => panic("a group by itself is no duplicate")
     }
   }
+}
+
+// One group has nobody to share with, so it has to span the dimensions by itself.
+fn alone(shape: Shape) -> Shape {
+  if shape == :shared { :full } else { shape }
+}
+
+fn too_few_for(dataset: Dataset, shape: Shape, min_points: Size) -> Problem {
+  :too_few_points(alone(shape).points_needed(dataset.dimensions(), min_points))
 }
