@@ -34,6 +34,7 @@ demo/main.stet is a longer example, which also prints the scores and the log of 
 | `tolerance` | 1e-6 | A fit has converged once an iteration with no collapse changes the mean log-likelihood by no more than this, and leaves no group about to collapse. |
 | `max_iterations` | 1000 | A fit that hasn't converged by then is reported, but can't win. |
 | `min_points` | 0 | A group with fewer points has collapsed. It always needs the least that its shape allows, as below. Raise it for a sample of a few dozen points, where some that line up by chance can win a group of their own. |
+| `min_percent` | 0 | The same as a percentage of your points: a whole number from 0 to 100. It's rounded up, so 7% of 80 points is 6. If you give both options, the larger number applies. It keeps a few strays from winning a group, but a real population below the percentage loses its group too. |
 | `max_restarts` | 2 | How often each group is restarted in one fit. If it collapses again, it's removed. |
 | `set_aside_far_points` | true | Whether wild points are left out of the fit, by the rule below. |
 | `shapes` | `[:full]` | The shapes of group that compete. An empty list or a repeat is refused. |
@@ -50,6 +51,8 @@ demo/main.stet is a longer example, which also prints the scores and the log of 
 | `skipped` | Each listed `shape` that can't take the points, with its `reason`. |
 
 A group collapses when it has too few points, or goes flat by shrinking onto a point, a line or a plane. Under a shared shape, it also collapses as a `duplicate` if it comes within a thousandth of a standard deviation of an earlier group. It's then restarted as half of the heaviest group, or removed. So the winner can have fewer than `min_groups` groups. As with any such search, it's the best fit that was found, and more starts may find a better one.
+
+The test for duplicates has a limit. When you ask for more shared groups than there are populations, two can come back only a few thousandths of a standard deviation apart.
 
 `fit` fails with a `gmm.Problem`, which prints as a sentence, if the input is malformed, if no listed shape can take the points, or if no fit converges. Points count as following a line or a plane if they lie within about a millionth of their width from it, even where that's because tight groups are very far apart.
 
@@ -81,9 +84,12 @@ All shapes are fitted to the same points, so a far population that's too small f
 
 You then get just what the other points would give with the option off, so those in `set_aside` don't count toward a likelihood, a penalty, a weight or a group's number of points. Each still has its membership in its own position, with the returned mixture's probabilities, however far out it lies. Malformed input is refused first, with the points numbered as you passed them.
 
+In step 3, `min_percent` is taken of all the points that you passed. In the fit, it's taken of those that were kept.
+
 The rule has limits, and a wild value that it keeps can still merge populations:
 - Nothing is set aside among fewer than 10 points.
-- Nothing is set aside when the far points together could make a full group. That lets a small population that's far away keep its group, but in one dimension, two different wild values can be enough. Raising `min_points` above their number sets them aside.
+- Nothing is set aside when the far points together could make a full group. That lets a small population that's far away keep its group, but in one dimension, two different wild values can be enough. Raising `min_points` above their number, or `min_percent` above their share, sets them aside.
+- Nothing is set aside when the other points would be too few, as they always are with `min_percent` at 100.
 - A code that fills more than a tenth of a column isn't far.
 
 ## Speed
@@ -109,8 +115,9 @@ The rest are about the points that were kept.
 - **Convergence.** An attempt that converged had no collapse in its last iteration, and that iteration changed the log-likelihood by no more than the tolerance allows. Any other attempt ran for `max_iterations`. That a fit stops as soon as it can is only tested.
 - **Scores.** Each attempt's score is the BIC of its `log_likelihood`, with its shape's penalty for the groups that it has left.
 - **One mixture.** The groups, the probabilities and the winner's log-likelihood are all worked out from the mixture that the winning attempt ended with. The formulas that do so, and the conversion to and from your units, are only tested.
-- **No collapsed group is returned.** Each group's probabilities add up, once rounded, to at least `min_points` and the least for its shape. Its covariance passed the test for flatness before it was put in your units, and a refit to the probabilities would find no collapse. That the tests for flatness and duplicates draw their lines in the right place is only tested.
+- **No collapsed group is returned.** Each group's probabilities add up, once rounded, to at least `min_points`, `min_percent` of the points that were kept, and the least for its shape. Its covariance passed the test for flatness before it was put in your units, and a refit to the probabilities would find no collapse. That the tests for flatness and duplicates draw their lines in the right place is only tested.
 - **The log.** Each collapse that's found, in any iteration of any attempt, is in the log that you get, with its iteration, group and cause. Refitting never logs a group that wasn't found to have collapsed. Finding a collapse, and choosing between a restart and a removal, are only tested.
+- **The group that a restart cuts** has the lowest id among those that are tied with the greatest weight, counting the halves from earlier restarts. That the tie is a billionth wide, and that this keeps your units from choosing, are only tested.
 - **No group goes missing.** Each attempt ends with at least one group, and with as many as it started with, less the removals in its log. The returned groups' ids are those that the winner started with, in order, less those that its log removes.
 
 It's checked on every call that each probability is between 0 and 1, and that each score is finite.
@@ -118,7 +125,8 @@ It's checked on every call that each probability is between 0 and 1, and that ea
 ## What's only tested
 Besides the jobs named above:
 - The iterations, probabilities, likelihood and score agree with a separate version of the textbook's formulas, in up to five dimensions for full, and three for the other shapes. A point's probabilities add up to 1, and so do the weights.
-- The same input gives the same answer. A change of units leaves the labels, the weights and the log alone, unless rounding decides a tie. With far points and any list of shapes, it changes neither what's set aside, the winner nor the labels, though it may get the input refused.
+- The same input gives the same answer. A change of units leaves the labels, the weights and the log alone, unless rounding decides a tie between scores, or in the points themselves. With far points and any list of shapes, it changes neither what's set aside, the winner nor the labels, though it may get the input refused.
+- When nothing is set aside, `min_percent` gives exactly the answer that its number does as `min_points`.
 - Shapes that amount to the same model, with one group or in one dimension, tie exactly.
 - Known populations are recovered, and in one dimension, a stray point doesn't merge them, even with the option off.
 - The far points are those that a separate version of the rule finds, and a code in up to a tenth of a column changes no group.
