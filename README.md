@@ -96,28 +96,29 @@ The rule has limits, and a wild value that it keeps can still merge populations:
 An iteration takes time in proportion to points × groups × dimensions², on one core, or to points × groups × dimensions for the diagonal shapes. With the defaults and 1 to 8 groups, bench/main.stet took 1 s for 10,000 points in 2 dimensions, 70 s for 100,000 in 10, and 8 minutes and 200 MB for a million in 3. Counts above the true one converge slowly, so a looser `tolerance` or a narrower range saves the most. Each listed shape adds its own time: on 10,000 points in 10 dimensions, full took 9 s, shared 7 s, and each diagonal shape 2 s.
 
 ## What's proved
-These hold for every call of `fit` that returns or fails.
+These hold for every call of `fit` that doesn't panic. They rest on three things that are only tested: the formulas for fitting groups and for probabilities and likelihoods, the conversion to and from your units, and the judgment of what's flat.
 
 - **Labels.** Each point that you pass gets one label. It's the group with the highest of the point's probabilities, and the earliest in a tie.
 - **No point is left out unless it's listed.** The groups, the attempts, the winner, the ranking, the skipped shapes and the other points' memberships are exactly what the points that aren't in `set_aside` give alone, with the option off.
-- **What's set aside.** It's all the points that were found to be far, in rising order, if the option is on, the full shape wouldn't take them and some listed shape would take the others. Otherwise it's none. So setting points aside never leaves the rest to be refused as too few or flat. Finding which points are far, and judging a lot whose scale is extreme, are only tested.
-- **A point that's set aside** has its membership in its own position, worked out from that point and the groups that you get. The formula that does so is only tested.
+- **What's set aside.** With the option on, the points that were found to be far are all set aside if they're too few or flat for a full group, and some listed shape would take the others. Both lots are held to `min_percent` of all your points. Otherwise none is set aside. Setting points aside never leaves the rest to be refused as too few or flat. Finding which points are far, and judging a lot whose scale is extreme, are only tested.
+- **A point that's set aside** has its membership in its own position, worked out from that point and the groups that you get.
 - **Malformed input** is never fitted: no points or coordinates, unequal sizes, a coordinate that isn't finite, a bad range of counts, a list of shapes that's empty or has a repeat, or random numbers that are too few or out of range. A refusal for one of those reasons names a fault that's really there, with the points numbered as you passed them. The refusals for too few points, a flat dimension and an extreme scale are only tested, so it isn't proved that sound input is accepted.
 
-The rest are about the points that were kept.
+The rest are about the points that were kept. They're proved for the counts, random numbers and options that the search is given. That yours all reach it unchanged is only tested.
 
 - **Attempts.** Unless the input is refused, every start of every count is run on those points, for each listed shape that can take them, and reported in order, even if none converges. Under every shape, start `s` is given `random_numbers[g * starts + s]` for its group `g`. Turning those into a starting guess is only tested.
 - **Shapes don't affect each other.** In an answer, a shape's attempts are exactly those that it gives when it's listed alone, with setting aside off.
-- **Skipped shapes.** `skipped` has just the listed shapes that failed the test of the points as a whole, in order, each with its own reason. That test, and which reason you get if all are skipped, are only tested.
-- **Every fit has its shape,** in every iteration, even just after a restart. A diagonal covariance is 0 off its diagonal, and a shared one is the same for every group, before they're put in your units. That it's the average by weight is only tested.
+- **Skipped shapes.** `skipped` has just the listed shapes that found the points too few or flat as a whole, in order, each with its own reason. That the finding is right, and which reason you get if all are skipped, are only tested.
+- **Every fit has its shape,** in every iteration, even just after a restart. A diagonal covariance is 0 off its diagonal, and a shared one is the same for every group. That the shared one is the average by weight is only tested.
 - **The ranking** has the best attempt that converged for each shape and final number of groups, and no other. It runs from the best score to the worst, and all ties go to the earlier attempt.
 - **The winner** converged. No attempt of any shape that converged has a lower score, and a tie goes to the earliest. The failure "no fit converged" only comes when none did.
 - **Convergence.** An attempt that converged had no collapse in its last iteration, and that iteration changed the log-likelihood by no more than the tolerance allows. Any other attempt ran for `max_iterations`. That a fit stops as soon as it can is only tested.
 - **Scores.** Each attempt's score is the BIC of its `log_likelihood`, with its shape's penalty for the groups that it has left.
-- **One mixture.** The groups, the probabilities and the winner's log-likelihood are all worked out from the mixture that the winning attempt ended with. The formulas that do so, and the conversion to and from your units, are only tested.
-- **No collapsed group is returned.** Each group's probabilities add up, once rounded, to at least `min_points`, `min_percent` of the points that were kept, and the least for its shape. Its covariance passed the test for flatness before it was put in your units, and a refit to the probabilities would find no collapse. That the tests for flatness and duplicates draw their lines in the right place is only tested.
+- **One mixture.** The groups, the probabilities and the winner's log-likelihood are all worked out from the mixture that the winning attempt ended with.
+- **No group is too small.** Each returned group's probabilities add up, to the nearest whole number, to at least `min_points`, `min_percent` of the points that were kept, and the least for its shape.
+- **No collapsed group is returned.** None was judged to be flat, and one more iteration would find no collapse. It isn't proved that the groups all differ. Finding duplicates is only tested under the shared shapes, and isn't done under full and diagonal, which can return all but the same group twice if you ask for too many.
 - **The log.** Each collapse that's found, in any iteration of any attempt, is in the log that you get, with its iteration, group and cause. Refitting never logs a group that wasn't found to have collapsed. Finding a collapse, and choosing between a restart and a removal, are only tested.
-- **The group that a restart cuts** has the lowest id among those that are tied with the greatest weight, counting the halves from earlier restarts. That the tie is a billionth wide, and that this keeps your units from choosing, are only tested.
+- **The group that a restart cuts** has the lowest id among those that are tied with the greatest weight, counting the halves from earlier restarts. That weights tie when they're within a billionth of the greatest, and that this keeps your units from choosing, are only tested.
 - **No group goes missing.** Each attempt ends with at least one group, and with as many as it started with, less the removals in its log. The returned groups' ids are those that the winner started with, in order, less those that its log removes.
 
 It's checked on every call that each probability is between 0 and 1, and that each score is finite.
@@ -131,5 +132,5 @@ Besides the jobs named above:
 - Known populations are recovered, and in one dimension, a stray point doesn't merge them, even with the option off.
 - The far points are those that a separate version of the rule finds, and a code in up to a tenth of a column changes no group.
 - The probabilities of a point that's set aside agree with the textbook's formula, and aren't NaN even at the largest F64.
-- Groups that are restarted together don't come back as copies of each other, and nor do groups that share a covariance.
+- In the tests, groups that are restarted together don't come back as copies of each other, and nor do groups that share a covariance. But REVIEWS.md has cases where full and diagonal groups do.
 - Odd input is fitted soundly or refused, with no crash and no NaN. It isn't proved that `fit` never panics.
