@@ -100,11 +100,11 @@ These hold for every call of `fit` that doesn't panic. They rest on three things
 
 - **Labels.** Each point that you pass gets one label. It's the group with the highest of the point's probabilities, and the earliest in a tie.
 - **No point is left out unless it's listed.** The groups, the attempts, the winner, the ranking, the skipped shapes and the other points' memberships are exactly what the points that aren't in `set_aside` give alone, with the option off.
-- **What's set aside.** With the option on, the points that were found to be far are all set aside if they're too few or flat for a full group, and some listed shape would take the others. Both lots are held to `min_percent` of all your points. Otherwise none is set aside. Setting points aside never leaves the rest to be refused as too few or flat. Finding which points are far, and judging a lot whose scale is extreme, are only tested.
+- **What's set aside.** With the option on, the points that were found to be far are all set aside if they're too few or flat for a full group, and some listed shape would take the others. Otherwise none is. Here `min_percent` is taken of all your points. Setting points aside never leaves the rest to be refused as too few or flat. Finding which points are far, and judging a lot whose scale is extreme, are only tested.
 - **A point that's set aside** has its membership in its own position, worked out from that point and the groups that you get.
 - **Malformed input** is never fitted: no points or coordinates, unequal sizes, a coordinate that isn't finite, a bad range of counts, a list of shapes that's empty or has a repeat, or random numbers that are too few or out of range. A refusal for one of those reasons names a fault that's really there, with the points numbered as you passed them. The refusals for too few points, a flat dimension and an extreme scale are only tested, so it isn't proved that sound input is accepted.
 
-The rest are about the points that were kept. They're proved for the counts, random numbers and options that the search is given. That yours all reach it unchanged is only tested.
+The rest are about the points that were kept. That your counts, random numbers and options all reach the search unchanged is only tested.
 
 - **Attempts.** Unless the input is refused, every start of every count is run on those points, for each listed shape that can take them, and reported in order, even if none converges. Under every shape, start `s` is given `random_numbers[g * starts + s]` for its group `g`. Turning those into a starting guess is only tested.
 - **Shapes don't affect each other.** In an answer, a shape's attempts are exactly those that it gives when it's listed alone, with setting aside off.
@@ -116,7 +116,7 @@ The rest are about the points that were kept. They're proved for the counts, ran
 - **Scores.** Each attempt's score is the BIC of its `log_likelihood`, with its shape's penalty for the groups that it has left.
 - **One mixture.** The groups, the probabilities and the winner's log-likelihood are all worked out from the mixture that the winning attempt ended with.
 - **No group is too small.** Each returned group's probabilities add up, to the nearest whole number, to at least `min_points`, `min_percent` of the points that were kept, and the least for its shape.
-- **No collapsed group is returned.** None was judged to be flat, and one more iteration would find no collapse. It isn't proved that the groups all differ. Finding duplicates is only tested under the shared shapes, and isn't done under full and diagonal, which can return all but the same group twice if you ask for too many.
+- **No collapsed group is returned.** None was judged to be flat, and one more iteration would find no collapse. It isn't proved that the groups all differ. Only the shared shapes look for duplicates, and that's only tested. Full and diagonal can return nearly the same group twice, if you ask for too many.
 - **The log.** Each collapse that's found, in any iteration of any attempt, is in the log that you get, with its iteration, group and cause. Refitting never logs a group that wasn't found to have collapsed. Finding a collapse, and choosing between a restart and a removal, are only tested.
 - **The group that a restart cuts** has the lowest id among those that are tied with the greatest weight, counting the halves from earlier restarts. That weights tie when they're within a billionth of the greatest, and that this keeps your units from choosing, are only tested.
 - **No group goes missing.** Each attempt ends with at least one group, and with as many as it started with, less the removals in its log. The returned groups' ids are those that the winner started with, in order, less those that its log removes.
