@@ -120,3 +120,18 @@ pub fn is_far(point: [F64], points: [List<F64>]) -> Bool {
 
   false
 }
+
+// The rule for a duplicate, in README.md's words, where `reach` is its hundredth. A matrix is wider
+// than another in every direction just if their difference is positive definite.
+pub fn is_duplicate(later: Bell, earlier: Bell, reach: F64 = 0.01) -> Bool {
+  size = earlier.center.size
+  offset = List.filled_by(size, i => later.center[i] - earlier.center[i])
+  (own, other) = (later.covariance, earlier.covariance)
+  is_positive(size, (i, j) => reach * reach * other[i][j] - offset[i] * offset[j])
+    and is_positive(size, (i, j) => own[i][j] - (1.0 - reach).powi(2) * other[i][j])
+    and is_positive(size, (i, j) => (1.0 + reach).powi(2) * other[i][j] - own[i][j])
+}
+
+fn is_positive(size: Size, entry: fn(Int, Int) -> F64) -> Bool {
+  is_positive_definite(List.filled_by(size, i => List.filled_by(size, j => entry(i, j))))
+}
