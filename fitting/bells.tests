@@ -1,3 +1,5 @@
+import random
+import /tests/textbook { Bell }
 import ./helpers { unscaled }
 
 // Each list of values belongs wholly to one group.
@@ -35,4 +37,51 @@ test "a group that shares is a duplicate within a thousandth of a width of an ea
   expect outcomes[..2].all(outcome => outcome is :sound(_))
   expect (outcomes[2] == :collapsed(:duplicate)) == (gap < 0.002)
   expect fit_on_line(groups, :full).all(outcome => outcome is :sound(_))
+}
+
+// The bell that the caller would be given for an outcome that's sound.
+fn as_given(dataset: Dataset, outcome: Outcome) -> Bell? {
+  :sound(bell) = outcome else return none
+  axes = dataset.axes
+  Bell {
+    weight: 1.0,
+    center: List.filled_by(axes.size, i => axes[i].origin + axes[i].scale * bell.center[i]),
+    covariance: List.filled_by(axes.size, i => {
+      List.filled_by(axes.size, j => axes[i].scale * axes[j].scale * bell.covariance(i, j))
+    }),
+  }
+}
+
+// Two groups divide a tilted cloud almost evenly, so they're near the limit, on either side of it.
+// The cloud may be all but flat, or so far from 0 that the caller's numbers round its centers.
+fn expect_rule_for_duplicates(edit rng: random.Rng, shape: Shape) {
+  (dimensions, thickness) = (1 + rng.below(3), [1.0, 1e-3, 3e-6][rng.below(3)])
+  offset = if thickness == 1.0 and rng.below(2) == 0 { 1e15 } else { 0.0 }
+  points = List.filled_by(12, _ => {
+    along = rng.normal()
+    List.filled_by(dimensions, _ => offset + along + thickness * rng.normal())
+  })
+
+  unevenness = 0.002 * 30.0.pow(rng.float())
+  first = points.map(_ => 0.5 + unevenness * (2.0 * rng.float() - 1.0))
+  shares: List<List<F64>> = [first, first.map(share => 1.0 - share)]
+  dataset = Dataset.new(points)
+  outcomes = fit_bells(dataset, shares, shape, 0)
+  earlier = as_given(dataset, outcomes[0]) else return
+
+  // By itself, the second group is no duplicate. If it shares, the first supplies its covariance.
+  own = as_given(dataset, fit_bells(dataset, shares[1..], shape, 0)[0]) else return
+  later = if shape.is_shared { Bell { ..own, covariance: earlier.covariance } } else { own }
+
+  // Rounding may decide for a group that's on the limit.
+  if textbook.is_duplicate(later, earlier, 0.0099) { expect outcomes[1] == :collapsed(:duplicate) }
+  if not textbook.is_duplicate(later, earlier, 0.0101) { expect outcomes[1] is :sound(_) }
+}
+
+test "a group collapses as a duplicate just if the caller would find it one" (
+  seed: Int,
+  shape: Shape,
+) {
+  var rng = random.new(seed)
+  for _ in 0..50 { expect_rule_for_duplicates(edit rng, shape) }
 }

@@ -24,12 +24,10 @@ fn clouds(seed: Int, size: Size, dimensions: Size, groups: Groups) -> List<List<
   })
 }
 
-fn bells_of(found: Selection) -> List<Bell> {
-  found.groups.map(group => Bell {
-    weight: group.weight,
-    center: group.center,
-    covariance: group.covariance,
-  })
+fn bells_of(found: Selection) -> List<Bell> { found.groups.map(bell_of) }
+
+fn bell_of(group: Group) -> Bell {
+  Bell { weight: group.weight, center: group.center, covariance: group.covariance }
 }
 
 // Returns the ids that the log leaves. Its entries have to be in order, and about groups that were
@@ -49,20 +47,6 @@ fn replay_log(attempt: Attempt, options: Options) -> List<Int> {
   }
 
   ids
-}
-
-// It allows for rounding, in proportion to the first group's own width.
-fn have_same_bell(a: Group, b: Group) -> Bool {
-  for i, row in a.covariance {
-    width = row[i].sqrt()
-    if not a.center[i].is_near(b.center[i], 1e-9 * width) { return false }
-    for j, entry in row {
-      slack = 1e-9 * width * a.covariance[j][j].sqrt()
-      if not entry.is_near(b.covariance[i][j], slack) { return false }
-    }
-  }
-
-  true
 }
 
 fn kept_of<T: Copy>(items: [T], set_aside: [Int]) -> List<T> {
@@ -123,7 +107,9 @@ fn expect_sound(found: Selection, points: [List<F64>], options: Options = quick)
     }
 
     expect textbook.is_positive_definite(group.covariance)
-    expect not found.groups[..label].any(earlier => have_same_bell(earlier, group))
+    for earlier in found.groups[..label] {
+      expect not textbook.is_duplicate(bell_of(group), bell_of(earlier))
+    }
   }
 }
 
@@ -630,6 +616,32 @@ test "every shape gives a sound answer where most groups collapse" (
   for points in [spoiled(seed, size, dimensions), clouds(seed, size, dimensions, 2)] {
     found = gmm.fit(points, 2 * groups, 2 * groups, uniform(seed, 8), options) catch e {
       expect e is :flat(_) | :extreme_scale(_)
+      continue
+    }
+
+    expect_sound(found, points, options)
+  }
+}
+
+// Strays get groups that collapse, so the one population is cut again and again. The halves then
+// drift together, which they'd take long to finish.
+test "restarts in one tight population never leave a duplicate" (seed: Int, shape: Shape) {
+  var rng = random.new(seed)
+  for _ in 0..10 {
+    (size, strays) = (6 + rng.below(8), 2 + rng.below(3))
+    points: List<List<F64>> = List.filled_by(size + strays, at => {
+      [rng.normal() * (if at < size { 1.0 } else { 50.0 })]
+    })
+
+    groups = strays + 2 + rng.below(2)
+    options = Options { starts: 1, set_aside_far_points: false, shapes: [shape] }
+    found = gmm.fit(
+      points,
+      groups,
+      groups,
+      List.filled_by(groups, _ => rng.float()),
+      options,
+    ) catch :none_converged(_) {
       continue
     }
 
