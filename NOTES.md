@@ -7,7 +7,7 @@
 1. Each point that I pass gets exactly one label: its most probable group, and the earliest of them in a tie.
 2. A point's membership probabilities add up to 1, and are those of the mixture that I'm given.
 3. The winner converged, and no fit of any shape that converged has a better score.
-4. A group that collapses is restarted or removed, and the log says so. No group goes missing silently, and I'm never given a collapsed one, or the same one twice.
+4. A group that collapses is restarted or removed, and the log says so. No group goes missing silently, and I'm never given a collapsed one. No two groups that I'm given are duplicates, under any shape, even after restarts, and even if they're almost flat.
 5. A fit's score is its real likelihood on the points that were kept, with its shape's penalty for the groups that it really has.
 6. The same points and random numbers give the same answer. My units may get the input refused, but never change the groups or their shape, unless rounding decides a tie between scores, or in the points themselves, as on a grid.
 7. Input that can't be fitted is refused with the reason. I never get a NaN or a crash.
@@ -26,7 +26,8 @@
 - If scores tie, the earlier attempt wins: the shape that's listed first, then the lower starting count, and then the earlier start.
 - A group's number of points is the sum of its shares, rounded to the nearest whole number. For a group that's returned, those are its probabilities in `memberships`, for the points that were kept.
 - A group is flat if, in some direction, it's thinner than about a billionth of the standard deviation of all the points that were kept, or about a millionth of its own, or about 4e-16 of the points' mean, which their own rounding could explain. The points as a whole are held to the same rule.
-- A restart cuts the heaviest group in two, across its widest dimension, or the earliest of them in a tie. If the halves would be flat, they keep that group's covariance, and several such restarts at once could still make the same group twice.
+- A group is only a duplicate of an earlier one that hasn't itself collapsed in that iteration. Their centers are compared as I'd be given them, rounded to F64s in my units.
+- A restart cuts the heaviest group in two, across its widest dimension, or the earliest of them in a tie. If the halves would be flat, they keep that group's covariance.
 - Weights that differ from the greatest by less than a billionth of it are tied with it, and a restart cuts the lowest id among them. That includes the halves from earlier restarts in the same iteration.
 - Under a shared shape, a restart cuts by the shared covariance. The narrower halves are then averaged with the other groups by weight, so that all share one again.
 - If every group collapses at once, the first is restarted over all the points, whatever `max_restarts` says. So a mixture is never empty.

@@ -50,9 +50,9 @@ demo/main.stet is a longer example, which also prints the scores and the log of 
 | `set_aside` | The positions of the points that were left out of the fit, in rising order. |
 | `skipped` | Each listed `shape` that can't take the points, with its `reason`. |
 
-A group collapses when it has too few points, or goes flat by shrinking onto a point, a line or a plane. Under a shared shape, it also collapses as a `duplicate` if it comes within a thousandth of a standard deviation of an earlier group. It's then restarted as half of the heaviest group, or removed. So the winner can have fewer than `min_groups` groups. As with any such search, it's the best fit that was found, and more starts may find a better one.
+A group collapses when it has too few points, or goes flat by shrinking onto a point, a line or a plane. It also collapses if it's a duplicate. It's then restarted as half of the heaviest group, or removed. So the winner can have fewer than `min_groups` groups. As with any such search, it's the best fit that was found, and more starts may find a better one.
 
-The test for duplicates has a limit. When you ask for more shared groups than there are populations, two can come back only a few thousandths of a standard deviation apart.
+Under every shape, a group is a `duplicate` if its center is within a hundredth of a standard deviation of an earlier group's, measured by that earlier group, and its standard deviation in every direction is within a hundredth of that group's. Groups just beyond that can come back, when you ask for more groups than there are populations.
 
 `fit` fails with a `gmm.Problem`, which prints as a sentence, if the input is malformed, if no listed shape can take the points, or if no fit converges. Points count as following a line or a plane if they lie within about a millionth of their width from it, even where that's because tight groups are very far apart.
 
@@ -116,7 +116,7 @@ The rest are about the points that were kept. That your counts, random numbers a
 - **Scores.** Each attempt's score is the BIC of its `log_likelihood`, with its shape's penalty for the groups that it has left.
 - **One mixture.** The groups, the probabilities and the winner's log-likelihood are all worked out from the mixture that the winning attempt ended with.
 - **No group is too small.** Each returned group's probabilities add up, to the nearest whole number, to at least `min_points`, `min_percent` of the points that were kept, and the least for its shape.
-- **No collapsed group is returned.** None was judged to be flat, and one more iteration would find no collapse. It isn't proved that the groups all differ. Only the shared shapes look for duplicates, and that's only tested. Full and diagonal can return nearly the same group twice, if you ask for too many.
+- **No collapsed group is returned.** None was judged to be flat, and one more iteration would find no collapse. That none is a duplicate is only tested.
 - **The log.** Each collapse that's found, in any iteration of any attempt, is in the log that you get, with its iteration, group and cause. Refitting never logs a group that wasn't found to have collapsed. Finding a collapse, and choosing between a restart and a removal, are only tested.
 - **The group that a restart cuts** has the lowest id among those that are tied with the greatest weight, counting the halves from earlier restarts. That weights tie when they're within a billionth of the greatest, and that this keeps your units from choosing, are only tested.
 - **No group goes missing.** Each attempt ends with at least one group, and with as many as it started with, less the removals in its log. The returned groups' ids are those that the winner started with, in order, less those that its log removes.
@@ -132,5 +132,5 @@ Besides the jobs named above:
 - Known populations are recovered, and in one dimension, a stray point doesn't merge them, even with the option off.
 - The far points are those that a separate version of the rule finds, and a code in up to a tenth of a column changes no group.
 - The probabilities of a point that's set aside agree with the textbook's formula, and aren't NaN even at the largest F64.
-- In the tests, groups that are restarted together don't come back as copies of each other, and nor do groups that share a covariance. But REVIEWS.md has cases where full and diagonal groups do.
+- The duplicates are those that a separate version of the rule finds in your units, even among groups that are all but flat.
 - Odd input is fitted soundly or refused, with no crash and no NaN. It isn't proved that `fit` never panics.

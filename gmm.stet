@@ -512,7 +512,7 @@ fn to_group(points: Dataset, component: Component) -> Group {
   Group {
     id: component.id,
     weight: component.weight,
-    center: List.filled_by(axes.size, i => axes[i].origin + axes[i].scale * bell.center[i]),
+    center: List.filled_by(axes.size, i => axes[i].restored(bell.center[i])),
     covariance: List.filled_by(axes.size, i => {
       List.filled_by(axes.size, j => axes[i].scale * axes[j].scale * bell.covariance(i, j))
     }),

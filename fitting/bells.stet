@@ -1,13 +1,14 @@
 // Fits the bells of all the groups together, and finds the groups that have collapsed.
 
-import ./dataset { Dataset }
+import ./dataset { Axis, Dataset }
 import ./gaussian {
   Cause, Gaussian, Moments, average_covariance, is_diagonal, makes_a_group, moments_of,
 }
 import ./shape { Shape }
 
-// Groups that share a covariance are the same if they're fewer standard deviations apart than this.
-const least_distance = 1e-3
+// A duplicate's center and widths are within this fraction of an earlier group's standard
+// deviation.
+const likeness = 0.01
 
 pub type Outcome = sound(Gaussian) | collapsed(Cause)
 
@@ -43,8 +44,14 @@ pub fn fit_bells(
   }
 
   groups = shares.map(column => moments_of(dataset, column, shape, min_points))
-  if shape.is_shared { return fit_sharing(dataset, groups, shape) }
-  groups.map(group => outcome_of(dataset, group))
+  var outcomes = if shape.is_shared {
+    fit_sharing(dataset, groups, shape)
+  } else {
+    groups.map(group => outcome_of(dataset, group))
+  }
+
+  collapse_duplicates(dataset.axes, edit outcomes)
+  outcomes
 }
 
 // A group that's none has too few points, so it's left out of the average.
@@ -56,24 +63,42 @@ fn fit_sharing(dataset: Dataset, groups: [Moments?], shape: Shape) -> List<Outco
   }
 
   covariance = average_covariance(dataset, groups.filter_map(group => group), shape)
-  var outcomes = List<Outcome>()
-  for group in groups {
-    invariant every done in outcomes {
-      if done is :sound(bell) { identical(bell.lower_covariance, covariance) }
-    }
-
-    outcome = outcome_of(dataset, group.map(own => Moments { ..own, covariance }))
-    is_duplicate = outcomes.any(earlier => coincide(earlier, outcome))
-    outcomes.push(if is_duplicate { :collapsed(:duplicate) } else { outcome })
-  }
-
-  outcomes
+  groups.map(group => outcome_of(dataset, group.map(own => Moments { ..own, covariance })))
 }
 
-// Two groups in a population that's tighter than their shared covariance are drawn to its center.
-// They can't go flat there, so without this test the same group would be returned twice.
-fn coincide(a: Outcome, b: Outcome) -> Bool {
-  a is :sound(first) and b is :sound(second) and first.distance_to(second.center) < least_distance
+// Two groups in one population can be drawn together, without either going flat or running out of
+// points.
+fn collapse_duplicates(axes: [Axis], edit outcomes: List<Outcome>) {
+  for at in 0..outcomes.size {
+    if outcomes[at] is :sound(bell)
+        and outcomes[..at].any(
+          other => other is :sound(earlier) and is_duplicate(axes, bell, earlier)
+        ) {
+      outcomes[at] = :collapsed(:duplicate)
+    }
+  }
+}
+
+fn is_duplicate(axes: [Axis], bell: Gaussian, earlier: Gaussian) -> Bool {
+  // Most pairs are too far apart in one dimension alone, which is much quicker to find.
+  for i, axis in axes {
+    offset = given_offset(axis, bell.center[i], earlier.center[i])
+    if offset.abs() > likeness * earlier.covariance(i, i).sqrt() { return false }
+  }
+
+  center = List.filled_by(axes.size, i => {
+    earlier.center[i] + given_offset(axes[i], bell.center[i], earlier.center[i])
+  })
+
+  earlier.distance_to(center) <= likeness
+    and bell.is_wider_than(earlier, 1.0 - likeness)
+    and earlier.is_wider_than(bell, 1.0 / (1.0 + likeness))
+}
+
+// Returns a - b, once they're rounded as the caller would be given them. The centers of groups that
+// are all but flat can round to the same number, though they're well apart in standard units.
+fn given_offset(axis: Axis, a: F64, b: F64) -> F64 {
+  (axis.restored(a) - axis.restored(b)) / axis.scale
 }
 
 fn outcome_of(dataset: Dataset, group: Moments?) -> Outcome {

@@ -30,13 +30,19 @@ test "if the average is flat, the groups in it all collapse as flat" {
     == [:collapsed(:flat(0)), :collapsed(:too_few_points), :collapsed(:flat(0))]
 }
 
-test "a group that shares is a duplicate within a thousandth of a width of an earlier one" {
-  gap = each(0.0, 0.00199, 0.00201)
+test "a group is a duplicate if its center is within a hundredth of a width of an earlier one" {
+  gap = each(0.0, 0.0199, 0.0201)
   groups: List<List<F64>> = [[-2.0, 2.0], [8.0, 12.0], [gap - 2.0, gap + 2.0]]
-  outcomes = fit_on_line(groups, each(:shared, :shared_diagonal))
+  outcomes = fit_on_line(groups, each(Shape.all))
   expect outcomes[..2].all(outcome => outcome is :sound(_))
-  expect (outcomes[2] == :collapsed(:duplicate)) == (gap < 0.002)
-  expect fit_on_line(groups, :full).all(outcome => outcome is :sound(_))
+  expect (outcomes[2] == :collapsed(:duplicate)) == (gap < 0.02)
+}
+
+test "a duplicate's width is within a hundredth of the earlier group's, even if it's all but flat" {
+  (ratio, is_alike) = each((0.98995, false), (0.99005, true), (1.00995, true), (1.01005, false))
+  width = each(1.0, 1.02e-9)
+  outcomes = fit_on_line([[-width, width], [-ratio * width, ratio * width]], each(:full, :diagonal))
+  expect if is_alike { outcomes[1] == :collapsed(:duplicate) } else { outcomes[1] is :sound(_) }
 }
 
 // The bell that the caller would be given for an outcome that's sound.

@@ -12,6 +12,8 @@ const widest_span = 1e130
 // A coordinate in the caller's units is origin + scale * the standard one.
 pub data Axis { origin: F64, scale: F64 }
 
+pub fn Axis.restored(self, standard: F64) -> F64 { @origin + @scale * standard }
+
 // The points are stored as one column for each dimension, so that loops over them are vectorized.
 pub data Dataset { size: Size, columns: List<List<F64>>, axes: List<Axis> }
 

@@ -21,8 +21,7 @@ const rounding = 2.0 * F64.epsilon()
 const block_size = 256
 
 // Why a group has collapsed. A flat one has no spread in that dimension, apart from what the
-// earlier dimensions explain. A duplicate has come to lie on an earlier group, whose covariance it
-// shares.
+// earlier dimensions explain. A duplicate has all but the same bell as an earlier group.
 pub type Cause = too_few_points | flat(dimension: Int) | duplicate
 
 // Row i of the covariance and of its Cholesky factor has only the columns up to i. In a diagonal
@@ -147,11 +146,7 @@ fn cholesky(covariance: [List<F64>], limits: [F64]) -> List<List<F64>> fails Cau
   var factor = List<List<F64>>()
   for i, entries in covariance {
     first = first_column(i, entries)
-    var row = List<F64>()
-    for j, above in factor[first..] {
-      row.push((entries[j] - math.dot(row, above[..j])) / above[j])
-    }
-
+    var row = explained_by(factor[first..], entries)
     unexplained = entries[i - first] - math.dot(row, row)
     least = least_variance(covariance[first..], limits[first..], factor[first..], row)
     if not (unexplained > least) { fail Cause.flat(i) }
@@ -160,6 +155,30 @@ fn cholesky(covariance: [List<F64>], limits: [F64]) -> List<List<F64>> fails Cau
   }
 
   factor
+}
+
+// Unlike `cholesky`, it accepts a matrix that's flat.
+fn is_positive_definite(matrix: [List<F64>]) -> Bool {
+  var factor = List<List<F64>>()
+  for i, entries in matrix {
+    first = first_column(i, entries)
+    row = explained_by(factor[first..], entries)
+    unexplained = entries[i - first] - math.dot(row, row)
+    if not (unexplained > 0.0) { return false }
+    factor.push(row + [unexplained.sqrt()])
+  }
+
+  true
+}
+
+// Returns the row of a Cholesky factor that follows these, up to its diagonal.
+fn explained_by(factor: [List<F64>], entries: [F64]) -> List<F64> {
+  var row = List<F64>()
+  for j, above in factor {
+    row.push((entries[j] - math.dot(row, above[..j])) / above[j])
+  }
+
+  row
 }
 
 // Returns the least unexplained variance that isn't flat, for the dimension that follows those in
@@ -202,6 +221,15 @@ pub fn Gaussian.distance_to(self, point: [F64]) -> F64 {
   }
 
   math.dot(solved, solved).sqrt()
+}
+
+// Says whether its standard deviation in every direction is more than `ratio` times the other's.
+// The bells have to be of one shape.
+pub fn Gaussian.is_wider_than(self, other: Gaussian, ratio: F64) -> Bool {
+  is_positive_definite(List.filled_by(@center.size, i => {
+    (own, others) = (@lower_covariance[i], other.lower_covariance[i])
+    List.filled_by(own.size, at => own[at] - ratio * ratio * others[at])
+  }))
 }
 
 // Cuts the bell through its center, across its widest dimension, and returns the bells of the two
