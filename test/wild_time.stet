@@ -1,0 +1,48 @@
+// Times the diagonal shapes with and without wild values. An ordinary test's clock is simulated.
+
+import gmm { Options, Selection, Shape }
+
+const numbers: List<F64> = List.filled_by(20, i => (F64(i) + 0.5) / 20.0)
+
+fn check(holds: Bool, what: Str) {
+  if not holds { panic("expected that {what}") }
+}
+
+// Three populations, which are 2 apart in every dimension, and spread evenly over a width of 1.
+fn populations(size: Size, dimensions: Size) -> List<List<F64>> {
+  var state = 1
+  List.filled_by(size, at => List.filled_by(dimensions, _ => {
+    state = 16807 * state % 2147483647
+    F64(state) / 2147483647.0 + 2.0 * F64(at % 3)
+  }))
+}
+
+fn timed_fit(points: [List<F64>], shapes: [Shape]) -> (Selection, Duration) {
+  start = Clock.monotonic()
+  found = gmm.fit(points, 1, 4, numbers, Options { shapes })
+  (found, Clock.monotonic() - start)
+}
+
+// Returns the fit of the wild points. Other scripts run beside this one, so it's given three tries.
+fn fit_in_time(clean: [List<F64>], wild: [List<F64>], shapes: [Shape]) -> Selection {
+  for _ in 0..3 {
+    (_, usual) = timed_fit(clean, shapes)
+    (found, taken) = timed_fit(wild, shapes)
+    Console.print("{clean.size} by {clean[0].size}: {usual} without wild values, and {taken} with")
+    if taken <= usual * 3 { return found }
+  }
+
+  panic("expected that wild values take at most three times as long")
+}
+
+fn try_one_wild_value() {
+  clean = populations(150, 3000)
+  var wild = copy clean
+  wild[0][0] = 9999.0
+  found = fit_in_time(clean, wild, [:diagonal])
+  check(found.set_aside == [0], "the wild point is set aside")
+  check(found.groups.size == 3, "the other points make three groups")
+  check(found.memberships[0].probabilities.size == 3, "the wild point has a membership")
+}
+
+fn main() { try_one_wild_value() }
