@@ -1,6 +1,7 @@
 // Times the diagonal shapes with and without wild values. An ordinary test's clock is simulated.
 
 import gmm { Options, Selection, Shape }
+import random
 
 const numbers: List<F64> = List.filled_by(20, i => (F64(i) + 0.5) / 20.0)
 
@@ -45,4 +46,28 @@ fn try_one_wild_value() {
   check(found.memberships[0].probabilities.size == 3, "the wild point has a membership")
 }
 
-fn main() { try_one_wild_value() }
+// From one row to a tenth of them get wild values of any size, in any columns.
+fn try_drawn_values(edit rng: random.Rng, size: Size, dimensions: Size) {
+  clean = populations(size, dimensions)
+  for rows in [1, size / 10] {
+    var wild = copy clean
+    for _ in 0..rows {
+      wild[rng.below(size)][rng.below(dimensions)] =
+        (1.0 + rng.float()) * 10.0.powi(3 + rng.below(300))
+    }
+
+    var shapes: List<Shape> = [:diagonal, :shared_diagonal]
+    rng.shuffle(edit shapes)
+    shapes.truncate(1 + rng.below(2))
+    check(not fit_in_time(clean, wild, shapes).set_aside.is_empty(), "wild points are set aside")
+  }
+}
+
+fn main() {
+  var rng = random.new(1)
+  for (size, dimensions) in [(200, 50), (200, 800), (20, 2000)] {
+    try_drawn_values(edit rng, size, dimensions)
+  }
+
+  try_one_wild_value()
+}
