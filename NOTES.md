@@ -1,7 +1,7 @@
 # Notes
 
 ## Open questions
-- **Should points that are set aside count toward `min_percent`?** The ticket takes the percentage "of my points", but rule 8 says that I get just what the kept points would give alone. They clash when setting points aside lowers the number, and there rule 8 wins. So what to set aside is decided by the percentage of all the points, and a group then needs the percentage of those that were kept. With 2 of 102 points set aside, 5% lets a group have 5 points, and not 6. To ask for 6, rule 8 would need an exception.
+- **Should far points still be judged as a full group when only diagonal shapes are listed?** Rule 14 clashes with the rule for far points when they outnumber the dimensions, since only a whole covariance can say whether they're flat. The ticket says to leave that rule as it is, so there it wins. With 2,400 wild values among 3,000 points in 2,000 dimensions, judging them took under 3 s, beside 20 s for a search of 1 to 4 groups, but 0.3 s for one start of one group.
 
 ## Rules that must always hold
 1. Each point that I pass gets exactly one label: its most probable group, and the earliest of them in a tie.
@@ -17,6 +17,7 @@
 11. A shape's attempts are exactly what it gives when listed alone, on the kept points, with setting aside off.
 12. No group that I'm given has fewer points than `min_points`, or than `min_percent` of the points that were kept, rounded up.
 13. My units never decide which of two equally heavy groups is cut.
+14. If I list only diagonal shapes, a wild value never multiplies the time, however many dimensions there are.
 
 ## Other rules
 - Points, dimensions, groups and attempts are numbered from 0, and iterations from 1.

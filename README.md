@@ -95,6 +95,8 @@ The rule has limits, and a wild value that it keeps can still merge populations:
 ## Speed
 An iteration takes time in proportion to points × groups × dimensions², on one core, or to points × groups × dimensions for the diagonal shapes. With the defaults and 1 to 8 groups, bench/main.stet took 1 s for 10,000 points in 2 dimensions, 70 s for 100,000 in 10, and 8 minutes and 200 MB for a million in 3. Counts above the true one converge slowly, so a looser `tolerance` or a narrower range saves the most. Each listed shape adds its own time: on 10,000 points in 10 dimensions, full took 9 s, shared 7 s, and each diagonal shape 2 s.
 
+Setting points aside adds little time under the diagonal shapes, however many dimensions there are. But if the far points outnumber the dimensions, judging them costs about one iteration of a full group on them. A wild value that's kept changes the fit, and so how many iterations it takes.
+
 ## What's proved
 These hold for every call of `fit` that doesn't panic. They rest on three things that are only tested: the formulas for fitting groups and for probabilities and likelihoods, the conversion to and from your units, and the judgment of what's flat.
 
@@ -131,6 +133,7 @@ Besides the jobs named above:
 - Shapes that amount to the same model, with one group or in one dimension, tie exactly.
 - Known populations are recovered, and in one dimension, a stray point doesn't merge them, even with the option off.
 - The far points are those that a separate version of the rule finds, and a code in up to a tenth of a column changes no group.
+- Under the diagonal shapes, a fit that sets wild values aside takes at most three times as long as one without them, in up to 3,000 dimensions.
 - The probabilities of a point that's set aside agree with the textbook's formula, and aren't NaN even at the largest F64.
 - The duplicates are those that a separate version of the rule finds in your units, even among groups that are all but flat.
 - Odd input is fitted soundly or refused, with no crash and no NaN. It isn't proved that `fit` never panics.

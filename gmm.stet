@@ -91,7 +91,7 @@ pub fn fit(
   claim if succeeds {
     every at in result.set_aside {
       0 <= at < points.size
-        and identical(result.memberships[at], Mixture.new(result.groups).membership_of(points[at]))
+        and identical(result.memberships[at], mixture_of(result).membership_of(points[at]))
     }
   }
 
@@ -275,7 +275,7 @@ fn all_memberships(points: [List<F64>], set_aside: [Int], found: Selection) -> L
   claim identical(unlisted(result, set_aside), found.memberships)
   claim every at in 0..points.size {
     if set_aside.has(at) {
-      identical(result[at], Mixture.new(found.groups).membership_of(points[at]))
+      identical(result[at], mixture_of(found).membership_of(points[at]))
     }
   }
 
@@ -284,7 +284,7 @@ fn all_memberships(points: [List<F64>], set_aside: [Int], found: Selection) -> L
   }
 
   left_out = Set.of(set_aside)
-  winning = Mixture.new(found.groups)
+  winning = mixture_of(found)
   var memberships = List<Membership>(), kept = 0
   for at, point in points {
     invariant memberships.size == at and kept == unlisted(points[..at], set_aside).size
@@ -300,6 +300,10 @@ fn all_memberships(points: [List<F64>], set_aside: [Int], found: Selection) -> L
   }
 
   memberships
+}
+
+fn mixture_of(found: Selection) -> Mixture {
+  Mixture.new(found.groups, found.attempts[found.winner].shape)
 }
 
 // Does the work of `fit` on all of these points, and sets none aside.

@@ -5,6 +5,7 @@
 
 import math { ExactSum }
 import ./membership { Membership }
+import ./shape { Shape }
 
 // These are distances, as powers of 2 times a group's width. The square of the farthest still fits
 // in an F64 for a group that's far thinner, and a modest one is lost in rounding beside it.
@@ -15,29 +16,35 @@ const modest_exponent = 100
 // collapses, which differs from its position if an earlier group was removed.
 pub data Group { id: Int, weight: F64, center: List<F64>, covariance: List<List<F64>> }
 
-pub type Mixture { groups: List<Group>, contours: List<Contour> }
+// It doesn't keep the groups themselves, since their covariances are whole matrices.
+pub type Mixture { weights: List<F64>, centers: List<List<F64>>, contours: List<Contour> }
 
-// A group's covariance, as its standard deviations and the Cholesky factor of its correlations.
-data Contour { widths: List<F64>, factor: List<List<F64>> }
+// A group's covariance, as its standard deviations and the Cholesky factor of its correlations. A
+// diagonal one has no factor, so that the work grows only in proportion to the dimensions.
+data Contour { widths: List<F64>, factor: List<List<F64>>? }
 
 // A point and a group's center, whitened by that group's contour. They're kept apart, since
 // subtracting the center from a very far point wouldn't change it.
 data Separation { point: List<F64>, center: List<F64> }
 
-pub fn Mixture.new(groups: [Group]) -> Mixture {
-  Mixture { groups, contours: groups.map(group => Contour.new(group.covariance)) }
+pub fn Mixture.new(groups: [Group], shape: Shape) -> Mixture {
+  Mixture {
+    weights: groups.map(group => group.weight),
+    centers: groups.map(group => group.center),
+    contours: groups.map(group => Contour.new(group.covariance, shape)),
+  }
 }
 
 // Any finite point has one, however far out it lies.
 pub fn Mixture.membership_of(self, point: [F64]) -> Membership {
-  claim result.probabilities.size == @groups.size
+  claim result.probabilities.size == @weights.size
 
   // Measuring from one of the centers keeps a large offset from costing precision.
-  origin = @groups[0].center
+  origin = @centers[0]
   offset = pulled_in(offset_of(point, origin), @contours[0].widths)
-  separations = List.filled_by(@groups.size, at => Separation {
+  separations = List.filled_by(@weights.size, at => Separation {
     point: @contours[at].whitened(offset),
-    center: @contours[at].whitened(offset_of(@groups[at].center, origin)),
+    center: @contours[at].whitened(offset_of(@centers[at], origin)),
   })
 
   // Squared distances are taken relative to the least, so that what they have in common cancels.
@@ -46,9 +53,9 @@ pub fn Mixture.membership_of(self, point: [F64]) -> Membership {
     if separation.excess_over(separations[nearest]) < 0.0 { nearest = at }
   }
 
-  logs = List.filled_by(@groups.size, at => {
+  logs = List.filled_by(@weights.size, at => {
     excess = separations[at].excess_over(separations[nearest])
-    @groups[at].weight.ln() - @contours[at].log_volume() - 0.5 * excess
+    @weights[at].ln() - @contours[at].log_volume() - 0.5 * excess
   })
 
   highest = logs.max() else panic("there are no groups")
@@ -76,8 +83,10 @@ fn pulled_in(offset: [F64], widths: [F64]) -> List<F64> {
 }
 
 // A returned group isn't flat, so what's under each square root is well above 0.
-fn Contour.new(covariance: [List<F64>]) -> Contour {
+fn Contour.new(covariance: [List<F64>], shape: Shape) -> Contour {
   widths = List.filled_by(covariance.size, i => covariance[i][i].sqrt())
+  if shape.is_diagonal { return Contour { widths, factor: none } }
+
   var factor = List<List<F64>>()
   for i, entries in covariance {
     row = solve(factor, List.filled_by(i, j => entries[j] / widths[i] / widths[j]))
@@ -88,12 +97,14 @@ fn Contour.new(covariance: [List<F64>]) -> Contour {
 }
 
 fn Contour.log_volume(self) -> F64 {
-  math.sum_of_pairs(@widths, @factor, (width, row) => (width * row[row.size - 1]).ln())
+  factor = @factor else return math.sum_of(@widths, width => width.ln())
+  math.sum_of_pairs(@widths, factor, (width, row) => (width * row[row.size - 1]).ln())
 }
 
 // Returns the offset in coordinates where this contour is round, with a variance of 1.
 fn Contour.whitened(self, offset: [F64]) -> List<F64> {
-  solve(@factor, List.filled_by(offset.size, i => offset[i] / @widths[i]))
+  scaled = List.filled_by(offset.size, i => offset[i] / @widths[i])
+  if @factor is some(factor) { solve(factor, scaled) } else { scaled }
 }
 
 // Solves factor * result = values, where row i of the factor has only the columns up to i.

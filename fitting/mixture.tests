@@ -14,8 +14,14 @@ fn on_plane(center: [F64], variances: [F64], covariance: F64) -> Group {
   }
 }
 
+// Groups that aren't tilted have to give the same under the diagonal shape.
 fn probabilities_of(groups: [Group], point: [F64]) -> List<F64> {
-  Mixture.new(groups).membership_of(point).probabilities.map(probability => F64(probability))
+  member = Mixture.new(groups, :full).membership_of(point)
+  if groups.all(group => every i, row in group.covariance { row[..i].all(x => x == 0.0) }) {
+    expect Mixture.new(groups, :diagonal).membership_of(point) == member
+  }
+
+  member.probabilities.map(probability => F64(probability))
 }
 
 test "a point is shared in proportion to weight times density, whatever the offset" {

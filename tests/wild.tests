@@ -1,6 +1,6 @@
 // Tries wild values, such as a code for "missing", through the package's public interface.
 
-import gmm { Options, Selection }
+import gmm { Options, Selection, Shape }
 
 const numbers: List<F64> = List.filled_by(20, i => (F64(i) + 0.5) / 20.0)
 const centers: List<List<F64>> = [[0.0, 0.0], [10.0, 0.0], [0.0, 10.0]]
@@ -125,6 +125,19 @@ test "a point that's set aside is shared between groups that are about equally l
   found = gmm.fit(points, 2, 2, numbers)
   upper = found.memberships[50].probabilities[label_at(found, [0.0, 10.0])]
   expect found.set_aside == [50] and upper.is_near(1.0 / (1.0 + (-0.5).exp()), 1e-3)
+}
+
+test "a point that's set aside is judged by the tilt of the groups, if their shape has one" {
+  // Two parallel slants. The point is level with the upper one, but nearer the line of the lower.
+  points: List<List<F64>> = (grid[..25] + grid[50..]).map(p => {
+    [p[0], 2.0 * p[0] + 0.1 * p[1] + (if p[1] > 5.0 { 19.0 } else { 0.0 })]
+  })
+
+  shape = each(Shape.all)
+  found = gmm.fit(points + [[50.0, 20.0]], 2, 2, numbers, Options { shapes: [shape] })
+  expect found.set_aside == [50]
+  expect found.memberships[50].label
+    == label_at(found, [0.0, if shape.is_diagonal { 20.0 } else { 0.0 }])
 }
 
 test "far points are judged all together" {
