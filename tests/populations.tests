@@ -1,0 +1,59 @@
+// Tries whether the search finds clear populations, with the default options.
+
+import gmm { Selection }
+import random
+
+const numbers: List<F64> = List.filled_by(20, i => (F64(i) + 0.5) / 20.0)
+
+fn fit_drawn(points: [List<F64>], edit rng: random.Rng) -> Selection {
+  gmm.fit(points, 1, 4, List.filled_by(20, _ => rng.float()))
+}
+
+// Point i is from population i % count. Each has to be exactly one group.
+fn has_populations(found: Selection, count: Int) -> Bool {
+  labels = found.memberships.map(member => member.label)
+  found.groups.size == count
+    and Set.of(labels[..count]).size == count
+    and every at, label in labels { label == labels[at % count] }
+}
+
+fn expect_winner(found: Selection, centers: [F64], score: F64) {
+  expect found.groups.size == centers.size
+  for at, center in found.groups.map(group => group.center[0]).sorted() {
+    expect center.is_near(centers[at], 1e-3)
+  }
+
+  expect found.attempts[found.winner].score.is_near(score, 1e-3)
+}
+
+test "two narrow populations aren't merged beside a wide one" {
+  points: List<List<F64>> = [(1, 1), (101, 1), (10_000, 1000)].flat_map(((from, step)) => {
+    List.filled_by(10, i => [F64(from + i * step)])
+  })
+
+  expect_winner(gmm.fit(points, 1, 4, numbers), [5.5, 105.5, 14_500.0], 379.724)
+}
+
+test "10 ± 1, 20 ± 1 and 1000 ± 100 are found in at least 90 of 100 trials" {
+  set_time_limit(120s)
+  var rng = random.new(1), successes = 0
+  kinds = [(10.0, 1.0), (20.0, 1.0), (1000.0, 100.0)]
+  for _ in 0..100 {
+    points: List<List<F64>> =
+      List.filled_by(300, at => [kinds[at % 3].0 + kinds[at % 3].1 * rng.normal()])
+    successes += Int(has_populations(fit_drawn(points, edit rng), 3))
+  }
+
+  expect successes >= 90
+}
+
+test "one normal population is one group in at least 95 of 100 trials" {
+  set_time_limit(120s)
+  var rng = random.new(1), successes = 0
+  for _ in 0..100 {
+    points = List.filled_by(100, _ => List.filled_by(2, _ => rng.normal()))
+    successes += Int(has_populations(fit_drawn(points, edit rng), 1))
+  }
+
+  expect successes >= 95
+}
