@@ -1,7 +1,8 @@
 // Tries whether the search finds clear populations, with the default options.
 
-import gmm { Selection }
+import gmm { Options, Selection }
 import random
+import ./textbook { Bell, form_named }
 
 const numbers: List<F64> = List.filled_by(20, i => (F64(i) + 0.5) / 20.0)
 
@@ -45,6 +46,46 @@ test "10 ± 1, 20 ± 1 and 1000 ± 100 are found in at least 90 of 100 trials" {
   }
 
   expect successes >= 90
+}
+
+type Populations = Int where 2 <= it <= 5
+type Dimensions = Int where 1 <= it <= 2
+
+// Their widths differ by up to a million times, in any order. Each is 6 to 60 times the sum of its
+// own width and its neighbor's from that neighbor, in every dimension.
+fn unlike_populations(edit rng: random.Rng, count: Populations, dimensions: Size) -> List<Bell> {
+  var edge = 0.0, reach = 6.0 * 10.0.pow(rng.float())
+  List.filled_by(count, _ => {
+    width = 1e6.pow(rng.float())
+    center = edge + reach * width
+    edge = center + reach * width
+    Bell {
+      weight: 1.0 / F64(count),
+      center: List.filled(dimensions, center),
+      covariance: List.filled_by(dimensions, i => {
+        List.filled_by(dimensions, j => F64(Int(i == j)) * width * width)
+      }),
+    }
+  })
+}
+
+test "the winner scores as well as the clear populations do, however their widths differ" (
+  seed: Int,
+  count: Populations,
+  dimensions: Dimensions,
+) {
+  var rng = random.new(seed)
+  bells = unlike_populations(edit rng, count, dimensions)
+  points = List.filled_by(count * (15 + rng.below(25)), at => {
+    bell = bells[at % count]
+    bell.center.map(x => x + bell.covariance[0][0].sqrt() * rng.normal())
+  })
+
+  options = Options { set_aside_far_points: false }
+  found = gmm.fit(points, count, count, List.filled_by(5 * count, _ => rng.float()), options)
+  fitted = textbook.step(bells, points, form_named("full"))
+  right = textbook.information_criterion(fitted, points, form_named("full"))
+  expect found.attempts[found.winner].score <= right + 1e-3
 }
 
 test "one normal population is one group in at least 95 of 100 trials" {
