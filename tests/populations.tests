@@ -88,6 +88,35 @@ test "the winner scores as well as the clear populations do, however their width
   expect found.attempts[found.winner].score <= right + 1e-3
 }
 
+type NoiseDimensions = Int where 10 <= it <= 40
+
+// The noise in a dimension is normal, even, skewed or a rating from 1 to 5.
+fn noise(edit rng: random.Rng, kind: Int) -> F64 {
+  match kind {
+    0 => rng.normal()
+    1 => rng.float()
+    2 => (0.3 * rng.normal()).exp()
+    else => F64(1 + rng.below(5))
+  }
+}
+
+test "noise doesn't hide populations that one dimension tells apart, whichever it is" (
+  seed: Int,
+  count: Populations,
+  dimensions: NoiseDimensions,
+) {
+  var rng = random.new(seed)
+  (telling, distance) = (rng.below(dimensions), 20.0 * 50.0.pow(rng.float()))
+  kinds = List.filled_by(dimensions, _ => rng.below(4))
+  points = List.filled_by(50 * count, at => List.filled_by(dimensions, i => {
+    if i == telling { distance * F64(at % count) + rng.normal() } else { noise(edit rng, kinds[i]) }
+  }))
+
+  options = Options { shapes: [:diagonal], tolerance: 1e-2 }
+  found = gmm.fit(points, count, count, List.filled_by(5 * count, _ => rng.float()), options)
+  expect has_populations(found, count)
+}
+
 test "one normal population is one group in at least 95 of 100 trials" {
   set_time_limit(120s)
   var rng = random.new(1), successes = 0
