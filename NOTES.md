@@ -33,6 +33,8 @@
 - Under a shared shape, a restart cuts by the shared covariance. The narrower halves are then averaged with the other groups by weight, so that all share one again.
 - If every group collapses at once, the first is restarted over all the points, whatever `max_restarts` says. So a mixture is never empty.
 - A count above the number of points isn't refused. Its extra groups collapse and are removed.
+- An odd start makes no use of its random numbers if the gaps alone give enough groups, so those starts of a count repeat each other.
+- No gap is cut that would leave a side with only one value in that dimension, such as a single stray or every "yes".
 - A count gets the same starting guesses whatever range it's part of. Spare random numbers aren't used, but have to be in range too.
 - Convergence compares two iterations, so nothing converges with `max_iterations: 1`. When nothing converges, the failure carries all the attempts and their logs, but not the points that were set aside or the shapes that were skipped.
 - A dimension whose kept values span less than 1e-130 or more than 1e130 is refused, since its variances might not fit in an F64.

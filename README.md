@@ -50,11 +50,24 @@ demo/main.stet is a longer example, which also prints the scores and the log of 
 | `set_aside` | The positions of the points that were left out of the fit, in rising order. |
 | `skipped` | Each listed `shape` that can't take the points, with its `reason`. |
 
-A group collapses when it has too few points, or goes flat by shrinking onto a point, a line or a plane. It also collapses if it's a duplicate. It's then restarted as half of the heaviest group, or removed. So the winner can have fewer than `min_groups` groups. As with any such search, it's the best fit that was found, and more starts may find a better one.
+A group collapses when it has too few points, or goes flat by shrinking onto a point, a line or a plane. It also collapses if it's a duplicate. It's then restarted as half of the heaviest group, or removed. So the winner can have fewer than `min_groups` groups.
 
 Under every shape, a group is a `duplicate` if its center is within a hundredth of a standard deviation of an earlier group's, measured by that earlier group, and its standard deviation in every direction is within a hundredth of that group's. Groups just beyond that can come back, when you ask for more groups than there are populations.
 
 `fit` fails with a `gmm.Problem`, which prints as a sentence, if the input is malformed, if no listed shape can take the points, or if no fit converges. Points count as following a line or a plane if they lie within about a millionth of their width from it, even where that's because tight groups are very far apart.
+
+## The search
+The winner is the best fit that was found, which isn't always the best there is. Starts are numbered from 0, and make two kinds of guess:
+
+- **Even starts** draw seeds that are far apart, in the standard deviations of the whole sample.
+- **Odd starts** first cut the points at clear gaps, the clearest first. A gap is clear if two bells explain one dimension of one part better than one bell does. Each part is judged at its own scale, so a wide population or a noisy dimension doesn't hide a gap. If there are more groups than parts, the rest are seeded within the parts. With no clear gap, they're like even starts.
+
+On 100 points each from 10 ± 1, 20 ± 1 and 1000 ± 100, the defaults found the three populations in 99% of trials. On 1,500 points from three that differ in one dimension of 30, they did in all of 20.
+
+The search has limits, and more starts hardly help with them:
+- Narrow populations can still be merged if a much wider one overlaps them. With the third at 1000 ± 400, the three were found in 86% of trials, and at 1000 ± 1000 in 12%.
+- Gaps are only sought along your dimensions. Noise can still hide populations that overlap in every one of them, and are only apart on a slant.
+- With `starts: 1`, no start looks for gaps.
 
 ## Shapes
 A full covariance for each group can cost more than a modest sample can pay for. To let simpler ones compete, pass `gmm.Options { shapes: [:full, :diagonal, :shared, :shared_diagonal] }`. For k groups in d dimensions:
@@ -108,7 +121,7 @@ These hold for every call of `fit` that doesn't panic. They rest on three things
 
 The rest are about the points that were kept. That your counts, random numbers and options all reach the search unchanged is only tested.
 
-- **Attempts.** Unless the input is refused, every start of every count is run on those points, for each listed shape that can take them, and reported in order, even if none converges. Under every shape, start `s` is given `random_numbers[g * starts + s]` for its group `g`. Turning those into a starting guess is only tested.
+- **Attempts.** Unless the input is refused, every start of every count is run on those points, for each listed shape that can take them, and reported in order, even if none converges. Under every shape, start `s` is given `random_numbers[g * starts + s]` for its group `g`. Finding the gaps, and turning them and those numbers into a starting guess, are only tested.
 - **Shapes don't affect each other.** In an answer, a shape's attempts are exactly those that it gives when it's listed alone, with setting aside off.
 - **Skipped shapes.** `skipped` has just the listed shapes that found the points too few or flat as a whole, in order, each with its own reason. That the finding is right, and which reason you get if all are skipped, are only tested.
 - **Every fit has its shape,** in every iteration, even just after a restart. A diagonal covariance is 0 off its diagonal, and a shared one is the same for every group. That the shared one is the average by weight is only tested.
@@ -132,6 +145,7 @@ Besides the jobs named above:
 - When nothing is set aside, `min_percent` gives exactly the answer that its number does as `min_points`.
 - Shapes that amount to the same model, with one group or in one dimension, tie exactly.
 - Known populations are recovered, and in one dimension, a stray point doesn't merge them, even with the option off.
+- Clear populations are found when their widths differ by up to a million times, and when all the dimensions but one are noise. A count gets the same guesses in any range.
 - The far points are those that a separate version of the rule finds, and a code in up to a tenth of a column changes no group.
 - Under the diagonal shapes, a fit that sets wild values aside takes at most three times as long as one without them, in up to 3,000 dimensions.
 - The probabilities of a point that's set aside agree with the textbook's formula, and aren't NaN even at the largest F64.

@@ -47,8 +47,13 @@ test "a later start wins if its own random numbers find a better mixture" {
   // Two groups have to cover three clumps, and do best if the tight one at 20 is left by itself.
   points: List<List<F64>> = [-1.0, 0.0, 1.0, 9.0, 10.0, 11.0, 19.9, 20.0, 20.1].map(x => [x])
   (poor, good) = (0.0, 0.3)
-  expect fit(points, 2, 2, [poor, good, 0.5, 0.5], Options { starts: 2 }).winner == 1
-  expect fit(points, 2, 2, [good, poor, 0.5, 0.5], Options { starts: 2 }).winner == 0
+
+  // Start 1 follows the gaps, whatever its numbers are.
+  (first, last) = each((poor, good), (good, poor))
+  found = fit(points, 2, 2, [first, 0.5, last, 0.5, 0.5, 0.5], Options { starts: 3 })
+  (better, worse) = if first == good { (0, 2) } else { (2, 0) }
+  expect found.attempts[better].score < found.attempts[worse].score - 1.0
+  expect found.attempts[found.winner].score.is_near(found.attempts[better].score, 1e-3)
 }
 
 test "more groups than points are tried, and the extra ones are removed" {

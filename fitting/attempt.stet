@@ -3,6 +3,7 @@
 import math
 import ./bells { fit_bells }
 import ./dataset { Dataset }
+import ./gaps { Cut }
 import ./gaussian { Gaussian, is_diagonal, makes_a_group }
 import ./refitting { Collapse, Recovery, has_shape, is_logged, refit, removals, removals_of }
 import ./seeding { starting_shares }
@@ -151,13 +152,15 @@ pub spec fn have_bells(
   }
 }
 
-// Fits one group for each random number. `whole` is this shape's bell for all the points.
+// Fits one group for each random number. `whole` is this shape's bell for all the points, and the
+// starting guess follows any `cuts`.
 pub fn run(
   dataset: Dataset,
   shape: Shape,
   whole: Gaussian,
   random_numbers: [F64],
   options: Options,
+  cuts: [Cut] = [],
 ) -> Fit {
   require random_numbers.size >= 1
   proved require if shape.is_diagonal { is_diagonal(whole.lower_covariance) }
@@ -195,7 +198,7 @@ pub fn run(
   min_points = options.min_points_among(dataset.size)
   recovery = Recovery { shape, min_points, max_restarts: options.max_restarts, whole }
 
-  var shares = starting_shares(dataset, random_numbers)
+  var shares = starting_shares(dataset, random_numbers, cuts)
   var ids = List.filled_by(random_numbers.size, id => id), collapses = List<Collapse>()
   var iterations = 0, previous = 0.0
   loop {

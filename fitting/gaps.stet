@@ -19,7 +19,9 @@ data Gap { dimension: Int, ruler: Ruler, step: Int, clarity: F64 }
 // Some of the points, and their clearest gap in any dimension.
 data Part { members: List<Int>, gap: Gap? }
 
-data Ruler { low: F64, high: F64 }
+// It runs between the lowest and the highest value, starting at whichever an earlier point has. So
+// it doesn't matter which way the caller's units run.
+data Ruler { from: F64, to: F64 }
 
 // The number of values on one side of a gap, and the sums of their steps and of the squares.
 data Side { count: F64 = 0.0, sum: F64 = 0.0, squares: F64 = 0.0 }
@@ -34,11 +36,9 @@ pub fn cuts_at_gaps(dataset: Dataset, most: Int) -> List<Cut> {
     at = parts.find_max_by(part => clarity_of(part.gap)) else panic("there are no parts")
     gap = parts[at].gap else return cuts
 
-    // The first point's side stays, so that it doesn't matter which way the caller's units run.
     (members, column) = (parts[at].members, dataset.columns[gap.dimension])
-    stays = gap.is_below(column[members[0]])
-    left = members.filter(member => gap.is_below(column[member]) == stays)
-    taken = members.filter(member => gap.is_below(column[member]) != stays)
+    left = members.filter(member => gap.is_below(column[member]))
+    taken = members.filter(member => not gap.is_below(column[member]))
     cuts.push(Cut { taken })
     if cuts.size == most { return cuts }
 
@@ -69,9 +69,7 @@ fn Part.new(dataset: Dataset, take members: List<Int>) -> Part {
 // A gap is clear if the values score better as a bell on each side of it than as one bell. The
 // caller's units can't break a tie between gaps, since only the counts of the steps are scored.
 fn clearest_gap(values: [F64], dimension: Int) -> Gap? {
-  ruler = Ruler { low: try values.min(), high: try values.max() }
-  if ruler.low == ruler.high { return none }
-
+  ruler = try Ruler.along(values)
   var counts = [0.0; steps + 1]
   for x in values { counts[ruler.step_of(x)] += 1.0 }
 
@@ -82,14 +80,15 @@ fn clearest_gap(values: [F64], dimension: Int) -> Gap? {
   to_beat = above.cost() - 3.0 * above.count.ln()
 
   // A side that's all one value would make a flat group, as the answers to a yes-or-no question do.
-  lowest = F64(values.count(x => x == ruler.low))
-  highest = F64(values.count(x => x == ruler.high))
+  at_start = F64(values.count(x => x == ruler.from))
+  at_end = F64(values.count(x => x == ruler.to))
 
   var best: Gap? = none
   for step, count in counts {
+    if count == 0.0 { continue }
     below.add(step, count)
     above.add(step, -count)
-    if count == 0.0 or below.count <= lowest or above.count <= highest { continue }
+    if below.count <= at_start or above.count <= at_end { continue }
 
     gain = to_beat - below.cost() - above.cost()
     if gain <= 0.0 { continue }
@@ -108,8 +107,17 @@ fn clarity_of(gap: Gap?) -> F64 { gap?.clarity else 0.0 }
 
 fn Gap.is_below(self, value: F64) -> Bool { @ruler.step_of(value) <= @step }
 
+// Returns none if the values are all the same.
+fn Ruler.along(values: [F64]) -> Ruler? {
+  (low, high) = (try values.min(), try values.max())
+  if low == high { return none }
+
+  is_rising = values.first_where(x => x == low or x == high) == low
+  if is_rising { Ruler { from: low, to: high } } else { Ruler { from: high, to: low } }
+}
+
 fn Ruler.step_of(self, value: F64) -> Int {
-  (F64(steps) * (value - @low) / (@high - @low) + halfway).to_int_clamped(0, steps)
+  (F64(steps) * (value - @from) / (@to - @from) + halfway).to_int_clamped(0, steps)
 }
 
 fn Side.add(edit self, step: Int, count: F64) {

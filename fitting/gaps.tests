@@ -51,6 +51,12 @@ test "a cut doesn't take the tail of a population for a side that has several" {
   expect parts == List.filled(21, 0) + List.filled(60, 1)
 }
 
+test "of two gaps that are equally clear, the units' direction doesn't choose" {
+  values = [0, 1000, 2000].flat_map(from => counting(from, 10))
+  direction = each(1.0, -1.0)
+  expect parts_on_line(values.map(x => direction * x), 1) == ten_of_each([0, 1, 1])
+}
+
 type Span = Int where 2 <= it <= 256
 
 test "the units don't change the cuts of whole numbers, which can lie halfway between steps" (
@@ -61,6 +67,8 @@ test "the units don't change the cuts of whole numbers, which can lie halfway be
   for top in [128, span] {
     values = [0.0, F64(top)] + List.filled_by(40, _ => (F64(top) * rng.float().powi(4)).round())
     cuts = cuts_at_gaps(Dataset.new(values.map(x => [x])), 4)
-    expect cuts_at_gaps(Dataset.new(values.map(x => [1.8 * x + 32.0])), 4) == cuts
+    for unit in [1.8, -2.54] {
+      expect cuts_at_gaps(Dataset.new(values.map(x => [unit * x + 32.0])), 4) == cuts
+    }
   }
 }

@@ -7,7 +7,7 @@ import ./ties { first_tied_with }
 
 // A spread is flat if it's thinner than this in some direction, in standard units. That's far above
 // the rounding that's left when a group sits on copies of one point.
-const thinnest = 1e-9
+pub const thinnest = 1e-9
 
 // It's also flat if it's thinner than this fraction of its own width. A covariance holds the square
 // of the fraction, which is then close to being lost in rounding.

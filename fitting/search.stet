@@ -2,6 +2,7 @@
 
 import ./attempt { Attempt, Fit, Options, is_consistent, run }
 import ./dataset { Dataset }
+import ./gaps { cuts_at_gaps }
 import ./gaussian { Gaussian, is_diagonal }
 import ./problem { Problem }
 import ./shape { Shape }
@@ -131,14 +132,14 @@ fn fit_shape(dataset: Dataset, shape: Shape, plan: Plan) -> List<Fit> fails Prob
   }
 
   // Every run is given these points, this shape and the caller's options.
-  claim before run(given_points, given_shape, _, _, given_options) {
+  claim before run(given_points, given_shape, _, _, given_options, _) {
     identical(given_points, dataset)
       and given_shape == shape
       and identical(given_options, plan.options)
   }
 
   // The runs go by count and then by start, and no two starts of a count share a random number.
-  claim before run(_, _, _, seeds, _) {
+  claim before run(_, _, _, seeds, _, _) {
     seeds.size == plan.min_groups + run.calls.size / starts and every group, seed in seeds {
       identical(seed, plan.random_numbers[group * starts + run.calls.size % starts])
     }
@@ -149,6 +150,9 @@ fn fit_shape(dataset: Dataset, shape: Shape, plan: Plan) -> List<Fit> fails Prob
   if dataset.size < min_points { fail too_few_for(dataset, shape, min_points) }
 
   whole = fit_whole(dataset, shape)
+
+  // Only the odd starts follow the cuts, so that the others can find what a wrong cut would hide.
+  cuts = cuts_at_gaps(dataset, if options.starts > 1 { plan.max_groups - 1 } else { 0 })
   var fits = List<Fit>()
   for groups in plan.min_groups..plan.max_groups + 1 {
     invariant fits.size == (groups - plan.min_groups) * starts
@@ -165,7 +169,8 @@ fn fit_shape(dataset: Dataset, shape: Shape, plan: Plan) -> List<Fit> fails Prob
       seeds = List.filled_by(groups, group => plan.random_numbers[group * options.starts + start])
       prove fits.size == (groups - plan.min_groups) * starts + start
       prove fits.size / starts == groups - plan.min_groups and fits.size % starts == start
-      fits.push(run(dataset, shape, whole, seeds, options))
+      followed = if start % 2 == 1 { cuts[..] } else { cuts[..0] }
+      fits.push(run(dataset, shape, whole, seeds, options, followed))
     }
   }
 

@@ -1,40 +1,91 @@
-// Turns the caller's random numbers into a starting guess, by greedy k-means++.
+// Turns the caller's random numbers and any cuts at gaps into a starting guess.
 
 import math
 import ./dataset { Dataset }
+import ./gaps { Cut, parts_after }
+import ./gaussian { moments_of, thinnest }
 import ./ties { first_tied_with }
 
 const candidates_per_seed = 3
 
-// Picks one point as a seed for each random number, and returns shares[group][point], which gives
-// each point wholly to its nearest seed. Once every distinct point is a seed, the remaining groups
-// are left empty, so they collapse in the first iteration.
-pub fn starting_shares(dataset: Dataset, random_numbers: [F64]) -> List<List<F64>> {
+// Each point's part. Distances are only measured within a part, where a squared offset in dimension
+// i counts weights[part][i] times.
+data Parts { of_point: List<Int>, weights: List<List<F64>> }
+
+// Returns shares[group][point], which gives each point wholly to one group. There's a group for
+// each random number. The earliest cuts give the groups, or if they're too few, parts to seed.
+pub fn starting_shares(
+  dataset: Dataset,
+  random_numbers: [F64],
+  cuts: [Cut] = [],
+) -> List<List<F64>> {
   require random_numbers.size >= 1
 
-  first = pick(List.filled(dataset.size, 1.0), random_numbers[0]) else panic("there are no points")
-  var owners = List.filled(dataset.size, 0), nearest = squared_distances(dataset, first)
-  for group in 1..random_numbers.size {
-    seed = next_seed(dataset, nearest, random_numbers[group]) else break
-    for at, distance in squared_distances(dataset, seed) {
+  groups = random_numbers.size
+  owners = if cuts.size >= groups - 1 {
+    parts_after(cuts[..groups - 1], dataset.size)
+  } else {
+    seeded_owners(dataset, Parts.new(dataset, cuts), random_numbers)
+  }
+
+  List.filled_by(groups, group => shares_of(group, owners))
+}
+
+fn shares_of(group: Int, owners: [Int]) -> List<F64> {
+  owners.map(owner => F64(Int(owner == group)))
+}
+
+// Each part is measured in its own standard units, so that a wide one doesn't draw all the seeds.
+// Points that aren't cut are in theirs already.
+fn Parts.new(dataset: Dataset, cuts: [Cut]) -> Parts {
+  of_point = parts_after(cuts, dataset.size)
+  if cuts.is_empty() {
+    return Parts { of_point, weights: [dataset.columns.map(_ => 1.0)] }
+  }
+
+  weights = List.filled_by(cuts.size + 1, part => {
+    moments = moments_of(dataset, shares_of(part, of_point), :diagonal, 0)
+      else panic("a cut leaves at least two points on each side")
+
+    // A part may be flat in a dimension, and its rounding mustn't be magnified.
+    moments.covariance.map(row => 1.0 / max(row[0], thinnest * thinnest))
+  })
+
+  Parts { of_point, weights }
+}
+
+// Picks one point as a seed for each random number, by greedy k-means++ with a first seed in every
+// part, and returns each point's nearest seed. Once every distinct point is a seed, the remaining
+// groups are left empty, so they collapse in the first iteration.
+fn seeded_owners(dataset: Dataset, parts: Parts, random_numbers: [F64]) -> List<Int> {
+  var owners = List.filled(dataset.size, 0), nearest = List.filled(dataset.size, F64.infinity())
+  for group, number in random_numbers {
+    drawn = if group < parts.weights.size {
+      pick(shares_of(group, parts.of_point), number)
+    } else {
+      next_seed(dataset, parts, nearest, number)
+    }
+
+    seed = drawn else break
+    for at, distance in squared_distances(dataset, parts, seed) {
       if distance < nearest[at] { (owners[at], nearest[at]) = (group, distance) }
     }
   }
 
-  List.filled_by(random_numbers.size, group => owners.map(owner => F64(Int(owner == group))))
+  owners
 }
 
 // Draws a few candidates, where a point's odds are its squared distance from the nearest seed, and
 // returns the one that leaves the least distance in all. A single draw too often lands in a group
 // that already has a seed. The draws are evenly spaced, so one random number serves for them all.
-fn next_seed(dataset: Dataset, nearest: [F64], random_number: F64) -> Int? {
+fn next_seed(dataset: Dataset, parts: Parts, nearest: [F64], random_number: F64) -> Int? {
   fractions = List.filled_by(candidates_per_seed, i => {
     (random_number + F64(i) / F64(candidates_per_seed)).floor_mod(1.0)
   })
 
   candidates = fractions.filter_map(fraction => pick(nearest, fraction))
   remaining = candidates.map(candidate => {
-    math.sum_of_pairs(nearest, squared_distances(dataset, candidate), (a, b) => min(a, b))
+    math.sum_of_pairs(nearest, squared_distances(dataset, parts, candidate), (a, b) => min(a, b))
   })
 
   // Two candidates that are only near each other leave the same distance.
@@ -56,11 +107,13 @@ fn pick(odds: [F64], fraction: F64) -> Int? {
   none
 }
 
-fn squared_distances(dataset: Dataset, seed: Int) -> List<F64> {
-  var distances = List.filled(dataset.size, 0.0)
-  for column in dataset.columns {
-    from = column[seed]
-    for at, x in column { distances[at] += (x - from) * (x - from) }
+// The points of other parts are infinitely far.
+fn squared_distances(dataset: Dataset, parts: Parts, seed: Int) -> List<F64> {
+  own = parts.of_point[seed]
+  var distances = parts.of_point.map(part => if part == own { 0.0 } else { F64.infinity() })
+  for i, column in dataset.columns {
+    (from, weight) = (column[seed], parts.weights[own][i])
+    for at, x in column { distances[at] += weight * (x - from) * (x - from) }
   }
 
   distances

@@ -16,12 +16,13 @@ test "the first seed may be any point, and each point goes to its nearest seed" 
 
 test "a later seed is the best of three candidates, which favor distant points" {
   dataset = unscaled([[0.0], [1.0], [3.0], [4.0], [5.0], [7.0]])
-  nearest = squared_distances(dataset, 0)
+  whole = Parts.new(dataset, [])
+  nearest = squared_distances(dataset, whole, 0)
   expect nearest == [0.0, 1.0, 9.0, 16.0, 25.0, 49.0]
 
-  expect next_seed(dataset, nearest, 0.0) == 4  // The candidates are 1, 4 and 5.
-  expect next_seed(dataset, nearest, 0.2) == 3  // They're 3, 5 and 5.
-  expect next_seed(dataset, nearest, 0.6) == 4  // They're 5, 5 and 4.
+  expect next_seed(dataset, whole, nearest, 0.0) == 4  // The candidates are 1, 4 and 5.
+  expect next_seed(dataset, whole, nearest, 0.2) == 3  // They're 3, 5 and 5.
+  expect next_seed(dataset, whole, nearest, 0.6) == 4  // They're 5, 5 and 4.
 }
 
 test "a point midway between two seeds goes to the earlier one" {
@@ -36,7 +37,7 @@ test "groups beyond the number of distinct points start empty" {
 
 test "distance counts every dimension" {
   dataset = unscaled([[1.0, 1.0, 1.0, 1.0], [2.0, 3.0, 5.0, 9.0]])
-  expect squared_distances(dataset, 0) == [0.0, 85.0]
+  expect squared_distances(dataset, Parts.new(dataset, []), 0) == [0.0, 85.0]
 }
 
 test "each seed is drawn by its own random number" {
@@ -48,4 +49,26 @@ test "each seed is drawn by its own random number" {
   var unused: List<Int> = [1, 2, 3, 4, 5]
   expect shares[1].find(1.0) == unused.remove(second)
   expect shares[2].find(1.0) == unused.remove(third)
+}
+
+test "the earliest cuts give the groups" {
+  dataset = unscaled(List.filled_by(6, at => [F64(at)]))
+  cuts: List<Cut> = [Cut { taken: [2, 3, 4, 5] }, Cut { taken: [4, 5] }]
+  expect starting_shares(dataset, [0.5], cuts) == [[1.0, 1.0, 1.0, 1.0, 1.0, 1.0]]
+  expect starting_shares(dataset, [0.5, 0.5], cuts)[1] == [0.0, 0.0, 1.0, 1.0, 1.0, 1.0]
+  expect starting_shares(dataset, [0.5, 0.5, 0.5], cuts)[1] == [0.0, 0.0, 1.0, 1.0, 0.0, 0.0]
+}
+
+test "a distance is in its part's own standard units, and doesn't reach another part" {
+  dataset = unscaled([[0.0, 7.0], [2.0, 7.0], [100.0, 1.0], [300.0, 5.0]])
+  parts = Parts.new(dataset, [Cut { taken: [2, 3] }])
+  expect squared_distances(dataset, parts, 0) == [0.0, 4.0, F64.infinity(), F64.infinity()]
+  expect squared_distances(dataset, parts, 2)[3].is_near(8.0, 1e-12)
+}
+
+test "a group beyond the parts goes to two clumps, rather than to a part that's far wider" {
+  values = [0.0, 0.0, 0.0, 1.0, 1.0, 1.0, 1e3, 2e3, 3e3, 4e3]
+  cuts: List<Cut> = [Cut { taken: [6, 7, 8, 9] }]
+  shares = starting_shares(unscaled(values.map(x => [x])), [0.0, 0.3, each(0.1, 0.5, 0.9)], cuts)
+  expect shares[2] == values.map(x => F64(Int(x == 1.0)))
 }

@@ -1,6 +1,6 @@
 // Tries whether the search finds clear populations, with the default options.
 
-import gmm { Options, Selection }
+import gmm { Attempt, Options, Selection }
 import random
 import ./textbook { Bell, form_named }
 
@@ -69,6 +69,13 @@ fn unlike_populations(edit rng: random.Rng, count: Populations, dimensions: Size
   })
 }
 
+fn sample_of(edit rng: random.Rng, bells: [Bell]) -> List<List<F64>> {
+  List.filled_by(bells.size * (15 + rng.below(25)), at => {
+    bell = bells[at % bells.size]
+    bell.center.map(x => x + bell.covariance[0][0].sqrt() * rng.normal())
+  })
+}
+
 test "the winner scores as well as the clear populations do, however their widths differ" (
   seed: Int,
   count: Populations,
@@ -76,11 +83,7 @@ test "the winner scores as well as the clear populations do, however their width
 ) {
   var rng = random.new(seed)
   bells = unlike_populations(edit rng, count, dimensions)
-  points = List.filled_by(count * (15 + rng.below(25)), at => {
-    bell = bells[at % count]
-    bell.center.map(x => x + bell.covariance[0][0].sqrt() * rng.normal())
-  })
-
+  points = sample_of(edit rng, bells)
   options = Options { set_aside_far_points: false }
   found = gmm.fit(points, count, count, List.filled_by(5 * count, _ => rng.float()), options)
   fitted = textbook.step(bells, points, form_named("full"))
@@ -115,6 +118,38 @@ test "noise doesn't hide populations that one dimension tells apart, whichever i
   options = Options { shapes: [:diagonal], tolerance: 1e-2 }
   found = gmm.fit(points, count, count, List.filled_by(5 * count, _ => rng.float()), options)
   expect has_populations(found, count)
+}
+
+fn sample_with_gaps(edit rng: random.Rng, dimensions: Size) -> List<List<F64>> {
+  count = Populations(2 + rng.below(4))
+  sample_of(edit rng, unlike_populations(edit rng, count, dimensions))
+}
+
+test "a count that follows gaps gets the same guesses in any range, and under any shape" (
+  seed: Int,
+) {
+  var rng = random.new(seed)
+  (points, drawn) = (sample_with_gaps(edit rng, 1), List.filled_by(12, _ => rng.float()))
+  options = Options { starts: 2, tolerance: 1e-2, set_aside_far_points: false }
+  wide = gmm.fit(points, 1, 6, drawn, options)
+  for count in 1..=6 {
+    // In one dimension, full and diagonal are the same model.
+    own = gmm.fit(points, count, count, drawn, Options { ..options, shapes: [:diagonal] })
+    expect own.attempts.map(attempt => Attempt { ..attempt, shape: :full })
+      == wide.attempts[2 * count - 2..2 * count]
+  }
+}
+
+test "the units change no attempt that follows gaps, even if they run the other way" (seed: Int) {
+  var rng = random.new(seed)
+  (points, drawn) = (sample_with_gaps(edit rng, 2), List.filled_by(12, _ => rng.float()))
+  converted: List<List<F64>> = points.map(point => [1.8 * point[0] + 32.0, point[1] / -1.8])
+  options = Options { starts: 2, tolerance: 1e-2, max_restarts: 0, set_aside_far_points: false }
+  (found, other) = (gmm.fit(points, 1, 6, drawn, options), gmm.fit(converted, 1, 6, drawn, options))
+  for at, attempt in found.attempts {
+    expect other.attempts[at].collapses == attempt.collapses
+    expect other.attempts[at].score.is_near(attempt.score, 1e-2)
+  }
 }
 
 test "one normal population is one group in at least 95 of 100 trials" {

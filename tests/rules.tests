@@ -278,12 +278,17 @@ test "each attempt is the fit that its own random numbers give, and the winner's
   options = Options { starts: 3, tolerance: 1e-2 }
   found = gmm.fit(points, 2, 3, numbers, options)
   expect found.attempts.size == 6
-  for at, attempt in found.attempts {
+  for at in 0..found.attempts.size {
     (count, start) = (2 + at / 3, at % 3)
-    own = List.filled_by(count, group => numbers[3 * group + start])
-    alone = gmm.fit(points, count, count, own, Options { ..options, starts: 1 })
-    expect alone.attempts == [attempt]
-    expect attempt.score.is_near(
+
+    // An odd start also follows the gaps, so it needs start 0 before it.
+    starts: List<Int> = if start == 1 { [0, 1] } else { [start] }
+    own = List
+      .filled_by(count, group => starts.map(kept => numbers[3 * group + kept]))
+      .flat_map(row => row)
+    alone = gmm.fit(points, count, count, own, Options { ..options, starts: starts.size })
+    expect alone.attempts == starts.map(kept => found.attempts[at - start + kept])
+    expect alone.attempts[alone.winner].score.is_near(
       textbook.information_criterion(bells_of(alone), points, form_named("full")),
       1e-4,
     )
