@@ -118,22 +118,25 @@ fn row_size(i: Size, shape: Shape) -> Int {
 
 fn first_column(i: Int, row: [F64]) -> Int { i + 1 - row.size }
 
+// Returns a block for each entry of the longest row, so a diagonal bell reuses one.
+fn blocks_for(rows: [List<F64>]) -> List<[F64; block_size]> {
+  List.filled(rows[rows.size - 1].size, [0.0; block_size])
+}
+
 // Returns the shape's rows of the sum of share * offset * offset, for offsets from the center.
 simd fn scatter(dataset: Dataset, shares: [F64], center: [F64], shape: Shape) -> List<List<F64>> {
   claim if shape.is_diagonal { is_diagonal(result) }
 
   var sums = List.filled_by(center.size, i => List.filled(row_size(i, shape), 0.0))
-  var offsets = List.filled(center.size, [0.0; block_size]), weighted = [0.0; block_size]
+  var offsets = blocks_for(sums), weighted = [0.0; block_size]
   for from in 0..dataset.size by block_size {
     block_shares = shares[from..min(from + block_size, dataset.size)]
     size = block_shares.size
     for i, column in dataset.columns {
-      subtract(column[from..from + size], center[i], edit offsets[i][..size])
-      multiply(offsets[i][..size], block_shares, edit weighted[..size])
-      first = first_column(i, sums[i])
-      for j in first..=i {
-        sums[i][j - first] += math.dot(weighted[..size], offsets[j][..size])
-      }
+      last = sums[i].size - 1
+      subtract(column[from..from + size], center[i], edit offsets[last][..size])
+      multiply(offsets[last][..size], block_shares, edit weighted[..size])
+      for j in 0..=last { sums[i][j] += math.dot(weighted[..size], offsets[j][..size]) }
     }
   }
 
@@ -280,19 +283,19 @@ pub simd fn Gaussian.log_densities(self, dataset: Dataset, weight: F64, edit out
   out.fill(peak)
 
   // Solving factor * z = offset gives coordinates in which the bell is round, with a variance of 1.
-  var solved = List.filled(@center.size, [0.0; block_size]), rest = [0.0; block_size]
+  var solved = blocks_for(@factor), rest = [0.0; block_size]
   for from in 0..dataset.size by block_size {
     edit block_out = out[from..min(from + block_size, dataset.size)]
     size = block_out.size
     for i, row in @factor {
       subtract(dataset.columns[i][from..from + size], @center[i], edit rest[..size])
-      first = first_column(i, row)
-      for j in first..i {
-        subtract_multiple(solved[j][..size], row[j - first], edit rest[..size])
+      last = row.size - 1
+      for j in 0..last {
+        subtract_multiple(solved[j][..size], row[j], edit rest[..size])
       }
 
-      edit z = solved[i]
-      reciprocal = 1.0 / row[i - first]
+      edit z = solved[last]
+      reciprocal = 1.0 / row[last]
       for at in 0..size {
         z[at] = rest[at] * reciprocal
         block_out[at] -= 0.5 * z[at] * z[at]
