@@ -131,7 +131,8 @@ The rest are about the points that were kept. That your counts, random numbers a
 - **Scores.** Each attempt's score is the BIC of its `log_likelihood`, with its shape's penalty for the groups that it has left.
 - **One mixture.** The groups, the probabilities and the winner's log-likelihood are all worked out from the mixture that the winning attempt ended with.
 - **No group is too small.** Each returned group's probabilities add up, to the nearest whole number, to at least `min_points`, `min_percent` of the points that were kept, and the least for its shape.
-- **No collapsed group is returned.** None was judged to be flat, and one more iteration would find no collapse. That none is a duplicate is only tested.
+- **No collapsed group is returned.** None was judged to be flat, and one more iteration would find no collapse.
+- **No duplicates.** Each returned group was compared with every earlier one, and none was judged a duplicate, under any shape, even after restarts. That the judgment follows the rule above is only tested.
 - **The log.** Each collapse that's found, in any iteration of any attempt, is in the log that you get, with its iteration, group and cause. Refitting never logs a group that wasn't found to have collapsed. Finding a collapse, and choosing between a restart and a removal, are only tested.
 - **The group that a restart cuts** has the lowest id among those that are tied with the greatest weight, counting the halves from earlier restarts. That weights tie when they're within a billionth of the greatest, and that this keeps your units from choosing, are only tested.
 - **No group goes missing.** Each attempt ends with at least one group, and with as many as it started with, less the removals in its log. The returned groups' ids are those that the winner started with, in order, less those that its log removes.

@@ -385,6 +385,12 @@ fn fit_all(
       and fitting.have_bells(shares, Dataset.new(points), won.attempt.shape, min_points)
   }
 
+  // No group that's returned is a duplicate of an earlier one.
+  claim if succeeds {
+    won = fit_shapes(Dataset.new(points), options.shapes, plan).fits[result.winner]
+    refitting.has_no_duplicates(Dataset.new(points), won.components)
+  }
+
   // The whole search is reported, so the claims of `fit_shapes` hold.
   claim if succeeds {
     searched = fit_shapes(Dataset.new(points), options.shapes, plan)

@@ -5,7 +5,9 @@ import ./bells { fit_bells }
 import ./dataset { Dataset }
 import ./gaps { Cut }
 import ./gaussian { Gaussian, is_diagonal, makes_a_group }
-import ./refitting { Collapse, Recovery, has_shape, is_logged, refit, removals, removals_of }
+import ./refitting {
+  Collapse, Recovery, has_no_duplicates, has_shape, is_logged, refit, removals, removals_of,
+}
 import ./seeding { starting_shares }
 import ./shape { Shape }
 import ./sharing { Component, explain, share }
@@ -120,6 +122,7 @@ pub spec fn is_consistent(fit: Fit, dataset: Dataset, options: Options) -> Bool 
     and has_shape(fit.components, fit.attempt.shape)
     and are_survivors(fit.components.map(component => component.id), fit.attempt)
     and is_explained(fit, dataset, options.min_points_among(dataset.size))
+    and if fit.attempt.converged { has_no_duplicates(dataset, fit.components) }
 }
 
 // The likelihood is that of the mixture, and if the fit converged, no group has collapsed.
@@ -207,6 +210,7 @@ pub fn run(
       ids.count_of(id) + removals_of(id, collapses) == Int(0 <= id < random_numbers.size)
     }
 
+    invariant ids.is_sorted()
     invariant every refit(log: log) returned _ { log.is_prefix_of(collapses) }
     invariant refit.calls.size == share.calls.size == iterations
     invariant if iterations > 0 {

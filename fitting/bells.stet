@@ -28,6 +28,22 @@ spec fn share_a_covariance(outcomes: [Outcome]) -> Bool {
   }
 }
 
+pub spec fn differs_from(axes: [Axis], bell: Gaussian, earlier: Gaussian) -> Bool {
+  opaque
+
+  if is_duplicate(axes, bell, earlier) returns is_same { not is_same }
+}
+
+spec fn all_differ(axes: [Axis], outcomes: [Outcome]) -> Bool {
+  every at in 0..outcomes.size {
+    every other in 0..at {
+      if outcomes[at] is :sound(bell) and outcomes[other] is :sound(earlier) {
+        differs_from(axes, bell, earlier)
+      }
+    }
+  }
+}
+
 // Returns an outcome for each group. Flatness is judged on the covariance that the shape gives it.
 pub fn fit_bells(
   dataset: Dataset,
@@ -35,7 +51,7 @@ pub fn fit_bells(
   shape: Shape,
   min_points: Size,
 ) -> List<Outcome> {
-  claim result.size == shares.size
+  claim result.size == shares.size and all_differ(dataset.axes, result)
   claim if shape.is_diagonal { are_diagonal(result) }
   claim if shape.is_shared { share_a_covariance(result) }
   claim every at, column in shares {
@@ -69,7 +85,14 @@ fn fit_sharing(dataset: Dataset, groups: [Moments?], shape: Shape) -> List<Outco
 // Two groups in one population can be drawn together, without either going flat or running out of
 // points.
 fn collapse_duplicates(axes: [Axis], edit outcomes: List<Outcome>) {
+  claim outcomes.size == old outcomes.size and all_differ(axes, outcomes)
+  claim every at, was in old outcomes {
+    identical(outcomes[at], was) or (was is :sound(_) and outcomes[at] is :collapsed(:duplicate))
+  }
+
   for at in 0..outcomes.size {
+    invariant all_differ(axes, outcomes[..at])
+
     if outcomes[at] is :sound(bell)
         and outcomes[..at].any(
           other => other is :sound(earlier) and is_duplicate(axes, bell, earlier)

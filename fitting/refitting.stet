@@ -1,7 +1,7 @@
 // The maximization step, which refits each group to its shares, and recovers from collapses.
 
 import math
-import ./bells { fit_bells }
+import ./bells { differs_from, fit_bells }
 import ./dataset { Dataset }
 import ./gaussian { Cause, Gaussian, Moments, average_covariance, is_diagonal }
 import ./shape { Shape }
@@ -51,6 +51,15 @@ pub spec fn has_shape(components: [Component], shape: Shape) -> Bool {
   }
 }
 
+// No group is a duplicate of one with a lower id.
+pub spec fn has_no_duplicates(dataset: Dataset, components: [Component]) -> Bool {
+  every later in components {
+    every earlier in components {
+      if earlier.id < later.id { differs_from(dataset.axes, later.bell, earlier.bell) }
+    }
+  }
+}
+
 spec fn are_diagonal(components: [Component]) -> Bool {
   every component in components { is_diagonal(component.bell.lower_covariance) }
 }
@@ -86,6 +95,9 @@ pub fn refit(
 
   claim every at in 1..result.size { result[at - 1].id <= result[at].id }
 
+  // Only a restart can make a duplicate.
+  claim if ids.is_sorted() and log.size == old log.size { has_no_duplicates(dataset, result) }
+
   // The log only grows, by entries for this iteration.
   claim (old log).is_prefix_of(log)
   claim every at in old log.size..log.size { log[at].iteration == iteration }
@@ -107,6 +119,14 @@ pub fn refit(
     invariant components.size + collapsed.size == at
     invariant every component in components {
       any outcome in outcomes { outcome is :sound(bell) and identical(bell, component.bell) }
+    }
+
+    invariant every component in components {
+      any earlier in 0..at {
+        ids[earlier] == component.id
+          and outcomes[earlier] is :sound(bell)
+          and identical(bell, component.bell)
+      }
     }
 
     invariant every other: Int {
@@ -142,6 +162,8 @@ pub fn refit(
 
     invariant every pair in collapsed[..done] { is_logged(log, iteration, pair.0, pair.1) }
 
+    invariant log.size == old log.size + done
+    invariant if ids.is_sorted() and done == 0 { has_no_duplicates(dataset, components) }
     invariant if recovery.shape.is_diagonal { are_diagonal(components) }
     invariant if recovery.shape.is_shared and done == 0 { share_a_covariance(components) }
 
