@@ -6,7 +6,8 @@ import ./dataset { Dataset }
 import ./gaps { Cut }
 import ./gaussian { Gaussian, is_diagonal, makes_a_group }
 import ./refitting {
-  Collapse, Recovery, has_no_duplicates, has_shape, is_logged, refit, removals, removals_of,
+  Collapse, Recovery, has_no_duplicates, has_shape, is_logged, logs_collapses, refit, removals,
+  removals_of,
 }
 import ./seeding { starting_shares }
 import ./shape { Shape }
@@ -186,13 +187,11 @@ pub fn run(
   claim before refit(iteration: number) { number == refit.calls.size + 1 }
 
   // A collapse in any iteration is in the final log, and no entry is ever changed or dropped.
-  claim every refit(_, ids, shares, _, iteration, _) returned _ {
-    ids.size == shares.size and every at in 0..ids.size {
-      if fit_bells(dataset, shares, shape, options.min_points_among(dataset.size))[at]
-          is :collapsed(cause) {
-        is_logged(result.attempt.collapses, iteration, ids[at], cause)
-      }
-    }
+  claim every refit(_, ids, shares, recovery, iteration, _) returned _ {
+    ids.size == shares.size
+      and recovery.shape == shape
+      and recovery.min_points == options.min_points_among(dataset.size)
+      and logs_collapses(result.attempt.collapses, dataset, ids, shares, recovery, iteration)
   }
 
   claim every refit(log: log) returned _ { log.is_prefix_of(result.attempt.collapses) }
@@ -212,6 +211,12 @@ pub fn run(
 
     invariant ids.is_sorted()
     invariant every refit(log: log) returned _ { log.is_prefix_of(collapses) }
+    invariant every refit(_, given, columns, used, iteration, _) returned _ {
+      given.size == columns.size
+        and identical(used, recovery)
+        and logs_collapses(collapses, dataset, given, columns, recovery, iteration)
+    }
+
     invariant refit.calls.size == share.calls.size == iterations
     invariant if iterations > 0 {
       share.calls[iterations - 1].result is some(latest) and identical(latest, previous)
@@ -221,7 +226,9 @@ pub fn run(
     invariant every entry in collapses { entry.iteration <= iterations }
 
     iterations += 1
+    spec logged = collapses
     components = refit(dataset, ids, shares, recovery, iterations, edit collapses)
+    proof refitting.stays_logged(logged, collapses, dataset, recovery)
     current = share(dataset, components, edit shares)
 
     has_collapsed = collapses.last()?.iteration == iterations

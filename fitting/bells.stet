@@ -35,6 +35,8 @@ pub spec fn differs_from(axes: [Axis], bell: Gaussian, earlier: Gaussian) -> Boo
 }
 
 spec fn all_differ(axes: [Axis], outcomes: [Outcome]) -> Bool {
+  opaque
+
   every at in 0..outcomes.size {
     every other in 0..at {
       if outcomes[at] is :sound(bell) and outcomes[other] is :sound(earlier) {

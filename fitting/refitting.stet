@@ -42,6 +42,38 @@ pub spec fn is_logged(log: [Collapse], iteration: Int, id: Int, cause: Cause) ->
   log.any(entry => entry.iteration == iteration and entry.group == id and entry.cause == cause)
 }
 
+// Each collapse that these shares lead to is in the log, with its cause.
+pub spec fn logs_collapses(
+  log: [Collapse],
+  dataset: Dataset,
+  ids: [Int],
+  shares: [List<F64>],
+  recovery: Recovery,
+  iteration: Int,
+) -> Bool {
+  opaque
+
+  if fit_bells(dataset, shares, recovery.shape, recovery.min_points) returns found {
+    ids.size == found.size and every at in 0..ids.size {
+      if found[at] is :collapsed(cause) { is_logged(log, iteration, ids[at], cause) }
+    }
+  }
+}
+
+pub proof fn stays_logged(
+  log: [Collapse],
+  later: [Collapse],
+  dataset: Dataset,
+  recovery: Recovery,
+) {
+  require log.is_prefix_of(later)
+  claim every ids: List<Int>, shares: List<List<F64>>, iteration: Int {
+    if logs_collapses(log, dataset, ids, shares, recovery, iteration) {
+      logs_collapses(later, dataset, ids, shares, recovery, iteration)
+    }
+  }
+}
+
 pub spec fn has_shape(components: [Component], shape: Shape) -> Bool {
   match shape {
     :full => true
@@ -53,6 +85,8 @@ pub spec fn has_shape(components: [Component], shape: Shape) -> Bool {
 
 // No group is a duplicate of one with a lower id.
 pub spec fn has_no_duplicates(dataset: Dataset, components: [Component]) -> Bool {
+  opaque
+
   every later in components {
     every earlier in components {
       if earlier.id < later.id { differs_from(dataset.axes, later.bell, earlier.bell) }
@@ -103,10 +137,7 @@ pub fn refit(
   claim every at in old log.size..log.size { log[at].iteration == iteration }
 
   // Each group that collapses is logged with its cause, and no other is.
-  claim every at in 0..ids.size {
-    if found[at] is :collapsed(cause) { is_logged(log, iteration, ids[at], cause) }
-  }
-
+  claim logs_collapses(log, dataset, ids, shares, recovery, iteration)
   claim every entry in log[old log.size..] {
     any at in 0..ids.size {
       ids[at] == entry.group and found[at] is :collapsed(cause) and cause == entry.cause

@@ -20,6 +20,8 @@ pub fn starting_shares(
   cuts: [Cut] = [],
 ) -> List<List<F64>> {
   require random_numbers.size >= 1
+  claim result.size == random_numbers.size
+  claim every column in result { column.size == dataset.size }
 
   groups = random_numbers.size
   owners = if cuts.size >= groups - 1 {
