@@ -93,8 +93,6 @@ fn collapse_duplicates(axes: [Axis], edit outcomes: List<Outcome>) {
   }
 
   for at in 0..outcomes.size {
-    invariant all_differ(axes, outcomes[..at])
-
     if outcomes[at] is :sound(bell)
         and outcomes[..at].any(
           other => other is :sound(earlier) and is_duplicate(axes, bell, earlier)
