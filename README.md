@@ -99,7 +99,9 @@ You then get just what the other points would give with the option off, so those
 
 In step 3, `min_percent` is taken of all the points that you passed. In the fit, it's taken of those that were kept.
 
-The rule has limits, and a wild value that it keeps can still merge populations:
+The rule has limits. **It can set real points aside,** above all when there are many dimensions, since a point only has to be far in one, and the far points are too few for a full group unless they outnumber the dimensions. Of 150 skewed points in 1,000 dimensions, about 130 were set aside. In 200 dimensions, so were eight whole populations of 15. For such data, turn the option off with `gmm.Options { set_aside_far_points: false }`, and otherwise look at what `set_aside` lists.
+
+And a wild value that the rule keeps can still merge populations:
 - Nothing is set aside among fewer than 10 points.
 - Nothing is set aside when the far points together could make a full group. That lets a small population that's far away keep its group, but in one dimension, two different wild values can be enough. Raising `min_points` above their number, or `min_percent` above their share, sets them aside.
 - Nothing is set aside when the other points would be too few, as they always are with `min_percent` at 100.

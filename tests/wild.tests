@@ -140,6 +140,20 @@ test "a point that's set aside is judged by the tilt of the groups, if their sha
     == label_at(found, [0.0, if shape.is_diagonal { 20.0 } else { 0.0 }])
 }
 
+test "a real population that's smaller than the dimensions is set aside, unless the option is off" {
+  points = List.filled_by(44, at => List.filled_by(5, i => {
+    F64(at * (i + 1) % 7) + (if at >= 40 and i == 0 { 500.0 } else { 0.0 })
+  }))
+
+  on = Options { shapes: [:diagonal] }
+  expect gmm.fit(points, 1, 2, numbers, on).set_aside == [40, 41, 42, 43]
+
+  found = gmm.fit(points, 1, 2, numbers, Options { ..on, set_aside_far_points: false })
+  expect found.groups.any(
+    group => group.center[0] > 500.0 and group.weight.is_near(4.0 / 44.0, 1e-3)
+  )
+}
+
 test "far points are judged all together" {
   // Two values make a group in one dimension, unless they're the same.
   expect fit_on_line(counting(1, 18) + [9999.0, -9999.0], 1).set_aside == []
