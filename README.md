@@ -64,7 +64,7 @@ The winner is the best fit that was found, which isn't always the best there is.
 
 On 100 points each from 10 ± 1, 20 ± 1 and 1000 ± 100, the defaults found the three populations in 99% of trials. On 1,500 points from three that differ in one dimension of 30, they did in all of 20.
 
-The search has limits, and more starts hardly help with them:
+More starts may find a better fit, but the search has limits:
 - Narrow populations can still be merged if a much wider one overlaps them. With the third at 1000 ± 400, the three were found in 86% of trials, and at 1000 ± 1000 in 12%.
 - Gaps are only sought along your dimensions. Noise can still hide populations that overlap in every one of them, and are only apart on a slant.
 - With `starts: 1`, no start looks for gaps.

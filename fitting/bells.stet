@@ -93,10 +93,8 @@ fn collapse_duplicates(axes: [Axis], edit outcomes: List<Outcome>) {
   }
 
   for at in 0..outcomes.size {
-    if outcomes[at] is :sound(bell)
-        and outcomes[..at].any(
-          other => other is :sound(earlier) and is_duplicate(axes, bell, earlier)
-        ) {
+    :sound(bell) = outcomes[at] else continue
+    if outcomes[..at].any(other => other is :sound(first) and is_duplicate(axes, bell, first)) {
       outcomes[at] = :collapsed(:duplicate)
     }
   }
