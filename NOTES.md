@@ -1,6 +1,7 @@
 # Notes
 
 ## Open questions
+- **May rounding in a group that's all but flat be an exception to rule 6?** Such a group's shares are only good to about four digits. If a total then lies that near a limit, such as 3.5 points where 4 are needed, a change of units can change which groups collapse. In the one case that's known, the points are divided alike, but the log and the order of the groups differ. Ruling it out would take more digits than an F64 has, so it's left.
 - **Should far points still be judged as a full group when only diagonal shapes are listed?** Rule 14 clashes with the rule for far points when they outnumber the dimensions, since only a whole covariance can say whether they're flat. The ticket says to leave that rule as it is, so there it wins. With 2,400 wild values among 3,000 points in 2,000 dimensions, judging them took under 3 s, beside 20 s for a search of 1 to 4 groups, but 0.3 s for one start of one group.
 
 ## Rules that must always hold

@@ -144,7 +144,7 @@ It's checked on every call that each probability is between 0 and 1, and that ea
 ## What's only tested
 Besides the jobs named above:
 - The iterations, probabilities, likelihood and score agree with a separate version of the textbook's formulas, in up to five dimensions for full, and three for the other shapes. A point's probabilities add up to 1, and so do the weights.
-- The same input gives the same answer. A change of units leaves the labels, the weights and the log alone, unless rounding decides a tie between scores, or in the points themselves. With far points and any list of shapes, it changes neither what's set aside, the winner nor the labels, though it may get the input refused.
+- The same input gives the same answer. A change of units leaves the labels, the weights and the log alone, unless rounding decides a tie between scores, or in the points themselves. With far points and any list of shapes, it changes neither what's set aside, the winner nor the labels, though it may get the input refused. NOTES.md has one known exception, where a group is all but flat.
 - When nothing is set aside, `min_percent` gives exactly the answer that its number does as `min_points`.
 - Shapes that amount to the same model, with one group or in one dimension, tie exactly.
 - Known populations are recovered, and in one dimension, a stray point doesn't merge them, even with the option off.

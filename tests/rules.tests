@@ -752,6 +752,22 @@ test "the units may get the input refused, but change neither the groups nor the
     == found.memberships.map(member => member.label)
 }
 
+// This is the exception to rule 6 in NOTES.md: rounding decides a collapse, and so the labels'
+// order.
+test "other units divide the points alike after a group that's all but flat" {
+  seed = 8589935593
+  var rng = random.stream(seed, 6), points = clouds(seed, 40, 3, 2)
+  reach = 10.0.powi(5 + rng.below(100))
+  for _ in 0..4 { points.push(List.filled_by(3, _ => reach * rng.normal())) }
+
+  unit = each(1.0, 1.8)
+  converted: List<List<F64>> = points.map(point => [unit * point[0], point[1], point[2]])
+  found = gmm.fit(converted, 2, 2, uniform(seed, 2), Options { starts: 1, tolerance: 1e-2 })
+  for at, member in found.memberships {
+    expect (member.label == found.memberships[0].label) == (at < 40)
+  }
+}
+
 test "a percentage gives just what its number of points does, whatever shapes are listed" (
   seed: Int,
   size: SpoiledSize,
