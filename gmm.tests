@@ -1,10 +1,6 @@
 import math
 import random
-
-fn uniform(seed: Int, count: Size) -> List<F64> {
-  var rng = random.new(seed)
-  List.filled_by(count, _ => rng.float())
-}
+import ./tests/samples { uniform }
 
 // Two squares of side 2, whose corners are each there twice.
 fn squares() -> List<List<F64>> {

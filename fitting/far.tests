@@ -1,6 +1,6 @@
-fn far_among(values: [F64]) -> List<Int> { far_positions(values.map(x => [x])) }
+import /tests/samples { counting }
 
-fn counting(from: Int, count: Size) -> List<F64> { List.filled_by(count, i => F64(from + i)) }
+fn far_among(values: [F64]) -> List<Int> { far_positions(values.map(x => [x])) }
 
 test "a value is far if it's more than 10 widths below or above the middle" {
   // The middle runs from 2 to 9.

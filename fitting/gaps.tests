@@ -1,9 +1,6 @@
 import random
+import /tests/samples { counting }
 import ./helpers { unscaled }
-
-fn counting(from: Int, count: Size, step: Int = 1) -> List<F64> {
-  List.filled_by(count, i => F64(from + i * step))
-}
 
 fn parts_on_line(values: [F64], most: Int = 9) -> List<Int> {
   parts_after(cuts_at_gaps(unscaled(values.map(x => [x])), most), values.size)

@@ -1,5 +1,6 @@
 import random
-import /tests/textbook { Bell }
+import /tests/checks { bell_of }
+import /tests/textbook
 
 fn on_line(weight: F64, center: F64, variance: F64) -> Group {
   Group { id: 0, weight, center: [center], covariance: [[variance]] }
@@ -87,13 +88,7 @@ test "the probabilities are the textbook's" (seed: Int, dimensions: Few, count: 
   })
 
   point = List.filled_by(dimensions, _ => 3.0 * rng.normal())
-  bells = groups.map(group => Bell {
-    weight: group.weight,
-    center: group.center,
-    covariance: group.covariance,
-  })
-
-  expected = textbook.probabilities(bells, point)
+  expected = textbook.probabilities(groups.map(bell_of), point)
   for at, probability in probabilities_of(groups, point) {
     expect probability.is_near(expected[at], 1e-12)
   }

@@ -1,20 +1,18 @@
 // Tries the rule for duplicates, through the package's public interface.
 
 import gmm { Options, Selection, Shape }
-import ./textbook { Bell }
+import ./checks { bell_of }
+import ./samples { evenly_spaced }
+import ./textbook
 
 fn fit(points: [List<F64>], min_groups: Int, max_groups: Size, shape: Shape) -> Selection {
-  numbers = List.filled_by(5 * max_groups, i => (F64(i) + 0.5) / F64(5 * max_groups))
-  gmm.fit(points, min_groups, max_groups, numbers, Options { shapes: [shape] })
+  gmm.fit(points, min_groups, max_groups, evenly_spaced(5 * max_groups), Options {
+    shapes: [shape],
+  })
 }
 
 fn expect_no_duplicates(found: Selection) {
-  bells = found.groups.map(group => Bell {
-    weight: group.weight,
-    center: group.center,
-    covariance: group.covariance,
-  })
-
+  bells = found.groups.map(bell_of)
   for at, bell in bells {
     expect not bells[..at].any(earlier => textbook.is_duplicate(bell, earlier))
   }

@@ -1,13 +1,8 @@
 // Tries `min_percent` on cases that can be worked out by hand.
 
 import gmm { Options, Percent, Selection, Shape }
-
-const numbers: List<F64> = List.filled_by(20, i => (F64(i) + 0.5) / 20.0)
-
-// Three squares of 5 by 5 points.
-const grid: List<List<F64>> = [(0, 0), (10, 0), (0, 10)].flat_map(((x, y)) => {
-  List.filled_by(25, at => [F64(x + at / 5 - 2), F64(y + at % 5 - 2)])
-})
+import ./checks { expect_group, expect_winner }
+import ./samples { as_points, counting, grid, numbers }
 
 // A fourth population has 5 of these 80 points.
 const plus: List<List<F64>> =
@@ -17,22 +12,6 @@ fn fit(points: [List<F64>], options: Options) -> Selection {
   gmm.fit(points, 1, 4, numbers, options)
 }
 
-fn counting(from: Int, count: Size) -> List<List<F64>> {
-  List.filled_by(count, i => [F64(from + i)])
-}
-
-fn expect_winner(found: Selection, shape: Shape, groups: Int, score: F64) {
-  winner = found.attempts[found.winner]
-  expect winner.shape == shape and found.groups.size == groups
-  expect winner.score.is_near(score, 1e-3)
-}
-
-fn expect_group(found: Selection, center: [F64], weight: F64) {
-  expect found.groups.any(group => {
-    group.weight.is_near(weight, 1e-3) and every i, x in center { group.center[i].is_near(x, 1e-3) }
-  })
-}
-
 test "a percentage runs from 0 to 100" {
   expect [-1, 0, 100, 101].filter(number => Percent.of(number) is not none) == [0, 100]
 }
@@ -40,7 +19,7 @@ test "a percentage runs from 0 to 100" {
 test "a population keeps its group if it has the percentage, rounded up" {
   found = fit(plus, Options { min_percent: 6 })
   expect_winner(found, :full, 4, 851.855)
-  expect_group(found, [20.0, 20.0], 0.0625)
+  expect_group(found, 0.0625, [20.0, 20.0])
 
   any_shape = fit(plus, Options { min_percent: 6, shapes: Shape.all })
   expect_winner(any_shape, :shared_diagonal, 4, 815.922)
@@ -49,7 +28,7 @@ test "a population keeps its group if it has the percentage, rounded up" {
 test "a population below the percentage loses its group, under every shape" {
   found = fit(plus, Options { min_percent: 7 })
   expect_winner(found, :full, 3, 917.491)
-  expect_group(found, [3.333, 11.667], 0.375)
+  expect_group(found, 0.375, [3.333, 11.667])
   expect_winner(fit(plus, Options { min_percent: 7, shapes: Shape.all }), :full, 3, 917.491)
 }
 
@@ -63,17 +42,17 @@ test "a percentage doesn't lower the least that a shape needs" {
 }
 
 test "7% of 100 points is exactly 7, and a group with fewer than it needs is logged" {
-  points = counting(1, 93) + counting(501, 7)
+  points = as_points(counting(1, 93) + counting(501, 7))
   options = Options { starts: 1, max_restarts: 0, min_percent: 7 }
   found = gmm.fit(points, 2, 2, numbers, options)
   expect_winner(found, :full, 2, 979.202)
-  expect_group(found, [47.0], 0.93)
-  expect_group(found, [504.0], 0.07)
+  expect_group(found, 0.93, [47.0])
+  expect_group(found, 0.07, [504.0])
   expect found.attempts[0].collapses == []
 
   strict = gmm.fit(points, 2, 2, numbers, Options { ..options, min_percent: 8 })
   expect_winner(strict, :full, 1, 1249.565)
-  expect_group(strict, [78.99], 1.0)
+  expect_group(strict, 1.0, [78.99])
   expect strict.attempts[0].collapses.map(entry => "{entry}")
     == ["iteration 1: group 1 had too few points, and was removed"]
 }
@@ -89,12 +68,13 @@ test "far points that are below the percentage are set aside" {
 test "100% gives one group" {
   found = fit(grid, Options { min_percent: 100 })
   expect_winner(found, :full, 1, 907.641)
-  expect_group(found, [3.333, 3.333], 1.0)
+  expect_group(found, 1.0, [3.333, 3.333])
 }
 
 test "what to set aside is decided by the percentage of all the points" {
   // 5% is 6 of all 105 points, though it's only 5 of the 100 that are kept.
-  found = fit(counting(1, 100) + counting(9001, 5), Options { min_percent: 5, starts: 1 })
+  found =
+    fit(as_points(counting(1, 100) + counting(9001, 5)), Options { min_percent: 5, starts: 1 })
   expect found.set_aside == [100, 101, 102, 103, 104]
 
   // Without the far point, the others would be too few.
@@ -105,11 +85,11 @@ test "what to set aside is decided by the percentage of all the points" {
 
 test "points that are set aside don't raise the number that a group needs" {
   // 5% is 5 of the 100 points that are kept, and would be 6 of all 102.
-  kept = counting(1, 95) + counting(501, 5)
+  kept = as_points(counting(1, 95) + counting(501, 5))
   options = Options { min_percent: 5 }
   found = gmm.fit(kept + [[9999.0], [9999.0]], 1, 2, numbers, options)
   expect found.set_aside == [100, 101]
-  expect_group(found, [503.0], 0.05)
+  expect_group(found, 0.05, [503.0])
 
   alone = gmm.fit(kept, 1, 2, numbers, Options { ..options, set_aside_far_points: false })
   expect found.groups == alone.groups and found.attempts == alone.attempts

@@ -2,9 +2,9 @@
 
 import gmm { Attempt, Options, Selection }
 import random
+import ./checks { expect_centers, expect_winner }
+import ./samples { as_points, counting, numbers }
 import ./textbook { Bell, form_named }
-
-const numbers: List<F64> = List.filled_by(20, i => (F64(i) + 0.5) / 20.0)
 
 fn fit_drawn(points: [List<F64>], edit rng: random.Rng) -> Selection {
   gmm.fit(points, 1, 4, List.filled_by(20, _ => rng.float()))
@@ -18,21 +18,11 @@ fn has_populations(found: Selection, count: Int) -> Bool {
     and every at, label in labels { label == labels[at % count] }
 }
 
-fn expect_winner(found: Selection, centers: [F64], score: F64) {
-  expect found.groups.size == centers.size
-  for at, center in found.groups.map(group => group.center[0]).sorted() {
-    expect center.is_near(centers[at], 1e-3)
-  }
-
-  expect found.attempts[found.winner].score.is_near(score, 1e-3)
-}
-
 test "two narrow populations aren't merged beside a wide one" {
-  points: List<List<F64>> = [(1, 1), (101, 1), (10_000, 1000)].flat_map(((from, step)) => {
-    List.filled_by(10, i => [F64(from + i * step)])
-  })
-
-  expect_winner(gmm.fit(points, 1, 4, numbers), [5.5, 105.5, 14_500.0], 379.724)
+  points = as_points(counting(1, 10) + counting(101, 10) + counting(10_000, 10, 1000))
+  found = gmm.fit(points, 1, 4, numbers)
+  expect_winner(found, :full, 3, 379.724)
+  expect_centers(found, [5.5, 105.5, 14_500.0])
 }
 
 test "10 ± 1, 20 ± 1 and 1000 ± 100 are found in at least 90 of 100 trials" {

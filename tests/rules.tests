@@ -2,17 +2,14 @@
 
 import gmm { Attempt, Group, Options, Percent, Selection, Shape, Skipped }
 import random
-import ./textbook { Bell, form_named, total }
+import ./checks { bell_of }
+import ./samples { evenly_spaced, uniform }
+import ./textbook { form_named, total }
 
 type Dimensions = Int where 1 <= it <= 3
 type Groups = Int where 1 <= it <= 4
 
 const quick = Options { starts: 2, tolerance: 1e-4 }
-
-fn uniform(seed: Int, count: Size) -> List<F64> {
-  var rng = random.new(seed)
-  List.filled_by(count, _ => rng.float())
-}
 
 // Tilted groups that often overlap, in dimensions with unlike units.
 fn clouds(seed: Int, size: Size, dimensions: Size, groups: Groups) -> List<List<F64>> {
@@ -22,12 +19,6 @@ fn clouds(seed: Int, size: Size, dimensions: Size, groups: Groups) -> List<List<
     tilt = F64(at % groups - 1) * rng.normal()
     List.filled_by(dimensions, i => (centers[at % groups][i] + tilt + rng.normal()) * 10.0.powi(i))
   })
-}
-
-fn bells_of(found: Selection) -> List<Bell> { found.groups.map(bell_of) }
-
-fn bell_of(group: Group) -> Bell {
-  Bell { weight: group.weight, center: group.center, covariance: group.covariance }
 }
 
 // Returns the ids that the log leaves. Its entries have to be in order, and about groups that were
@@ -126,7 +117,7 @@ test "the memberships and the score are those of the mixture that's returned" (
 fn expect_textbook_answers(found: Selection, points: [List<F64>]) {
   expect_sound(found, points)
 
-  bells = bells_of(found)
+  bells = found.groups.map(bell_of)
   for at, point in points {
     for group, probability in textbook.probabilities(bells, point) {
       expect found.memberships[at].probabilities[group].is_near(probability, 1e-6)
@@ -153,7 +144,7 @@ fn expect_textbook_iterations(points: [List<F64>], numbers: [F64], shape: Shape 
   late = gmm.fit(points, groups, groups, numbers, Options { ..options, tolerance: 1e-3 })
   if not late.attempts[0].collapses.is_empty() { return }
 
-  var bells = bells_of(early)
+  var bells = early.groups.map(bell_of)
   for _ in early.attempts[0].iterations..late.attempts[0].iterations {
     bells = textbook.step(bells, points, form_named(shape.name))
   }
@@ -226,7 +217,7 @@ test "the units don't change a fit in which many groups collapse" (seed: Int, si
 
 test "the units don't choose which of two equally heavy groups is cut" {
   values = [11.0, 17.0, 49.0, 85.0, 135.0, 142.0]
-  numbers = List.filled_by(20, i => (F64(i) + 0.5) / 20.0)
+  numbers = evenly_spaced(20)
   plain = gmm.fit(values.map(x => [x]), 4, 4, numbers, Options { starts: 1 })
 
   (unit, score) = each((1.0, 65.494), (10.0, 93.125))
@@ -289,7 +280,7 @@ test "each attempt is the fit that its own random numbers give, and the winner's
     alone = gmm.fit(points, count, count, own, Options { ..options, starts: starts.size })
     expect alone.attempts == starts.map(kept => found.attempts[at - start + kept])
     expect alone.attempts[alone.winner].score.is_near(
-      textbook.information_criterion(bells_of(alone), points, form_named("full")),
+      textbook.information_criterion(alone.groups.map(bell_of), points, form_named("full")),
       1e-4,
     )
     if at == found.winner {
@@ -344,7 +335,7 @@ fn expect_spread_ratings(counts: [Size], numbers: [F64], tolerance: gmm.Toleranc
   for rating, count in counts { points.grow_by(count, [F64(rating)]) }
 
   found = gmm.fit(points, 2, 2, numbers, Options { starts: 1, tolerance })
-  for bell in textbook.step(bells_of(found), points, form_named("full")) {
+  for bell in textbook.step(found.groups.map(bell_of), points, form_named("full")) {
     expect bell.covariance[0][0] > 1e-18
   }
 }

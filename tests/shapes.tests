@@ -1,37 +1,11 @@
 // Tries the shapes of group on cases that can be worked out by hand.
 
 import gmm { Options, Selection, Shape, Skipped }
-
-const numbers: List<F64> = List.filled_by(20, i => (F64(i) + 0.5) / 20.0)
-
-// One point for each whole a and b from -2 to 2.
-fn patch(point_at: fn(F64, F64) -> List<F64>) -> List<List<F64>> {
-  List.filled_by(25, at => point_at(F64(at / 5 - 2), F64(at % 5 - 2)))
-}
-
-const grid: List<List<F64>> =
-  patch((a, b) => [a, b]) + patch((a, b) => [10.0 + a, b]) + patch((a, b) => [a, 10.0 + b])
+import ./checks { are_near, expect_group, expect_winner }
+import ./samples { grid, grid_centers, numbers, patch }
 
 fn fit(points: [List<F64>], min_groups: Int, max_groups: Int, shapes: [Shape]) -> Selection {
   gmm.fit(points, min_groups, max_groups, numbers, Options { shapes })
-}
-
-fn are_near(a: [F64], b: [F64]) -> Bool {
-  a.size == b.size and every i, x in a { x.is_near(b[i], 1e-3) }
-}
-
-fn expect_winner(found: Selection, shape: Shape, groups: Int, score: F64) {
-  winner = found.attempts[found.winner]
-  expect winner.shape == shape and found.groups.size == groups
-  expect winner.score.is_near(score, 1e-3)
-}
-
-// The covariance is given row after row.
-fn expect_group(found: Selection, weight: F64, center: [F64], covariance: [F64]) {
-  group = found.groups.first_where(other => are_near(other.center, center))
-    else panic("no group is at {center}")
-  expect group.weight.is_near(weight, 1e-3)
-  expect are_near(group.covariance.flat_map(row => row), covariance)
 }
 
 fn diagonal(variances: [F64]) -> List<F64> {
@@ -61,9 +35,7 @@ test "the simplest shape wins if the groups are round and alike" {
     [737.620, 741.938, 754.890, 767.843],
   )
   expect_winner(found, :shared_diagonal, 3, 737.620)
-  for center in [[0.0, 0.0], [10.0, 0.0], [0.0, 10.0]] {
-    expect_group(found, 1.0 / 3.0, center, diagonal([2.0, 2.0]))
-  }
+  for center in grid_centers { expect_group(found, 1.0 / 3.0, center, diagonal([2.0, 2.0])) }
 
   by_default = gmm.fit(grid, 1, 4, numbers)
   expect by_default.attempts == found.attempts[..20]

@@ -1,44 +1,16 @@
 // Tries wild values, such as a code for "missing", through the package's public interface.
 
 import gmm { Options, Selection, Shape }
-
-const numbers: List<F64> = List.filled_by(20, i => (F64(i) + 0.5) / 20.0)
-const centers: List<List<F64>> = [[0.0, 0.0], [10.0, 0.0], [0.0, 10.0]]
-
-// Three clear populations, each a square of 5 by 5 points.
-const grid: List<List<F64>> = centers.flat_map(center => {
-  List.filled_by(25, at => [center[0] + F64(at / 5 - 2), center[1] + F64(at % 5 - 2)])
-})
-
-fn label_at(found: Selection, center: [F64]) -> Int {
-  found.groups.find_where(group => every i, x in center { group.center[i].is_near(x, 1e-3) })
-    else panic("no group is at {center}")
-}
-
-fn expect_score(found: Selection, score: F64) {
-  expect found.attempts[found.winner].score.is_near(score, 1e-3)
-}
+import ./checks { expect_group, expect_winner, label_at }
+import ./samples { as_points, counting, grid, grid_centers, numbers }
 
 fn expect_three_populations(found: Selection) {
-  expect found.groups.size == 3
-  expect_score(found, 767.843)
-  for center in centers {
-    group = found.groups[label_at(found, center)]
-    expect group.weight.is_near(1.0 / 3.0, 1e-3)
-    for i, row in group.covariance {
-      for j, entry in row {
-        expect entry.is_near(if i == j { 2.0 } else { 0.0 }, 1e-3)
-      }
-    }
-  }
-}
-
-fn counting(from: Int, count: Size, step: Int = 1) -> List<F64> {
-  List.filled_by(count, i => F64(from + i * step))
+  expect_winner(found, :full, 3, 767.843)
+  for center in grid_centers { expect_group(found, 1.0 / 3.0, center, [2.0, 0.0, 0.0, 2.0]) }
 }
 
 fn fit_on_line(values: [F64], groups: Int) -> Selection {
-  gmm.fit(values.map(x => [x]), groups, groups, numbers)
+  gmm.fit(as_points(values), groups, groups, numbers)
 }
 
 test "the grid is three populations" {
@@ -61,8 +33,8 @@ test "a point that's set aside has the label of its most probable group" {
 test "with the option off, a wild value takes part in the fit" {
   off = Options { set_aside_far_points: false }
   found = gmm.fit(grid + [[9999.0, 0.0]], 1, 4, numbers, off)
-  expect found.set_aside == [] and found.groups.size == 2
-  expect_score(found, 1382.135)
+  expect found.set_aside == []
+  expect_winner(found, :full, 2, 1382.135)
   expect gmm.fit(grid + [[1e300, 0.0]], 1, 4, numbers, off) fails :extreme_scale(0)
 }
 
@@ -81,7 +53,7 @@ test "a small population that's far away keeps its group, unless it's short of m
   points = grid + [[499.0, 499.0], [499.0, 501.0], [501.0, 499.0], [501.0, 501.0]]
   found = gmm.fit(points, 1, 4, numbers)
   expect found.set_aside == [] and found.groups.size == 4
-  expect found.groups[label_at(found, [500.0, 500.0])].weight.is_near(4.0 / 79.0, 1e-3)
+  expect_group(found, 4.0 / 79.0, [500.0, 500.0])
 
   strict = gmm.fit(points, 1, 4, numbers, Options { min_points: 5 })
   expect strict.set_aside == [75, 76, 77, 78]
@@ -95,7 +67,7 @@ test "a point that's exactly 10 widths out is kept, and one beyond that isn't" {
   found = fit_on_line(counting(1, 9) + [80.0], 1)
   expect found.set_aside == [9] and found.groups[0].center[0].is_near(5.0, 1e-3)
   expect found.groups[0].covariance[0][0].is_near(6.667, 1e-3)
-  expect_score(found, 47.009)
+  expect_winner(found, :full, 1, 47.009)
 }
 
 test "nothing is set aside among fewer than 10 points, or by a middle with no width" {
