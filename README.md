@@ -154,3 +154,11 @@ Besides the jobs named above:
 - The probabilities of a point that's set aside agree with the textbook's formula, and aren't NaN even at the largest F64.
 - The duplicates are those that a separate version of the rule finds in your units, even among groups that are all but flat.
 - Odd input is fitted soundly or refused, with no crash and no NaN. It isn't proved that `fit` never panics.
+
+## Where the tests are
+| Where | What's there | How to run it |
+|-|-|-|
+| gmm.tests and tests/ | Tests of the public interface, with a file for each subject. They take their points from samples.stet, and their expectations from checks.tests. textbook.tests is a separate version of the formulas, which calls none of the package's code. | `stet test` |
+| fitting/*.tests | Tests of the private module of the same name. | `stet test` |
+| test/ | Scripts, which are built as programs, for input that's too large for a test or that has to be timed. Stet looks for them under this name. | `stet test --scripts` |
+| slow/ | A script that's too slow to run on every change. | As its first lines say |

@@ -2,10 +2,7 @@
 
 import gmm { Options, Shape }
 import random
-
-fn check(holds: Bool, what: Str) {
-  if not holds { panic("expected that {what}") }
-}
+import ./helpers { check }
 
 fn main() {
   var rng = random.new(1)

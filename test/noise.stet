@@ -1,19 +1,12 @@
 // Three populations that differ in one dimension of 30. An ordinary test would be too slow for it.
 
 import gmm
-
-fn check(holds: Bool, what: Str) {
-  if not holds { panic("expected that {what}") }
-}
+import /tests/samples { numbers }
+import ./helpers { check, noisy_table }
 
 fn main() {
-  var state = 1
-  points = List.filled_by(1500, at => List.filled_by(30, i => {
-    state = 16807 * state % 2147483647
-    F64(state) / 2147483647.0 + (if i == 0 { 30.0 * F64(at % 3) } else { 0.0 })
-  }))
-
-  found = gmm.fit(points, 1, 4, List.filled_by(20, i => (F64(i) + 0.5) / 20.0))
+  points = noisy_table(1500, 30, (at, i) => if i == 0 { 30.0 * F64(at % 3) } else { 0.0 })
+  found = gmm.fit(points, 1, 4, numbers)
   check(found.groups.size == 3, "there are three groups")
   check(found.attempts[found.winner].score.is_near(28325.207, 1e-3), "they have the best score")
   for at, center in [0.501, 30.493, 60.522] {

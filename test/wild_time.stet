@@ -2,20 +2,12 @@
 
 import gmm { Options, Selection, Shape }
 import random
-
-const numbers: List<F64> = List.filled_by(20, i => (F64(i) + 0.5) / 20.0)
-
-fn check(holds: Bool, what: Str) {
-  if not holds { panic("expected that {what}") }
-}
+import /tests/samples { numbers }
+import ./helpers { check, noisy_table }
 
 // Three populations, which are 2 apart in every dimension, and spread evenly over a width of 1.
 fn populations(size: Size, dimensions: Size) -> List<List<F64>> {
-  var state = 1
-  List.filled_by(size, at => List.filled_by(dimensions, _ => {
-    state = 16807 * state % 2147483647
-    F64(state) / 2147483647.0 + 2.0 * F64(at % 3)
-  }))
+  noisy_table(size, dimensions, (at, _) => 2.0 * F64(at % 3))
 }
 
 fn timed_fit(points: [List<F64>], shapes: [Shape]) -> (Selection, Duration) {
