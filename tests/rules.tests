@@ -1,108 +1,13 @@
 // Tries the rules of NOTES.md on generated points, through the package's public interface.
 
-import gmm { Attempt, Group, Options, Percent, Selection, Shape, Skipped }
+import gmm { Attempt, Options, Percent, Selection, Shape, Skipped }
 import random
-import ./checks { bell_of }
-import ./samples { evenly_spaced, uniform }
-import ./textbook { form_named, total }
-
-type Dimensions = Int where 1 <= it <= 3
-type Groups = Int where 1 <= it <= 4
-
-const quick = Options { starts: 2, tolerance: 1e-4 }
-
-// Tilted groups that often overlap, in dimensions with unlike units.
-fn clouds(seed: Int, size: Size, dimensions: Size, groups: Groups) -> List<List<F64>> {
-  var rng = random.stream(seed, 1)
-  centers = List.filled_by(groups, _ => List.filled_by(dimensions, _ => 4.0 * rng.normal()))
-  List.filled_by(size, at => {
-    tilt = F64(at % groups - 1) * rng.normal()
-    List.filled_by(dimensions, i => (centers[at % groups][i] + tilt + rng.normal()) * 10.0.powi(i))
-  })
+import ./checks { bell_of, expect_sound, in_whole_points, is_refused, kept_of }
+import ./samples {
+  Dimensions, Groups, Repeats, SampleSize, SpoiledSize, WildExponent, clouds, evenly_spaced, quick,
+  some_shapes, spoiled, uniform,
 }
-
-// Returns the ids that the log leaves. Its entries have to be in order, and about groups that were
-// still there. A group has to use up its restarts before it's removed.
-fn replay_log(attempt: Attempt, options: Options) -> List<Int> {
-  var ids = List.filled_by(attempt.starting_groups, id => id), previous = (1, -1)
-  for at, entry in attempt.collapses {
-    expect ids.has(entry.group) and previous < (entry.iteration, entry.group)
-    expect entry.iteration + Int(attempt.converged) <= attempt.iterations
-    previous = (entry.iteration, entry.group)
-
-    restarts = attempt.collapses[..at].count(earlier => earlier.group == entry.group)
-    together = attempt.collapses.filter(other => other.iteration == entry.iteration)
-    is_first_of_all = together[0] == entry and together.size == ids.size
-    expect (entry.action == :restarted) == (restarts < options.max_restarts or is_first_of_all)
-    if entry.action == :removed { ids.retain(id => id != entry.group) }
-  }
-
-  ids
-}
-
-fn kept_of<T: Copy>(items: [T], set_aside: [Int]) -> List<T> {
-  List.filled_by(items.size, at => at).filter(at => not set_aside.has(at)).map(at => items[at])
-}
-
-fn expect_shape(groups: [Group], shape: Shape) {
-  form = form_named(shape.name)
-  for group in groups {
-    expect not form.is_shared or group.covariance == groups[0].covariance
-    for i, row in group.covariance {
-      expect not form.is_diagonal or every j, entry in row { i == j or entry == 0.0 }
-    }
-  }
-}
-
-fn plain_ranking(attempts: [Attempt]) -> List<Int> {
-  converged = List.filled_by(attempts.size, at => at).filter(at => attempts[at].converged)
-  models = converged.group_by(at => (attempts[at].shape, attempts[at].groups))
-  best = models.map((_, rivals) => rivals.sorted_by(at => (F64(attempts[at].score), at))[0])
-  best.sorted_by(at => (F64(attempts[at].score), at))
-}
-
-fn expect_sound(found: Selection, points: [List<F64>], options: Options = quick) {
-  expect found.memberships.size == points.size
-  for member in found.memberships {
-    expect member.probabilities.size == found.groups.size
-    expect total(member.probabilities.map(p => F64(p))).is_near(1.0, 1e-14)
-    highest = member.probabilities.max() else panic("there are no groups")
-    expect member.probabilities.find(highest) == member.label
-  }
-
-  winner = found.attempts[found.winner]
-  expect winner.converged and winner.groups == found.groups.size
-  for attempt in found.attempts {
-    expect not attempt.converged or winner.score <= attempt.score
-    removals = attempt.collapses.count(entry => entry.action == :removed)
-    expect attempt.groups >= 1 and attempt.groups + removals == attempt.starting_groups
-    expect replay_log(attempt, options).size == attempt.groups
-  }
-
-  expect found.groups.map(group => group.id) == replay_log(winner, options)
-  expect total(found.groups.map(group => group.weight)).is_near(1.0, 1e-14)
-  expect_shape(found.groups, winner.shape)
-  expect found.ranking == plain_ranking(found.attempts) and found.ranking[0] == found.winner
-
-  needed = F64(max(if winner.shape == :full { points[0].size + 1 } else { 2 }, options.min_points))
-  fitted = kept_of(found.memberships, found.set_aside)
-  for label, group in found.groups {
-    expect (group.weight * F64(fitted.size)).round() >= needed
-    shares = fitted.map(member => F64(member.probabilities[label]))
-    expect total(shares).round() >= needed
-    expect 100.0 * total(shares).round() >= F64(options.min_percent * fitted.size)
-    expect group.center.all(x => x.is_finite())
-    for i, row in group.covariance {
-      expect row[i] > 0.0
-      for j, entry in row { expect entry.is_finite() and entry == group.covariance[j][i] }
-    }
-
-    expect textbook.is_positive_definite(group.covariance)
-    for earlier in found.groups[..label] {
-      expect not textbook.is_duplicate(bell_of(group), bell_of(earlier))
-    }
-  }
-}
+import ./textbook { form_named }
 
 test "the memberships and the score are those of the mixture that's returned" (
   seed: Int,
@@ -208,8 +113,6 @@ test "the units don't choose between two equal seeds, or between equally wide di
   (seed, min_points) = each((399, 0), (7, 8))
   expect_same_in_other_units(seed, 24, min_points)
 }
-
-type SampleSize = Int where 8 <= it <= 24
 
 test "the units don't change a fit in which many groups collapse" (seed: Int, size: SampleSize) {
   for min_points in [0, size / 3] { expect_same_in_other_units(seed, size, min_points) }
@@ -447,10 +350,6 @@ test "three groups that collapse together aren't restarted as copies of each oth
   for at in 1..centers.size { expect centers[at] - centers[at - 1] > 1e-6 }
 }
 
-// Every cloud lies well within a million of the origin.
-type WildExponent = Int where 6 <= it <= 308
-type Repeats = Int where 1 <= it <= 4
-
 test "a code in some rows of a column changes no group, whatever it is and wherever it stands" (
   seed: Int,
   dimensions: Dimensions,
@@ -477,11 +376,6 @@ test "a code in some rows of a column changes no group, whatever it is and where
   expect_sound(found, points)
 }
 
-fn is_refused(points: [List<F64>], options: Options) -> Bool {
-  _ = gmm.fit(points, 1, 1, uniform(1, 2), options) catch _ { return true }
-  false
-}
-
 // Judges the points in units where no dimension's scale is extreme.
 fn is_too_few_or_flat(points: [List<F64>], options: Options) -> Bool {
   modest = points.map(point => List.filled_by(point.size, i => {
@@ -491,23 +385,6 @@ fn is_too_few_or_flat(points: [List<F64>], options: Options) -> Bool {
 
   is_refused(modest, options)
 }
-
-const wild_values = [90.0, -90.0, 9999.0, 1e12, -1e12, 1e135, 1e300, F64.min_value()]
-
-// Small whole numbers, where a column may be constant, and some values are then made wild.
-fn spoiled(seed: Int, size: Size, dimensions: Size) -> List<List<F64>> {
-  var rng = random.stream(seed, 3)
-  spans = List.filled_by(dimensions, _ => 1 + rng.below(12))
-  var points = List.filled_by(size, _ => spans.map(span => F64(rng.below(span))))
-  kinds = 1 + rng.below(wild_values.size)
-  for _ in 0..rng.below(8) {
-    points[rng.below(size)][rng.below(dimensions)] = wild_values[rng.below(kinds)]
-  }
-
-  points
-}
-
-type SpoiledSize = Int where 8 <= it <= 32
 
 test "just the points that the rule names are set aside, and the rest are fitted as if alone" (
   seed: Int,
@@ -519,21 +396,6 @@ test "just the points that the rule names are set aside, and the rest are fitted
   options = Options { starts: 1, tolerance: 1e-2, min_points }
   expect_rule_for_far_points(points, seed, options)
   expect_rule_for_far_points(points, seed, Options { ..options, shapes: some_shapes(seed) })
-}
-
-// One to four shapes, in any order.
-fn some_shapes(seed: Int) -> List<Shape> {
-  var rng = random.stream(seed, 5), shapes: List<Shape> = copy Shape.all[..]
-  rng.shuffle(edit shapes)
-  shapes.truncate(1 + rng.below(shapes.size))
-  shapes
-}
-
-// Replaces the percentage with the min_points that a caller would work out by hand.
-fn in_whole_points(options: Options, size: Size) -> Options {
-  var min_points = options.min_points
-  while 100 * min_points < options.min_percent * size { min_points += 1 }
-  Options { ..options, min_points, min_percent: 0 }
 }
 
 fn expect_rule_for_far_points(points: [List<F64>], seed: Int, on: Options) {

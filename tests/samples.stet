@@ -1,5 +1,7 @@
-// Points and random numbers for the tests. It isn't a .tests file, so that scripts can use it too.
+// Points, random numbers and options for the tests. It isn't a .tests file, so that the scripts can
+// use it too.
 
+import gmm { Options, Shape }
 import random
 
 // The random numbers for cases that are worked out by hand. There are enough for the default
@@ -32,3 +34,49 @@ pub const grid_centers: List<List<F64>> = [[0.0, 0.0], [10.0, 0.0], [0.0, 10.0]]
 // Three clear populations, each a square of 5 by 5 points.
 pub const grid: List<List<F64>> =
   grid_centers.flat_map(center => patch((a, b) => [center[0] + a, center[1] + b]))
+
+// Generated tests draw these.
+pub type Dimensions = Int where 1 <= it <= 3
+pub type Groups = Int where 1 <= it <= 4
+pub type SampleSize = Int where 8 <= it <= 24
+pub type SpoiledSize = Int where 8 <= it <= 32
+pub type Repeats = Int where 1 <= it <= 4
+
+// Every cloud lies well within a million of the origin.
+pub type WildExponent = Int where 6 <= it <= 308
+
+// Generated tests make many fits, so they mostly use these options.
+pub const quick = Options { starts: 2, tolerance: 1e-4 }
+
+// Tilted groups that often overlap, in dimensions with unlike units.
+pub fn clouds(seed: Int, size: Size, dimensions: Size, groups: Groups) -> List<List<F64>> {
+  var rng = random.stream(seed, 1)
+  centers = List.filled_by(groups, _ => List.filled_by(dimensions, _ => 4.0 * rng.normal()))
+  List.filled_by(size, at => {
+    tilt = F64(at % groups - 1) * rng.normal()
+    List.filled_by(dimensions, i => (centers[at % groups][i] + tilt + rng.normal()) * 10.0.powi(i))
+  })
+}
+
+const wild_values = [90.0, -90.0, 9999.0, 1e12, -1e12, 1e135, 1e300, F64.min_value()]
+
+// Small whole numbers, where a column may be constant, and some values are then made wild.
+pub fn spoiled(seed: Int, size: Size, dimensions: Size) -> List<List<F64>> {
+  var rng = random.stream(seed, 3)
+  spans = List.filled_by(dimensions, _ => 1 + rng.below(12))
+  var points = List.filled_by(size, _ => spans.map(span => F64(rng.below(span))))
+  kinds = 1 + rng.below(wild_values.size)
+  for _ in 0..rng.below(8) {
+    points[rng.below(size)][rng.below(dimensions)] = wild_values[rng.below(kinds)]
+  }
+
+  points
+}
+
+// One to four shapes, in any order.
+pub fn some_shapes(seed: Int) -> List<Shape> {
+  var rng = random.stream(seed, 5), shapes: List<Shape> = copy Shape.all[..]
+  rng.shuffle(edit shapes)
+  shapes.truncate(1 + rng.below(shapes.size))
+  shapes
+}
