@@ -2,9 +2,11 @@
 
 import gmm { Attempt, Options, Selection }
 import random
-import ./checks { expect_centers, expect_winner }
-import ./samples { as_points, counting, numbers }
-import ./textbook { Bell, form_named }
+import ./checks { bell_of, expect_centers, expect_winner }
+import ./samples {
+  Populations, as_points, counting, numbers, sample_of, sample_with_gaps, unlike_populations,
+}
+import ./textbook { form_named }
 
 fn fit_drawn(points: [List<F64>], edit rng: random.Rng) -> Selection {
   gmm.fit(points, 1, 4, List.filled_by(20, _ => rng.float()))
@@ -38,45 +40,19 @@ test "10 ± 1, 20 ± 1 and 1000 ± 100 are found in at least 90 of 100 trials" {
   expect successes >= 90
 }
 
-type Populations = Int where 2 <= it <= 5
-type Dimensions = Int where 1 <= it <= 2
-
-// Their widths differ by up to a million times, in any order. Each is 6 to 60 times the sum of its
-// own width and its neighbor's from that neighbor, in every dimension.
-fn unlike_populations(edit rng: random.Rng, count: Populations, dimensions: Size) -> List<Bell> {
-  var edge = 0.0, reach = 6.0 * 10.0.pow(rng.float())
-  List.filled_by(count, _ => {
-    width = 1e6.pow(rng.float())
-    center = edge + reach * width
-    edge = center + reach * width
-    Bell {
-      weight: 1.0 / F64(count),
-      center: List.filled(dimensions, center),
-      covariance: List.filled_by(dimensions, i => {
-        List.filled_by(dimensions, j => F64(Int(i == j)) * width * width)
-      }),
-    }
-  })
-}
-
-fn sample_of(edit rng: random.Rng, bells: [Bell]) -> List<List<F64>> {
-  List.filled_by(bells.size * (15 + rng.below(25)), at => {
-    bell = bells[at % bells.size]
-    bell.center.map(x => x + bell.covariance[0][0].sqrt() * rng.normal())
-  })
-}
+type FewDimensions = Int where 1 <= it <= 2
 
 test "the winner scores as well as the clear populations do, however their widths differ" (
   seed: Int,
   count: Populations,
-  dimensions: Dimensions,
+  dimensions: FewDimensions,
 ) {
   var rng = random.new(seed)
-  bells = unlike_populations(edit rng, count, dimensions)
-  points = sample_of(edit rng, bells)
+  populations = unlike_populations(edit rng, count, dimensions)
+  points = sample_of(edit rng, populations)
   options = Options { set_aside_far_points: false }
   found = gmm.fit(points, count, count, List.filled_by(5 * count, _ => rng.float()), options)
-  fitted = textbook.step(bells, points, form_named("full"))
+  fitted = textbook.step(populations.map(bell_of), points, form_named("full"))
   right = textbook.information_criterion(fitted, points, form_named("full"))
   expect found.attempts[found.winner].score <= right + 1e-3
 }
@@ -110,11 +86,6 @@ test "noise doesn't hide populations that one dimension tells apart, whichever i
   expect has_populations(found, count)
 }
 
-fn sample_with_gaps(edit rng: random.Rng, dimensions: Size) -> List<List<F64>> {
-  count = Populations(2 + rng.below(4))
-  sample_of(edit rng, unlike_populations(edit rng, count, dimensions))
-}
-
 test "a count that follows gaps gets the same guesses in any range, and under any shape" (
   seed: Int,
 ) {
@@ -127,18 +98,6 @@ test "a count that follows gaps gets the same guesses in any range, and under an
     own = gmm.fit(points, count, count, drawn, Options { ..options, shapes: [:diagonal] })
     expect own.attempts.map(attempt => Attempt { ..attempt, shape: :full })
       == wide.attempts[2 * count - 2..2 * count]
-  }
-}
-
-test "the units change no attempt that follows gaps, even if they run the other way" (seed: Int) {
-  var rng = random.new(seed)
-  (points, drawn) = (sample_with_gaps(edit rng, 2), List.filled_by(12, _ => rng.float()))
-  converted: List<List<F64>> = points.map(point => [1.8 * point[0] + 32.0, point[1] / -1.8])
-  options = Options { starts: 2, tolerance: 1e-2, max_restarts: 0, set_aside_far_points: false }
-  (found, other) = (gmm.fit(points, 1, 6, drawn, options), gmm.fit(converted, 1, 6, drawn, options))
-  for at, attempt in found.attempts {
-    expect other.attempts[at].collapses == attempt.collapses
-    expect other.attempts[at].score.is_near(attempt.score, 1e-2)
   }
 }
 

@@ -1,7 +1,7 @@
 // Points, random numbers and options for the tests. It isn't a .tests file, so that the scripts can
 // use it too.
 
-import gmm { Options, Shape }
+import gmm { Group, Options, Shape }
 import random
 
 // The random numbers for cases that are worked out by hand. There are enough for the default
@@ -79,4 +79,41 @@ pub fn some_shapes(seed: Int) -> List<Shape> {
   rng.shuffle(edit shapes)
   shapes.truncate(1 + rng.below(shapes.size))
   shapes
+}
+
+pub type Populations = Int where 2 <= it <= 5
+
+// Their widths differ by up to a million times, in any order. Each is 6 to 60 times the sum of its
+// own width and its neighbor's from that neighbor, in every dimension.
+pub fn unlike_populations(
+  edit rng: random.Rng,
+  count: Populations,
+  dimensions: Size,
+) -> List<Group> {
+  var edge = 0.0, reach = 6.0 * 10.0.pow(rng.float())
+  List.filled_by(count, id => {
+    width = 1e6.pow(rng.float())
+    center = edge + reach * width
+    edge = center + reach * width
+    Group {
+      id,
+      weight: 1.0 / F64(count),
+      center: List.filled(dimensions, center),
+      covariance: List.filled_by(dimensions, i => {
+        List.filled_by(dimensions, j => F64(Int(i == j)) * width * width)
+      }),
+    }
+  })
+}
+
+pub fn sample_of(edit rng: random.Rng, groups: [Group]) -> List<List<F64>> {
+  List.filled_by(groups.size * (15 + rng.below(25)), at => {
+    group = groups[at % groups.size]
+    group.center.map(x => x + group.covariance[0][0].sqrt() * rng.normal())
+  })
+}
+
+pub fn sample_with_gaps(edit rng: random.Rng, dimensions: Size) -> List<List<F64>> {
+  count = Populations(2 + rng.below(4))
+  sample_of(edit rng, unlike_populations(edit rng, count, dimensions))
 }
