@@ -57,40 +57,8 @@ test "7% of 100 points is exactly 7, and a group with fewer than it needs is log
     == ["iteration 1: group 1 had too few points, and was removed"]
 }
 
-test "far points that are below the percentage are set aside" {
-  points = grid + [[9999.0, 0.0], [0.0, 9999.0], [9999.0, 9999.0]]
-  found = fit(points, Options { min_percent: 5 })
-  expect found.set_aside == [75, 76, 77] and found.memberships.size == 78
-  expect_winner(found, :full, 3, 767.843)
-  expect fit(points, Options { min_percent: 3 }).set_aside == []
-}
-
 test "100% gives one group" {
   found = fit(grid, Options { min_percent: 100 })
   expect_winner(found, :full, 1, 907.641)
   expect_group(found, 1.0, [3.333, 3.333])
-}
-
-test "what to set aside is decided by the percentage of all the points" {
-  // 5% is 6 of all 105 points, though it's only 5 of the 100 that are kept.
-  found =
-    fit(as_points(counting(1, 100) + counting(9001, 5)), Options { min_percent: 5, starts: 1 })
-  expect found.set_aside == [100, 101, 102, 103, 104]
-
-  // Without the far point, the others would be too few.
-  points = grid + [[9999.0, 0.0]]
-  whole = fit(points, Options { min_percent: 100 })
-  expect whole.set_aside == [] and whole == fit(points, Options { min_points: 76 })
-}
-
-test "points that are set aside don't raise the number that a group needs" {
-  // 5% is 5 of the 100 points that are kept, and would be 6 of all 102.
-  kept = as_points(counting(1, 95) + counting(501, 5))
-  options = Options { min_percent: 5 }
-  found = gmm.fit(kept + [[9999.0], [9999.0]], 1, 2, numbers, options)
-  expect found.set_aside == [100, 101]
-  expect_group(found, 0.05, [503.0])
-
-  alone = gmm.fit(kept, 1, 2, numbers, Options { ..options, set_aside_far_points: false })
-  expect found.groups == alone.groups and found.attempts == alone.attempts
 }

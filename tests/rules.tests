@@ -4,8 +4,7 @@ import gmm { Attempt, Options, Percent, Selection, Shape, Skipped }
 import random
 import ./checks { bell_of, expect_sound, in_whole_points, is_refused, kept_of }
 import ./samples {
-  Dimensions, Groups, Repeats, SampleSize, SpoiledSize, WildExponent, clouds, quick, some_shapes,
-  spoiled, uniform,
+  Dimensions, Groups, SampleSize, SpoiledSize, clouds, quick, some_shapes, spoiled, uniform,
 }
 import ./textbook { form_named }
 
@@ -261,106 +260,6 @@ test "three groups that collapse together aren't restarted as copies of each oth
   for at in 1..centers.size { expect centers[at] - centers[at - 1] > 1e-6 }
 }
 
-test "a code in some rows of a column changes no group, whatever it is and wherever it stands" (
-  seed: Int,
-  dimensions: Dimensions,
-  groups: Groups,
-  exponent: WildExponent,
-  is_negative: Bool,
-  repeats: Repeats,
-) {
-  var rng = random.stream(seed, 2)
-  (code, column) =
-    (10.0.powi(exponent) * (if is_negative { -1.0 } else { 1.0 }), rng.below(dimensions))
-  sound = clouds(seed, 40, dimensions, groups)
-  var points = copy sound
-  for at in 0..repeats {
-    var row = copy sound[at]
-    row[column] = code
-    points.insert(rng.below(points.size + 1), row)
-  }
-
-  found = gmm.fit(points, 1, 3, uniform(seed, 6), quick)
-  without = gmm.fit(sound, 1, 3, uniform(seed, 6), quick)
-  expect found.groups == without.groups and found.attempts == without.attempts
-  expect kept_of(points, found.set_aside) == sound
-  expect_sound(found, points)
-}
-
-// Judges the points in units where no dimension's scale is extreme.
-fn is_too_few_or_flat(points: [List<F64>], options: Options) -> Bool {
-  modest = points.map(point => List.filled_by(point.size, i => {
-    largest = points.map(other => other[i].abs()).max() else panic("there are no points")
-    if largest == 0.0 { 0.0 } else { point[i] / largest }
-  }))
-
-  is_refused(modest, options)
-}
-
-test "just the points that the rule names are set aside, and the rest are fitted as if alone" (
-  seed: Int,
-  size: SpoiledSize,
-  dimensions: Dimensions,
-  min_points: Groups,
-) {
-  points = spoiled(seed, size, dimensions)
-  options = Options { starts: 1, tolerance: 1e-2, min_points }
-  expect_rule_for_far_points(points, seed, options)
-  expect_rule_for_far_points(points, seed, Options { ..options, shapes: some_shapes(seed) })
-}
-
-fn expect_rule_for_far_points(points: [List<F64>], seed: Int, on: Options) {
-  off = Options { ..on, set_aside_far_points: false }
-  far = List.filled_by(points.size, at => at).filter(at => textbook.is_far(points[at], points))
-  by_hand = in_whole_points(off, points.size)
-  applies = is_too_few_or_flat(far.map(at => points[at]), Options { ..by_hand, shapes: [:full] })
-    and not is_too_few_or_flat(kept_of(points, far), by_hand)
-  expected = if applies { far } else { List<Int>() }
-
-  numbers = uniform(seed, 2)
-  alone = gmm.fit(kept_of(points, expected), 1, 2, numbers, off) catch refusal {
-    _ = gmm.fit(points, 1, 2, numbers, on) catch e {
-      expect e == refusal
-      return
-    }
-
-    panic("expected the refusal that the option off gives")
-  }
-
-  found = gmm.fit(points, 1, 2, numbers, on)
-  expect found.set_aside == expected
-  expect alone
-    == Selection { ..found, memberships: kept_of(found.memberships, expected), set_aside: [] }
-  expect_sound(found, points, on)
-}
-
-type UnitExponent = Int where -120 <= it <= 120
-
-test "a point at any distance gets a sound membership in groups that are all but flat" (
-  seed: Int,
-  units: [UnitExponent; 3],
-  exponent: WildExponent,
-) {
-  var rng = random.stream(seed, 4)
-  thickness = 3e-6 * 10.0.pow(rng.float())
-  var points = List.filled_by(30, at => {
-    (x, y) = (F64(at % 2) * 5.0 + rng.normal(), rng.normal())
-    point = [x, x + thickness * y, rng.normal()]
-    List.filled_by(3, i => point[i] * 10.0.powi(units[i]))
-  })
-
-  points.push(
-    List.filled_by(3, i => (2.0 * rng.float() - 1.0) * 10.0.powi(max(exponent, units[i] + 6)))
-  )
-  found = gmm.fit(points, 1, 2, uniform(seed, 4), quick) catch e {
-    expect e is :flat(_) | :extreme_scale(_) and is_refused(points[..30], quick)
-    return
-  }
-
-  expect found.set_aside == [30] or is_refused(points[..30], quick)
-  expect_sound(found, points)
-}
-
 test "each shape's iterations, memberships and score are the textbook's" (
   seed: Int,
   dimensions: Dimensions,
@@ -511,14 +410,4 @@ test "a percentage gives just what its number of points does, whatever shapes ar
   found = gmm.fit(points, 3, 3, numbers, options)
   expect found == gmm.fit(points, 3, 3, numbers, in_whole_points(options, size))
   expect_sound(found, points, options)
-}
-
-test "the rule for far points holds at any percentage" (
-  seed: Int,
-  size: SpoiledSize,
-  dimensions: Dimensions,
-  min_percent: Percent,
-) {
-  options = Options { starts: 1, tolerance: 1e-2, min_percent, shapes: some_shapes(seed) }
-  expect_rule_for_far_points(spoiled(seed, size, dimensions), seed, options)
 }

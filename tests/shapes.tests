@@ -150,24 +150,6 @@ test "no shape takes a constant dimension, an extreme scale or fewer points than
   expect gmm.fit(grid, 1, 1, numbers, strict) fails :too_few_points(76)
 }
 
-test "the far points are judged as a full group, whatever is listed" {
-  found = fit(grid + [[9999.0, 0.0], [0.0, 9999.0]], 1, 4, [:diagonal])
-  expect found.set_aside == [75, 76] and found.memberships.size == 77
-  expect_winner(found, :diagonal, 3, 754.890)
-}
-
-test "a far point is set aside if any listed shape would take the others" {
-  line: List<List<F64>> = List.filled_by(9, i => [F64(i + 1), F64(2 * i + 2)])
-  points = line + [[5.0, 9999.0]]
-  found = fit(points, 1, 1, [:full, :diagonal])
-  expect found.set_aside == [9] and found.skipped == [Skipped { shape: :full, reason: :flat(1) }]
-  expect_winner(found, :diagonal, 1, 106.496)
-  expect_group(found, 1.0, [5.0, 10.0], diagonal([6.667, 26.667]))
-
-  by_default = gmm.fit(points, 1, 1, numbers)
-  expect by_default.set_aside == [] and are_near(by_default.groups[0].center, [5.0, 1008.9])
-}
-
 test "if no fit converges, the failure has the attempts of every shape that was tried" {
   _ = gmm.fit(grid, 1, 1, numbers, Options {
     shapes: Shape.all,

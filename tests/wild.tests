@@ -1,8 +1,17 @@
-// Tries wild values, such as a code for "missing", through the package's public interface.
+// Tries the rule for far points, which sets aside wild values such as a code for "missing". The
+// cases that can be worked out by hand come first, and then the generated ones.
 
-import gmm { Options, Selection, Shape }
-import ./checks { expect_group, expect_winner, label_at }
-import ./samples { as_points, counting, grid, grid_centers, numbers }
+import gmm { Options, Percent, Selection, Shape, Skipped }
+import random
+import ./checks {
+  are_near, expect_group, expect_sound, expect_winner, in_whole_points, is_refused, kept_of,
+  label_at,
+}
+import ./samples {
+  Dimensions, Groups, Repeats, SpoiledSize, WildExponent, as_points, clouds, counting, grid,
+  grid_centers, numbers, quick, some_shapes, spoiled, uniform,
+}
+import ./textbook
 
 fn expect_three_populations(found: Selection) {
   expect_winner(found, :full, 3, 767.843)
@@ -138,6 +147,61 @@ test "far points are judged all together" {
   expect found.set_aside == List.filled_by(13, i => 150 + i)
 }
 
+test "the far points are judged as a full group, whatever is listed" {
+  found =
+    gmm.fit(grid + [[9999.0, 0.0], [0.0, 9999.0]], 1, 4, numbers, Options { shapes: [:diagonal] })
+  expect found.set_aside == [75, 76] and found.memberships.size == 77
+  expect_winner(found, :diagonal, 3, 754.890)
+}
+
+test "a far point is set aside if any listed shape would take the others" {
+  line: List<List<F64>> = List.filled_by(9, i => [F64(i + 1), F64(2 * i + 2)])
+  points = line + [[5.0, 9999.0]]
+  found = gmm.fit(points, 1, 1, numbers, Options { shapes: [:full, :diagonal] })
+  expect found.set_aside == [9] and found.skipped == [Skipped { shape: :full, reason: :flat(1) }]
+  expect_winner(found, :diagonal, 1, 106.496)
+  expect_group(found, 1.0, [5.0, 10.0], [6.667, 0.0, 0.0, 26.667])
+
+  by_default = gmm.fit(points, 1, 1, numbers)
+  expect by_default.set_aside == [] and are_near(by_default.groups[0].center, [5.0, 1008.9])
+}
+
+test "far points that are below the percentage are set aside" {
+  points = grid + [[9999.0, 0.0], [0.0, 9999.0], [9999.0, 9999.0]]
+  found = gmm.fit(points, 1, 4, numbers, Options { min_percent: 5 })
+  expect found.set_aside == [75, 76, 77] and found.memberships.size == 78
+  expect_winner(found, :full, 3, 767.843)
+  expect gmm.fit(points, 1, 4, numbers, Options { min_percent: 3 }).set_aside == []
+}
+
+test "what to set aside is decided by the percentage of all the points" {
+  // 5% is 6 of all 105 points, though it's only 5 of the 100 that are kept.
+  found = gmm.fit(as_points(counting(1, 100) + counting(9001, 5)), 1, 4, numbers, Options {
+    min_percent: 5,
+    starts: 1,
+  })
+
+  expect found.set_aside == [100, 101, 102, 103, 104]
+
+  // Without the far point, the others would be too few.
+  points = grid + [[9999.0, 0.0]]
+  whole = gmm.fit(points, 1, 4, numbers, Options { min_percent: 100 })
+  expect whole.set_aside == []
+    and whole == gmm.fit(points, 1, 4, numbers, Options { min_points: 76 })
+}
+
+test "points that are set aside don't raise the number that a group needs" {
+  // 5% is 5 of the 100 points that are kept, and would be 6 of all 102.
+  kept = as_points(counting(1, 95) + counting(501, 5))
+  options = Options { min_percent: 5 }
+  found = gmm.fit(kept + [[9999.0], [9999.0]], 1, 2, numbers, options)
+  expect found.set_aside == [100, 101]
+  expect_group(found, 0.05, [503.0])
+
+  alone = gmm.fit(kept, 1, 2, numbers, Options { ..options, set_aside_far_points: false })
+  expect found.groups == alone.groups and found.attempts == alone.attempts
+}
+
 test "the scale of the far points doesn't decide whether they're set aside" {
   expect fit_on_line(counting(1, 18) + [1e300, -1e300], 1) fails :extreme_scale(0)
   expect fit_on_line(counting(1, 18) + [1e100, -1e100], 1).set_aside == []
@@ -170,4 +234,114 @@ test "if no fit converges, the failure has the attempts of the points that were 
   }
 
   expect false
+}
+
+test "a code in some rows of a column changes no group, whatever it is and wherever it stands" (
+  seed: Int,
+  dimensions: Dimensions,
+  groups: Groups,
+  exponent: WildExponent,
+  is_negative: Bool,
+  repeats: Repeats,
+) {
+  var rng = random.stream(seed, 2)
+  (code, column) =
+    (10.0.powi(exponent) * (if is_negative { -1.0 } else { 1.0 }), rng.below(dimensions))
+  sound = clouds(seed, 40, dimensions, groups)
+  var points = copy sound
+  for at in 0..repeats {
+    var row = copy sound[at]
+    row[column] = code
+    points.insert(rng.below(points.size + 1), row)
+  }
+
+  found = gmm.fit(points, 1, 3, uniform(seed, 6), quick)
+  without = gmm.fit(sound, 1, 3, uniform(seed, 6), quick)
+  expect found.groups == without.groups and found.attempts == without.attempts
+  expect kept_of(points, found.set_aside) == sound
+  expect_sound(found, points)
+}
+
+type UnitExponent = Int where -120 <= it <= 120
+
+test "a point at any distance gets a sound membership in groups that are all but flat" (
+  seed: Int,
+  units: [UnitExponent; 3],
+  exponent: WildExponent,
+) {
+  var rng = random.stream(seed, 4)
+  thickness = 3e-6 * 10.0.pow(rng.float())
+  var points = List.filled_by(30, at => {
+    (x, y) = (F64(at % 2) * 5.0 + rng.normal(), rng.normal())
+    point = [x, x + thickness * y, rng.normal()]
+    List.filled_by(3, i => point[i] * 10.0.powi(units[i]))
+  })
+
+  points.push(
+    List.filled_by(3, i => (2.0 * rng.float() - 1.0) * 10.0.powi(max(exponent, units[i] + 6)))
+  )
+  found = gmm.fit(points, 1, 2, uniform(seed, 4), quick) catch e {
+    expect e is :flat(_) | :extreme_scale(_) and is_refused(points[..30], quick)
+    return
+  }
+
+  expect found.set_aside == [30] or is_refused(points[..30], quick)
+  expect_sound(found, points)
+}
+
+// Judges the points in units where no dimension's scale is extreme.
+fn is_too_few_or_flat(points: [List<F64>], options: Options) -> Bool {
+  modest = points.map(point => List.filled_by(point.size, i => {
+    largest = points.map(other => other[i].abs()).max() else panic("there are no points")
+    if largest == 0.0 { 0.0 } else { point[i] / largest }
+  }))
+
+  is_refused(modest, options)
+}
+
+fn expect_rule_for_far_points(points: [List<F64>], seed: Int, on: Options) {
+  off = Options { ..on, set_aside_far_points: false }
+  far = List.filled_by(points.size, at => at).filter(at => textbook.is_far(points[at], points))
+  by_hand = in_whole_points(off, points.size)
+  applies = is_too_few_or_flat(far.map(at => points[at]), Options { ..by_hand, shapes: [:full] })
+    and not is_too_few_or_flat(kept_of(points, far), by_hand)
+  expected = if applies { far } else { List<Int>() }
+
+  drawn = uniform(seed, 2)
+  alone = gmm.fit(kept_of(points, expected), 1, 2, drawn, off) catch refusal {
+    _ = gmm.fit(points, 1, 2, drawn, on) catch e {
+      expect e == refusal
+      return
+    }
+
+    panic("expected the refusal that the option off gives")
+  }
+
+  found = gmm.fit(points, 1, 2, drawn, on)
+  expect found.set_aside == expected
+  expect alone
+    == Selection { ..found, memberships: kept_of(found.memberships, expected), set_aside: [] }
+  expect_sound(found, points, on)
+}
+
+test "just the points that the rule names are set aside, and the rest are fitted as if alone" (
+  seed: Int,
+  size: SpoiledSize,
+  dimensions: Dimensions,
+  min_points: Groups,
+) {
+  points = spoiled(seed, size, dimensions)
+  options = Options { starts: 1, tolerance: 1e-2, min_points }
+  expect_rule_for_far_points(points, seed, options)
+  expect_rule_for_far_points(points, seed, Options { ..options, shapes: some_shapes(seed) })
+}
+
+test "the rule for far points holds at any percentage" (
+  seed: Int,
+  size: SpoiledSize,
+  dimensions: Dimensions,
+  min_percent: Percent,
+) {
+  options = Options { starts: 1, tolerance: 1e-2, min_percent, shapes: some_shapes(seed) }
+  expect_rule_for_far_points(spoiled(seed, size, dimensions), seed, options)
 }
