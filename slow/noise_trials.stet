@@ -4,6 +4,7 @@
 
 import gmm
 import random
+import /tests/samples { has_populations }
 
 fn finds_populations(edit rng: random.Rng) -> Bool {
   telling = rng.below(30)
@@ -11,11 +12,7 @@ fn finds_populations(edit rng: random.Rng) -> Bool {
     rng.normal() + (if i == telling { 100.0 * F64(at % 3) } else { 0.0 })
   }))
 
-  found = gmm.fit(points, 1, 4, List.filled_by(20, _ => rng.float()))
-  labels = found.memberships.map(member => member.label)
-  found.groups.size == 3
-    and Set.of(labels[..3]).size == 3
-    and every at, label in labels { label == labels[at % 3] }
+  has_populations(gmm.fit(points, 1, 4, List.filled_by(20, _ => rng.float())), 3)
 }
 
 fn main() -> u8 {

@@ -1,7 +1,8 @@
-// Tries the rule for duplicates, through the package's public interface.
+// Tries the rule for duplicates.
 
 import gmm { Options, Selection, Shape }
-import ./checks { bell_of }
+import random
+import ./checks { bell_of, expect_group, expect_sound }
 import ./samples { evenly_spaced }
 import ./textbook
 
@@ -44,4 +45,49 @@ test "groups with one center aren't duplicates if they're tilted differently" {
   found = fit(slant + slant.map(point => [point[0], -point[1]]), 1, 2, :full)
   expect found.groups.size == 2 and found.attempts[found.winner].score.is_near(709.430, 1e-3)
   expect found.groups.all(group => group.center.all(x => x.is_near(0.0, 1e-3)))
+}
+
+test "groups that share aren't returned twice on one value" {
+  points: List<List<F64>> = (List.filled(20, 0.0) + [9.0, 11.0]).map(x => [x])
+  found = fit(points, 3, 3, each(:shared, :shared_diagonal))
+  expect found.groups.size == 2
+  expect_group(found, 20.0 / 22.0, [0.0], [2.0 / 22.0])
+  expect_group(found, 2.0 / 22.0, [10.0], [2.0 / 22.0])
+  expect found.attempts[found.winner].collapses.last() is some(entry)
+    and "{entry}".ends_with("became a duplicate of an earlier one, and was removed")
+}
+
+test "three groups that collapse together aren't restarted as copies of each other" {
+  values = [-39.0, 38.0, 34.0, 13.0, 32.0, -115.0, 11.0, 9.0, 98.0, 4.0, 474.0, 199.0]
+  found = gmm.fit(values.map(x => [x]), 4, 4, [0.48, 0.08, 0.54, 0.85], Options { starts: 1 })
+  expect found.attempts[0].collapses.count(entry => entry.iteration == 1) == 3
+
+  centers = found.groups.map(group => group.center[0]).sorted()
+  for at in 1..centers.size { expect centers[at] - centers[at - 1] > 1e-6 }
+}
+
+// Strays get groups that collapse, so the one population is cut again and again. The halves then
+// drift together, which they'd take long to finish.
+test "restarts in one tight population never leave a duplicate" (seed: Int, shape: Shape) {
+  var rng = random.new(seed)
+  for _ in 0..10 {
+    (size, strays) = (6 + rng.below(8), 2 + rng.below(3))
+    points: List<List<F64>> = List.filled_by(size + strays, at => {
+      [rng.normal() * (if at < size { 1.0 } else { 50.0 })]
+    })
+
+    groups = strays + 2 + rng.below(2)
+    options = Options { starts: 1, set_aside_far_points: false, shapes: [shape] }
+    found = gmm.fit(
+      points,
+      groups,
+      groups,
+      List.filled_by(groups, _ => rng.float()),
+      options,
+    ) catch :none_converged(_) {
+      continue
+    }
+
+    expect_sound(found, points, options)
+  }
 }

@@ -1,8 +1,10 @@
-// Tries `min_percent` on cases that can be worked out by hand.
+// Tries `min_percent` on cases that can be worked out by hand, and then on generated ones.
 
 import gmm { Options, Percent, Selection, Shape }
-import ./checks { expect_group, expect_winner }
-import ./samples { as_points, counting, grid, numbers }
+import ./checks { expect_group, expect_sound, expect_winner, in_whole_points }
+import ./samples {
+  Dimensions, Groups, SpoiledSize, as_points, clouds, counting, grid, numbers, some_shapes, uniform,
+}
 
 // A fourth population has 5 of these 80 points.
 const plus: List<List<F64>> =
@@ -61,4 +63,26 @@ test "100% gives one group" {
   found = fit(grid, Options { min_percent: 100 })
   expect_winner(found, :full, 1, 907.641)
   expect_group(found, 1.0, [3.333, 3.333])
+}
+
+test "a percentage gives just what its number of points does, whatever shapes are listed" (
+  seed: Int,
+  size: SpoiledSize,
+  dimensions: Dimensions,
+  min_points: Groups,
+  min_percent: Percent,
+) {
+  (points, drawn) = (clouds(seed, size, dimensions, 3), uniform(seed, 3))
+  options = Options {
+    starts: 1,
+    tolerance: 1e-2,
+    min_points,
+    min_percent,
+    set_aside_far_points: false,
+    shapes: some_shapes(seed),
+  }
+
+  found = gmm.fit(points, 3, 3, drawn, options)
+  expect found == gmm.fit(points, 3, 3, drawn, in_whole_points(options, size))
+  expect_sound(found, points, options)
 }

@@ -1,23 +1,16 @@
-// Tries whether the search finds clear populations, with the default options.
+// Tries whether the search finds populations that are known to be there.
 
 import gmm { Attempt, Options, Selection }
 import random
-import ./checks { bell_of, expect_centers, expect_winner }
+import ./checks { bell_of, expect_centers, expect_sound, expect_winner }
 import ./samples {
-  Populations, as_points, counting, numbers, sample_of, sample_with_gaps, unlike_populations,
+  Populations, as_points, counting, has_populations, numbers, quick, sample_of, sample_with_gaps,
+  uniform, unlike_populations,
 }
 import ./textbook { form_named }
 
 fn fit_drawn(points: [List<F64>], edit rng: random.Rng) -> Selection {
   gmm.fit(points, 1, 4, List.filled_by(20, _ => rng.float()))
-}
-
-// Point i is from population i % count. Each has to be exactly one group.
-fn has_populations(found: Selection, count: Int) -> Bool {
-  labels = found.memberships.map(member => member.label)
-  found.groups.size == count
-    and Set.of(labels[..count]).size == count
-    and every at, label in labels { label == labels[at % count] }
 }
 
 test "two narrow populations aren't merged beside a wide one" {
@@ -110,4 +103,53 @@ test "one normal population is one group in at least 95 of 100 trials" {
   }
 
   expect successes >= 95
+}
+
+test "overlapping populations are recovered" {
+  var rng = random.new(7)
+  points: List<List<F64>> = List.filled_by(900, at => {
+    (u, v) = (rng.normal(), rng.normal())
+    if at % 3 == 0 { [3.0 + u, 0.5 * v - u] } else { [2.0 * u, u + v] }
+  })
+
+  found = gmm.fit(points, 1, 3, uniform(7, 6), quick)
+  [small, large] = found.groups.sorted_by(group => group.weight) else panic("expected two groups")
+  expect small.weight.is_near(1.0 / 3.0, 0.03)
+  expect small.center[0].is_near(3.0, 0.2) and large.center[0].is_near(0.0, 0.2)
+  expect small.covariance[0][1].is_near(-1.0, 0.2) and large.covariance[0][1].is_near(2.0, 0.4)
+}
+
+test "a stray point doesn't merge two populations" {
+  values = List.filled_by(40, at => F64(at % 2) * 20.0 + F64(at % 5)) + [999.0]
+  options = Options { set_aside_far_points: each(true, false) }
+  found = gmm.fit(values.map(x => [x]), 1, 2, uniform(1, 10), options)
+  expect found.groups.size == 2
+  expect found.memberships[0].label != found.memberships[1].label
+}
+
+type FewPopulations = Int where 2 <= it <= 4
+type PopulationSize = Int where 20 <= it <= 40
+type Distance = Int where 100 <= it <= 1_000_000
+
+test "clear populations each get a group, wherever a stray point lies" (
+  populations: FewPopulations,
+  size: PopulationSize,
+  distance: Distance,
+  is_below: Bool,
+  seed: Int,
+) {
+  // Each population is spread over a width of 2, and they're 10 apart.
+  values = List.filled_by(populations * size, at => {
+    10.0 * F64(at / size) + 2.0 * F64(at % size) / F64(size)
+  })
+
+  stray = F64(if is_below { -distance } else { distance })
+  points: List<List<F64>> = (values + [stray]).map(x => [x])
+  middles = List.filled_by(populations, population => population * size + size / 2)
+  for set_aside_far_points in [true, false] {
+    options = Options { ..quick, set_aside_far_points }
+    found = gmm.fit(points, populations, populations, uniform(seed, 2 * populations), options)
+    expect_sound(found, points)
+    expect Set.of(middles.map(at => found.memberships[at].label)).size == populations
+  }
 }

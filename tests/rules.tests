@@ -1,11 +1,9 @@
 // Tries the rules of NOTES.md on generated points, through the package's public interface.
 
-import gmm { Attempt, Options, Percent, Selection, Shape, Skipped }
+import gmm { Options, Selection, Shape }
 import random
-import ./checks { bell_of, expect_sound, in_whole_points, is_refused, kept_of }
-import ./samples {
-  Dimensions, Groups, SampleSize, SpoiledSize, clouds, quick, some_shapes, spoiled, uniform,
-}
+import ./checks { bell_of, expect_sound }
+import ./samples { Dimensions, Groups, SpoiledSize, clouds, quick, some_shapes, spoiled, uniform }
 import ./textbook { form_named }
 
 test "the memberships and the score are those of the mixture that's returned" (
@@ -193,20 +191,6 @@ test "a group that's thin in two directions is sound" {
   expect_sound(gmm.fit(points, 1, 3, uniform(0, 6), quick), points)
 }
 
-test "overlapping populations are recovered" {
-  var rng = random.new(7)
-  points: List<List<F64>> = List.filled_by(900, at => {
-    (u, v) = (rng.normal(), rng.normal())
-    if at % 3 == 0 { [3.0 + u, 0.5 * v - u] } else { [2.0 * u, u + v] }
-  })
-
-  found = gmm.fit(points, 1, 3, uniform(7, 6), quick)
-  [small, large] = found.groups.sorted_by(group => group.weight) else panic("expected two groups")
-  expect small.weight.is_near(1.0 / 3.0, 0.03)
-  expect small.center[0].is_near(3.0, 0.2) and large.center[0].is_near(0.0, 0.2)
-  expect small.covariance[0][1].is_near(-1.0, 0.2) and large.covariance[0][1].is_near(2.0, 0.4)
-}
-
 test "tight groups that are far apart aren't mistaken for collapsed ones" {
   scale = each(1e-120, 1.0, 1e120)
   var rng = random.new(3)
@@ -214,50 +198,6 @@ test "tight groups that are far apart aren't mistaken for collapsed ones" {
   found = gmm.fit(points, 1, 2, uniform(3, 4), quick)
   expect_sound(found, points)
   expect found.groups.size == 2 and found.attempts.all(attempt => attempt.collapses.is_empty())
-}
-
-test "a stray point doesn't merge two populations" {
-  values = List.filled_by(40, at => F64(at % 2) * 20.0 + F64(at % 5)) + [999.0]
-  options = Options { set_aside_far_points: each(true, false) }
-  found = gmm.fit(values.map(x => [x]), 1, 2, uniform(1, 10), options)
-  expect found.groups.size == 2
-  expect found.memberships[0].label != found.memberships[1].label
-}
-
-type Populations = Int where 2 <= it <= 4
-type PopulationSize = Int where 20 <= it <= 40
-type Distance = Int where 100 <= it <= 1_000_000
-
-test "clear populations each get a group, wherever a stray point lies" (
-  populations: Populations,
-  size: PopulationSize,
-  distance: Distance,
-  is_below: Bool,
-  seed: Int,
-) {
-  // Each population is spread over a width of 2, and they're 10 apart.
-  values = List.filled_by(populations * size, at => {
-    10.0 * F64(at / size) + 2.0 * F64(at % size) / F64(size)
-  })
-
-  stray = F64(if is_below { -distance } else { distance })
-  points: List<List<F64>> = (values + [stray]).map(x => [x])
-  middles = List.filled_by(populations, population => population * size + size / 2)
-  for set_aside_far_points in [true, false] {
-    options = Options { ..quick, set_aside_far_points }
-    found = gmm.fit(points, populations, populations, uniform(seed, 2 * populations), options)
-    expect_sound(found, points)
-    expect Set.of(middles.map(at => found.memberships[at].label)).size == populations
-  }
-}
-
-test "three groups that collapse together aren't restarted as copies of each other" {
-  values = [-39.0, 38.0, 34.0, 13.0, 32.0, -115.0, 11.0, 9.0, 98.0, 4.0, 474.0, 199.0]
-  found = gmm.fit(values.map(x => [x]), 4, 4, [0.48, 0.08, 0.54, 0.85], Options { starts: 1 })
-  expect found.attempts[0].collapses.count(entry => entry.iteration == 1) == 3
-
-  centers = found.groups.map(group => group.center[0]).sorted()
-  for at in 1..centers.size { expect centers[at] - centers[at - 1] > 1e-6 }
 }
 
 test "each shape's iterations, memberships and score are the textbook's" (
@@ -291,32 +231,6 @@ test "every shape gives a sound answer where most groups collapse" (
   }
 }
 
-// Strays get groups that collapse, so the one population is cut again and again. The halves then
-// drift together, which they'd take long to finish.
-test "restarts in one tight population never leave a duplicate" (seed: Int, shape: Shape) {
-  var rng = random.new(seed)
-  for _ in 0..10 {
-    (size, strays) = (6 + rng.below(8), 2 + rng.below(3))
-    points: List<List<F64>> = List.filled_by(size + strays, at => {
-      [rng.normal() * (if at < size { 1.0 } else { 50.0 })]
-    })
-
-    groups = strays + 2 + rng.below(2)
-    options = Options { starts: 1, set_aside_far_points: false, shapes: [shape] }
-    found = gmm.fit(
-      points,
-      groups,
-      groups,
-      List.filled_by(groups, _ => rng.float()),
-      options,
-    ) catch :none_converged(_) {
-      continue
-    }
-
-    expect_sound(found, points, options)
-  }
-}
-
 test "any floats at all are fitted soundly or refused, whatever shapes are listed" (
   values: List<F64>,
   dimensions: Dimensions,
@@ -331,83 +245,4 @@ test "any floats at all are fitted soundly or refused, whatever shapes are liste
   }
 
   expect_sound(found, points)
-}
-
-type AnySize = Int where 1 <= it <= 24
-
-test "a shape gives the attempts or the refusal that it gives when it's listed alone" (
-  seed: Int,
-  size: AnySize,
-  dimensions: Dimensions,
-) {
-  (points, numbers) = (spoiled(seed, size, dimensions), uniform(seed, 4))
-  options = Options { starts: 2, tolerance: 1e-2, shapes: some_shapes(seed) }
-  found = gmm.fit(points, 1, 2, numbers, options) catch _ {
-    for shape in options.shapes {
-      expect is_refused(points, Options { ..options, shapes: [shape] })
-    }
-
-    return
-  }
-
-  var attempts = List<Attempt>(), skipped = List<Skipped>()
-  for shape in options.shapes {
-    only = Options { ..options, shapes: [shape], set_aside_far_points: false }
-    alone = gmm.fit(kept_of(points, found.set_aside), 1, 2, numbers, only) catch reason {
-      skipped.push(Skipped { shape, reason })
-      continue
-    }
-
-    attempts.extend(alone.attempts)
-  }
-
-  expect found.attempts == attempts and found.skipped == skipped
-}
-
-fn expect_same_model(points: [List<F64>], numbers: [F64], first: Shape, second: Shape) {
-  options = Options { starts: 1, tolerance: 1e-2, shapes: [first, second] }
-  found = gmm.fit(points, numbers.size, numbers.size, numbers, options)
-  expect found.attempts[1] == Attempt { ..found.attempts[0], shape: second } and found.winner == 0
-}
-
-test "shapes tie exactly with one group, and in one dimension" (
-  seed: Int,
-  size: SampleSize,
-  dimensions: Dimensions,
-  groups: Groups,
-) {
-  points = clouds(seed, size, dimensions, groups)
-  expect_same_model(points, uniform(seed, 1), :full, :shared)
-  expect_same_model(points, uniform(seed, 1), :shared_diagonal, :diagonal)
-
-  line = clouds(seed, size, 1, groups)
-  expect_same_model(line, uniform(seed, groups + 1), :diagonal, :full)
-  expect_same_model(line, uniform(seed, groups + 1), :shared, :shared_diagonal)
-
-  // Only one group can have this many points, so the others are removed along the way.
-  options = Options { ..quick, starts: 1, min_points: size, shapes: [:shared, :full] }
-  found = gmm.fit(points, groups, groups, uniform(seed, groups), options)
-  expect found.attempts[0].score == found.attempts[1].score
-}
-
-test "a percentage gives just what its number of points does, whatever shapes are listed" (
-  seed: Int,
-  size: SpoiledSize,
-  dimensions: Dimensions,
-  min_points: Groups,
-  min_percent: Percent,
-) {
-  (points, numbers) = (clouds(seed, size, dimensions, 3), uniform(seed, 3))
-  options = Options {
-    starts: 1,
-    tolerance: 1e-2,
-    min_points,
-    min_percent,
-    set_aside_far_points: false,
-    shapes: some_shapes(seed),
-  }
-
-  found = gmm.fit(points, 3, 3, numbers, options)
-  expect found == gmm.fit(points, 3, 3, numbers, in_whole_points(options, size))
-  expect_sound(found, points, options)
 }

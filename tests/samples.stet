@@ -1,7 +1,7 @@
 // Points, random numbers and options for the tests. It isn't a .tests file, so that the scripts can
 // use it too.
 
-import gmm { Group, Options, Shape }
+import gmm { Group, Options, Selection, Shape }
 import random
 
 // The random numbers for cases that are worked out by hand. There are enough for the default
@@ -116,4 +116,12 @@ pub fn sample_of(edit rng: random.Rng, groups: [Group]) -> List<List<F64>> {
 pub fn sample_with_gaps(edit rng: random.Rng, dimensions: Size) -> List<List<F64>> {
   count = Populations(2 + rng.below(4))
   sample_of(edit rng, unlike_populations(edit rng, count, dimensions))
+}
+
+// Point i is from population i % count. Each has to be exactly one group.
+pub fn has_populations(found: Selection, count: Int) -> Bool {
+  labels = found.memberships.map(member => member.label)
+  found.groups.size == count
+    and Set.of(labels[..count]).size == count
+    and every at, label in labels { label == labels[at % count] }
 }

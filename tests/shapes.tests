@@ -1,8 +1,11 @@
-// Tries the shapes of group on cases that can be worked out by hand.
+// Tries the shapes of group on cases that can be worked out by hand, and then on generated ones.
 
-import gmm { Options, Selection, Shape, Skipped }
-import ./checks { are_near, expect_group, expect_winner }
-import ./samples { grid, grid_centers, numbers, patch }
+import gmm { Attempt, Options, Selection, Shape, Skipped }
+import ./checks { are_near, expect_group, expect_winner, is_refused, kept_of }
+import ./samples {
+  Dimensions, Groups, SampleSize, clouds, grid, grid_centers, numbers, patch, quick, some_shapes,
+  spoiled, uniform,
+}
 
 fn fit(points: [List<F64>], min_groups: Int, max_groups: Int, shapes: [Shape]) -> Selection {
   gmm.fit(points, min_groups, max_groups, numbers, Options { shapes })
@@ -116,16 +119,6 @@ test "groups whose average is flat collapse together" {
   expect found.ranking == [0]
 }
 
-test "groups that share aren't returned twice on one value" {
-  points: List<List<F64>> = (List.filled(20, 0.0) + [9.0, 11.0]).map(x => [x])
-  found = fit(points, 3, 3, [each(:shared, :shared_diagonal)])
-  expect found.groups.size == 2
-  expect_group(found, 20.0 / 22.0, [0.0], [2.0 / 22.0])
-  expect_group(found, 2.0 / 22.0, [10.0], [2.0 / 22.0])
-  expect found.attempts[found.winner].collapses.last() is some(entry)
-    and "{entry}".ends_with("became a duplicate of an earlier one, and was removed")
-}
-
 test "shapes that amount to the same model tie, and the one that's listed first wins" {
   found = fit(bits, 1, 1, Shape.all.reversed())
   expect found.attempts.size == 20
@@ -161,4 +154,61 @@ test "if no fit converges, the failure has the attempts of every shape that was 
   }
 
   expect false
+}
+
+type AnySize = Int where 1 <= it <= 24
+
+test "a shape gives the attempts or the refusal that it gives when it's listed alone" (
+  seed: Int,
+  size: AnySize,
+  dimensions: Dimensions,
+) {
+  (points, drawn) = (spoiled(seed, size, dimensions), uniform(seed, 4))
+  options = Options { starts: 2, tolerance: 1e-2, shapes: some_shapes(seed) }
+  found = gmm.fit(points, 1, 2, drawn, options) catch _ {
+    for shape in options.shapes {
+      expect is_refused(points, Options { ..options, shapes: [shape] })
+    }
+
+    return
+  }
+
+  var attempts = List<Attempt>(), skipped = List<Skipped>()
+  for shape in options.shapes {
+    only = Options { ..options, shapes: [shape], set_aside_far_points: false }
+    alone = gmm.fit(kept_of(points, found.set_aside), 1, 2, drawn, only) catch reason {
+      skipped.push(Skipped { shape, reason })
+      continue
+    }
+
+    attempts.extend(alone.attempts)
+  }
+
+  expect found.attempts == attempts and found.skipped == skipped
+}
+
+fn expect_same_model(points: [List<F64>], drawn: [F64], first: Shape, second: Shape) {
+  options = Options { starts: 1, tolerance: 1e-2, shapes: [first, second] }
+  found = gmm.fit(points, drawn.size, drawn.size, drawn, options)
+  expect found.attempts[1] == Attempt { ..found.attempts[0], shape: second } and found.winner == 0
+}
+
+test "shapes tie exactly with one group, and in one dimension" (
+  seed: Int,
+  size: SampleSize,
+  dimensions: Dimensions,
+  groups: Groups,
+) {
+  points = clouds(seed, size, dimensions, groups)
+  expect_same_model(points, uniform(seed, 1), :full, :shared)
+  expect_same_model(points, uniform(seed, 1), :shared_diagonal, :diagonal)
+
+  line = clouds(seed, size, 1, groups)
+  expect_same_model(line, uniform(seed, groups + 1), :diagonal, :full)
+  expect_same_model(line, uniform(seed, groups + 1), :shared, :shared_diagonal)
+
+  // Only one group can have this many points, so the others are removed along the way.
+  options = Options { ..quick, starts: 1, min_points: size, shapes: [:shared, :full] }
+  found = gmm.fit(points, groups, groups, uniform(seed, groups), options)
+  expect found.attempts[0].score == found.attempts[1].score
 }
