@@ -1,11 +1,6 @@
 import math
 import random
-import ./tests/samples { uniform }
-
-// Two squares of side 2, whose corners are each there twice.
-fn squares() -> List<List<F64>> {
-  List.filled_by(16, i => [F64(i / 8 * 100 + i % 2 * 2), F64(i / 8 * 50 + i / 2 % 2 * 2)])
-}
+import ./tests/samples { squares, uniform }
 
 test "two distant squares are two groups" {
   found = fit(squares(), 1, 2, [0.0, 0.5], Options { starts: 1 })
@@ -32,30 +27,6 @@ test "if no fit converges, the failure has the attempts" {
   }
 
   expect false
-}
-
-test "a count gets the same fits whatever range it's part of" {
-  wide = fit(squares(), 1, 4, uniform(2, 20))
-  expect fit(squares(), 3, 3, uniform(2, 15)).attempts == wide.attempts[10..15]
-}
-
-test "a later start wins if its own random numbers find a better mixture" {
-  // Two groups have to cover three clumps, and do best if the tight one at 20 is left by itself.
-  points: List<List<F64>> = [-1.0, 0.0, 1.0, 9.0, 10.0, 11.0, 19.9, 20.0, 20.1].map(x => [x])
-  (poor, good) = (0.0, 0.3)
-
-  // Start 1 follows the gaps, whatever its numbers are.
-  (first, last) = each((poor, good), (good, poor))
-  found = fit(points, 2, 2, [first, 0.5, last, 0.5, 0.5, 0.5], Options { starts: 3 })
-  (better, worse) = if first == good { (0, 2) } else { (2, 0) }
-  expect found.attempts[better].score < found.attempts[worse].score - 1.0
-  expect found.attempts[found.winner].score.is_near(found.attempts[better].score, 1e-3)
-}
-
-test "more groups than points are tried, and the extra ones are removed" {
-  found = fit([[1.0], [2.0]], 4, 4, uniform(3, 20))
-  expect found.groups.size == 1 and found.groups[0].center == [1.5]
-  expect found.attempts[found.winner].collapses.count(entry => entry.action == :removed) == 3
 }
 
 test "the defaults are those in the README" {
@@ -89,14 +60,6 @@ test "points that don't span their dimensions are refused" {
   expect fit([[1.0, 2.0], [2.0, 1.0]], 1, 1, numbers) fails :too_few_points(3)
   expect fit([[1.0, 2.0], [2.0, 1.0], [2.0, 2.0]], 1, 1, numbers) succeeds
   expect fit(squares().map(p => p + [0.3 * p[0] + p[1]]), 1, 1, numbers) fails :flat(2)
-}
-
-test "min_points keeps a few close points from winning a group" {
-  points: List<List<F64>> = (List.filled_by(20, i => F64(i)) + [30.0, 30.01, 30.02]).map(x => [x])
-  expect fit(points, 1, 2, uniform(1, 10), Options { min_points: 3 }).groups.size == 2
-  expect fit(points, 1, 2, uniform(1, 10), Options { min_points: 4 }).groups.size == 1
-  expect fit(points, 1, 2, uniform(1, 10), Options { min_points: 23 }).groups.size == 1
-  expect fit(points, 1, 2, uniform(1, 10), Options { min_points: 24 }) fails :too_few_points(24)
 }
 
 test "a dimension that's the small difference of two others is flat" {

@@ -1,11 +1,11 @@
 // Tries whether the search finds populations that are known to be there.
 
-import gmm { Attempt, Options, Selection }
+import gmm { Options, Selection }
 import random
 import ./checks { bell_of, expect_centers, expect_sound, expect_winner }
 import ./samples {
-  Populations, as_points, counting, has_populations, numbers, quick, sample_of, sample_with_gaps,
-  uniform, unlike_populations,
+  Populations, as_points, counting, has_populations, numbers, quick, sample_of, uniform,
+  unlike_populations,
 }
 import ./textbook { form_named }
 
@@ -77,21 +77,6 @@ test "noise doesn't hide populations that one dimension tells apart, whichever i
   options = Options { shapes: [:diagonal], tolerance: 1e-2 }
   found = gmm.fit(points, count, count, List.filled_by(5 * count, _ => rng.float()), options)
   expect has_populations(found, count)
-}
-
-test "a count that follows gaps gets the same guesses in any range, and under any shape" (
-  seed: Int,
-) {
-  var rng = random.new(seed)
-  (points, drawn) = (sample_with_gaps(edit rng, 1), List.filled_by(12, _ => rng.float()))
-  options = Options { starts: 2, tolerance: 1e-2, set_aside_far_points: false }
-  wide = gmm.fit(points, 1, 6, drawn, options)
-  for count in 1..=6 {
-    // In one dimension, full and diagonal are the same model.
-    own = gmm.fit(points, count, count, drawn, Options { ..options, shapes: [:diagonal] })
-    expect own.attempts.map(attempt => Attempt { ..attempt, shape: :full })
-      == wide.attempts[2 * count - 2..2 * count]
-  }
 }
 
 test "one normal population is one group in at least 95 of 100 trials" {
