@@ -1,19 +1,9 @@
-// Tries the rules of NOTES.md on generated points, through the package's public interface.
+// Holds the iterations, probabilities and scores to the formulas in textbook.tests.
 
 import gmm { Options, Selection, Shape }
 import ./checks { bell_of, expect_sound }
-import ./samples { Dimensions, Groups, clouds, quick, some_shapes, uniform }
+import ./samples { Dimensions, Groups, clouds, quick, uniform }
 import ./textbook { form_named }
-
-test "the memberships and the score are those of the mixture that's returned" (
-  seed: Int,
-  dimensions: Dimensions,
-  groups: Groups,
-) {
-  points = clouds(seed, 50, dimensions, groups)
-  found = gmm.fit(points, 1, 4, uniform(seed, 8), quick)
-  expect_textbook_answers(found, points)
-}
 
 fn expect_textbook_answers(found: Selection, points: [List<F64>]) {
   expect_sound(found, points)
@@ -31,10 +21,6 @@ fn expect_textbook_answers(found: Selection, points: [List<F64>]) {
     textbook.information_criterion(bells, points, form_named(winner.shape.name)),
     1e-4,
   )
-}
-
-test "each iteration is the textbook's" (seed: Int, dimensions: Dimensions, groups: Groups) {
-  expect_textbook_iterations(clouds(seed, 60, dimensions, groups), uniform(seed, groups))
 }
 
 fn expect_textbook_iterations(points: [List<F64>], numbers: [F64], shape: Shape = :full) {
@@ -61,6 +47,20 @@ fn expect_textbook_iterations(points: [List<F64>], numbers: [F64], shape: Shape 
   }
 }
 
+test "the memberships and the score are those of the mixture that's returned" (
+  seed: Int,
+  dimensions: Dimensions,
+  groups: Groups,
+) {
+  points = clouds(seed, 50, dimensions, groups)
+  found = gmm.fit(points, 1, 4, uniform(seed, 8), quick)
+  expect_textbook_answers(found, points)
+}
+
+test "each iteration is the textbook's" (seed: Int, dimensions: Dimensions, groups: Groups) {
+  expect_textbook_iterations(clouds(seed, 60, dimensions, groups), uniform(seed, groups))
+}
+
 test "the textbook agrees in five dimensions, on more points than a block holds" {
   points = clouds(1, 270, 5, 1)
   numbers = uniform(1, 2)
@@ -68,34 +68,6 @@ test "the textbook agrees in five dimensions, on more points than a block holds"
   expect found.attempts[0].collapses.is_empty() and found.attempts[0].iterations > 2
   expect_textbook_answers(found, points)
   expect_textbook_iterations(points, numbers)
-}
-
-test "any floats at all are fitted soundly or refused" (
-  values: List<F64>,
-  dimensions: Dimensions,
-  seed: Int,
-) {
-  points =
-    List.filled_by(values.size / dimensions, at => copy values[at * dimensions..][..dimensions])
-  for set_aside_far_points in [true, false] {
-    options = Options { ..quick, set_aside_far_points }
-    found = gmm.fit(points, 1, 3, uniform(seed, 6), options) catch e {
-      expect e is :no_points | :not_finite(_) | :flat(_) | :extreme_scale(_) | :too_few_points(_)
-      continue
-    }
-
-    expect_sound(found, points)
-  }
-}
-
-test "a group that's thin in two directions is sound" {
-  points: List<List<F64>> = [
-    [0.0, 0.5, 0.0],
-    [0.0, 0.0, 1e-4],
-    [1.0, 41638.0, 0.1],
-    [0.0, 0.0, 0.0],
-  ]
-  expect_sound(gmm.fit(points, 1, 3, uniform(0, 6), quick), points)
 }
 
 test "each shape's iterations, memberships and score are the textbook's" (
@@ -109,20 +81,4 @@ test "each shape's iterations, memberships and score are the textbook's" (
 
   options = Options { ..quick, starts: 1, shapes: [shape] }
   expect_textbook_answers(gmm.fit(points, groups, groups, numbers, options), points)
-}
-
-test "any floats at all are fitted soundly or refused, whatever shapes are listed" (
-  values: List<F64>,
-  dimensions: Dimensions,
-  seed: Int,
-) {
-  points =
-    List.filled_by(values.size / dimensions, at => copy values[at * dimensions..][..dimensions])
-  options = Options { ..quick, starts: 1, shapes: some_shapes(seed) }
-  found = gmm.fit(points, 1, 3, uniform(seed, 3), options) catch e {
-    expect e is :no_points | :not_finite(_) | :flat(_) | :extreme_scale(_) | :too_few_points(_)
-    return
-  }
-
-  expect_sound(found, points)
 }
