@@ -2,8 +2,8 @@
 
 import gmm { Options, Selection, Shape }
 import random
-import ./checks { bell_of, expect_group, expect_sound }
-import ./samples { evenly_spaced }
+import ./checks { are_near, bell_of, expect_group, expect_sound, expect_winner }
+import ./samples { as_points, evenly_spaced }
 import ./textbook
 
 fn fit(points: [List<F64>], min_groups: Int, max_groups: Size, shape: Shape) -> Selection {
@@ -64,6 +64,18 @@ test "three groups that collapse together aren't restarted as copies of each oth
 
   centers = found.groups.map(group => group.center[0]).sorted()
   for at in 1..centers.size { expect centers[at] - centers[at - 1] > 1e-6 }
+}
+
+test "a duplicate is restarted like any group that collapses" {
+  points = as_points([1.0, 5.0, 7.0, 8.0, 10.0, 14.0, 500.0, 350.0])
+  found = gmm.fit(points, 4, 4, evenly_spaced(4), Options { starts: 1, max_restarts: 1 })
+  expect_winner(found, :full, 3, 82.275)
+  expect are_near(found.groups.map(group => group.center[0]), [425.0, 5.051, 9.943])
+
+  log = found.attempts[0].collapses
+  expect log.size == 5
+  expect "{log[4]}"
+    == "iteration 18: group 3 became a duplicate of an earlier one, and was restarted"
 }
 
 // Strays get groups that collapse, so the one population is cut again and again. The halves then

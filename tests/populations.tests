@@ -4,7 +4,7 @@ import gmm { Options, Selection }
 import random
 import ./checks { bell_of, expect_centers, expect_sound, expect_winner }
 import ./samples {
-  Populations, as_points, counting, has_populations, numbers, quick, sample_of, uniform,
+  Populations, has_populations, narrow_and_wide, numbers, quick, sample_of, uniform,
   unlike_populations,
 }
 import ./textbook { form_named }
@@ -14,8 +14,7 @@ fn fit_drawn(points: [List<F64>], edit rng: random.Rng) -> Selection {
 }
 
 test "two narrow populations aren't merged beside a wide one" {
-  points = as_points(counting(1, 10) + counting(101, 10) + counting(10_000, 10, 1000))
-  found = gmm.fit(points, 1, 4, numbers)
+  found = gmm.fit(narrow_and_wide, 1, 4, numbers)
   expect_winner(found, :full, 3, 379.724)
   expect_centers(found, [5.5, 105.5, 14_500.0])
 }

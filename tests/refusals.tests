@@ -1,10 +1,10 @@
 // Tries input that can't be fitted, and odd input that only just can.
 
-import gmm { Options }
+import gmm { Options, Shape }
 import math
 import random
 import ./checks { expect_sound }
-import ./samples { Dimensions, quick, some_shapes, squares, uniform }
+import ./samples { Dimensions, evenly_spaced, quick, some_shapes, squares, uniform }
 
 test "a range without counts is refused" {
   (low, high) = each((0, 2), (-1, 2), (3, 2), (Int.min_value(), Int.max_value()))
@@ -17,6 +17,20 @@ test "random numbers that are too few or out of range are refused" {
 
   bad = each(1.0, -1e-300, F64.nan())
   expect gmm.fit(squares(), 1, 1, [0.0, 0.5, bad, 0.5, 0.5]) fails :bad_random_number(2)
+}
+
+test "of several faults, the range is named first, then the numbers, the shapes and the points" {
+  (halves, shapeless) = (List.filled(5, 0.5), Options { shapes: [] })
+  expect gmm.fit([], 3, 2, [], shapeless) fails :bad_group_range
+  expect gmm.fit([], 1, 1, [], shapeless) fails :too_few_random_numbers(5)
+  expect gmm.fit([], 1, 1, halves + [1.0], shapeless) fails :bad_random_number(5)
+  expect gmm.fit([], 1, 1, halves, shapeless) fails :no_shapes
+  expect gmm.fit([], 1, 1, halves, Options { shapes: [:full] }) fails :no_points
+}
+
+test "a constant dimension is named before too few points, under every shape" {
+  options = Options { shapes: [each(Shape.all)] }
+  expect gmm.fit([[1.0, 2.0]], 1, 1, evenly_spaced(5), options) fails :flat(0)
 }
 
 test "points that don't span their dimensions are refused" {

@@ -35,6 +35,10 @@ pub const grid_centers: List<List<F64>> = [[0.0, 0.0], [10.0, 0.0], [0.0, 10.0]]
 pub const grid: List<List<F64>> =
   grid_centers.flat_map(center => patch((a, b) => [center[0] + a, center[1] + b]))
 
+// Two narrow populations and a wide one, in one dimension.
+pub const narrow_and_wide: List<List<F64>> =
+  as_points(counting(1, 10) + counting(101, 10) + counting(10_000, 10, 1000))
+
 // Two squares of side 2, whose corners are each there twice.
 pub fn squares() -> List<List<F64>> {
   List.filled_by(16, i => [F64(i / 8 * 100 + i % 2 * 2), F64(i / 8 * 50 + i / 2 % 2 * 2)])

@@ -2,9 +2,28 @@
 
 import gmm { Attempt, Options }
 import random
-import ./checks { bell_of }
-import ./samples { Groups, clouds, sample_with_gaps, squares, uniform }
+import ./checks { are_near, bell_of, expect_centers, expect_group, expect_winner }
+import ./samples {
+  Groups, clouds, evenly_spaced, narrow_and_wide, sample_with_gaps, squares, uniform,
+}
 import ./textbook { form_named }
+
+test "it takes a second start to look for gaps" {
+  single = gmm.fit(narrow_and_wide, 3, 3, evenly_spaced(3), Options { starts: 1 })
+  expect_winner(single, :full, 3, 464.755)
+  expect_group(single, 2.0 / 3.0, [55.5])
+
+  found = gmm.fit(narrow_and_wide, 3, 3, evenly_spaced(6), Options { starts: 2 })
+  expect_winner(found, :full, 3, 379.724)
+  expect_centers(found, [5.5, 105.5, 14_500.0])
+}
+
+test "the odd starts follow the gaps, and repeat each other if those give enough groups" {
+  found = gmm.fit(narrow_and_wide, 3, 3, evenly_spaced(15))
+  scores = found.attempts.map(attempt => F64(attempt.score))
+  expect are_near(scores, [464.755, 379.724, 464.755, 379.724, 464.755])
+  expect found.attempts[1] == found.attempts[3] and found.winner == 1
+}
 
 test "a count gets the same fits whatever range it's part of" {
   wide = gmm.fit(squares(), 1, 4, uniform(2, 20))

@@ -4,12 +4,13 @@
 import gmm { Options, Percent, Selection, Shape, Skipped }
 import random
 import ./checks {
-  are_near, expect_group, expect_sound, expect_winner, in_whole_points, is_refused, kept_of,
-  label_at,
+  are_near, expect_centers, expect_group, expect_sound, expect_winner, in_whole_points, is_refused,
+  kept_of, label_at,
 }
 import ./samples {
-  Dimensions, Groups, Repeats, SpoiledSize, WildExponent, as_points, clouds, counting, grid,
-  grid_centers, numbers, quick, some_shapes, spoiled, uniform,
+  Dimensions, Groups, Repeats, SpoiledSize, WildExponent, as_points, clouds, counting,
+  evenly_spaced, grid, grid_centers, narrow_and_wide, numbers, patch, quick, some_shapes, spoiled,
+  uniform,
 }
 import ./textbook
 
@@ -121,6 +122,15 @@ test "a point that's set aside is judged by the tilt of the groups, if their sha
     == label_at(found, [0.0, if shape.is_diagonal { 20.0 } else { 0.0 }])
 }
 
+test "a point that's set aside has the probabilities that the winner's shape gives it" {
+  points = patch((a, b) => [a, a + b]) + patch((a, b) => [20.0 + a, 20.0 + a + b])
+  shape = each(Shape.all)
+  found = gmm.fit(points + [[10.1, 9999.0]], 2, 2, evenly_spaced(10), Options { shapes: [shape] })
+  upper = found.memberships[50].probabilities[label_at(found, [20.0, 20.0])]
+  expect found.set_aside == [50]
+  expect upper.is_near(if shape.is_diagonal { 1.0 } else { 0.731 }, 1e-3)
+}
+
 test "a real population that's smaller than the dimensions is set aside, unless the option is off" {
   points = List.filled_by(44, at => List.filled_by(5, i => {
     F64(at * (i + 1) % 7) + (if at >= 40 and i == 0 { 500.0 } else { 0.0 })
@@ -200,6 +210,15 @@ test "points that are set aside don't raise the number that a group needs" {
 
   alone = gmm.fit(kept, 1, 2, numbers, Options { ..options, set_aside_far_points: false })
   expect found.groups == alone.groups and found.attempts == alone.attempts
+}
+
+test "a far point is set aside from a search of every shape, with a percentage" {
+  options = Options { shapes: Shape.all, min_percent: 10 }
+  found = gmm.fit(narrow_and_wide + [[1e9]], 1, 4, numbers, options)
+  expect found.set_aside == [30] and found.attempts.size == 80
+  expect_winner(found, :full, 3, 379.724)
+  expect_centers(found, [5.5, 105.5, 14_500.0])
+  expect found.memberships[30].probabilities[label_at(found, [14_500.0])].is_near(1.0, 1e-3)
 }
 
 test "the scale of the far points doesn't decide whether they're set aside" {
