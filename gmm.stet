@@ -3,7 +3,7 @@
 
 pub module
 
-import ./fitting/attempt as fitting
+import ./fitting/attempt { are_survivors, have_bells, is_consistent, is_explained, is_truthful }
 import ./fitting/dataset { Dataset }
 import ./fitting/far { far_positions }
 import ./fitting/gaussian
@@ -13,22 +13,13 @@ import ./fitting/problem
 import ./fitting/ranking { is_ranking, rank }
 import ./fitting/refitting
 import ./fitting/search { Plan, Search, attempts_of, fit_shapes, ignores_other_shapes, in_shape }
-import ./fitting/shape as shaping
+import ./fitting/shape
 import ./fitting/sharing { Component }
 
 pub type Probability = membership.Probability
-
-pub type Score = fitting.Score
-
-pub type Tolerance = fitting.Tolerance
-
-pub type Count = fitting.Count
-
-pub type Percent = fitting.Percent
-
-pub type Options = fitting.Options
-pub type Shape = shaping.Shape
-pub type Attempt = fitting.Attempt
+pub type Score = attempt.Score
+pub type Shape = shape.Shape
+pub type Attempt = attempt.Attempt
 pub type Collapse = refitting.Collapse
 pub type Action = refitting.Action
 pub type Cause = gaussian.Cause
@@ -36,6 +27,42 @@ pub type Group = mixture.Group
 pub type Membership = membership.Membership
 pub type Problem = problem.Problem
 pub type Skipped = search.Skipped
+
+pub type Count = Int where it >= 1
+pub type Percent = Int where 0 <= it <= 100
+pub type Tolerance = F64 where it >= 0.0
+
+pub data Options {
+  // How many starting guesses are tried for each count of groups.
+  starts: Count = 5,
+  // A fit has converged once an iteration with no collapse changes the mean log-likelihood of the
+  // points by no more than this, and leaves no group about to collapse.
+  tolerance: Tolerance = 1e-6,
+  // A fit that hasn't converged after this many iterations is given up, and can't win.
+  max_iterations: Count = 1000,
+  // A group with fewer points than this has collapsed. It always needs 2, and a full one needs one
+  // more than there are dimensions. In a small sample, raise this so that a few points that line up
+  // by chance don't win a group of their own.
+  min_points: Size = 0,
+  // The same as a percentage of the points, rounded up. The larger of the two numbers applies.
+  min_percent: Percent = 0,
+  // How often a group is restarted in one fit. If it collapses again, it's removed.
+  max_restarts: Size = 2,
+  // Whether points that lie far from the rest are left out of the fit, if together they couldn't
+  // make a group. README.md has the rule.
+  set_aside_far_points: Bool = true,
+  // The shapes of group that compete, in the order that they're tried.
+  shapes: List<Shape> = [:full],
+}
+
+// The fewest points that the caller allows in a group, in a sample of this size.
+pub fn Options.min_points_among(self, points: Size) -> Size {
+  // It's the least number that meets both options.
+  claim result >= @min_points and 100 * result >= @min_percent * points
+  claim result == @min_points or 100 * (result - 1) < @min_percent * points
+
+  max(@min_points, (@min_percent * points).ceil_div(100))
+}
 
 pub data Selection {
   // The winning mixture. A label is a position in this list.
@@ -341,19 +368,19 @@ fn fit_all(
   claim if succeeds { result.groups.size == result.attempts[result.winner].groups }
   claim if fails Problem.none_converged(tried) {
     every attempt in tried {
-      not attempt.converged and fitting.is_truthful(attempt, points.size, points[0].size, options)
+      not attempt.converged and is_truthful(attempt, points.size, points[0].size, options)
     }
   }
 
   // The groups are those that the winner started with, less the ones that its log removes.
   claim if succeeds {
-    fitting.are_survivors(result.groups.map(group => group.id), result.attempts[result.winner])
+    are_survivors(result.groups.map(group => group.id), result.attempts[result.winner])
   }
 
   // The groups, the probabilities and the winning score all come from the winning run's mixture.
   claim if succeeds {
     won = fit_shapes(Dataset.new(points), options.shapes, plan).fits[result.winner]
-    fitting.is_consistent(won, Dataset.new(points), options)
+    is_consistent(won, Dataset.new(points), options)
       and every at, group in result.groups {
         identical(group, to_group(Dataset.new(points), won.components[at]))
       }
@@ -382,7 +409,7 @@ fn fit_all(
     shares = sharing.explain(Dataset.new(points), won.components).shares
     shares.size == result.groups.size
       and are_shares(result.memberships, shares)
-      and fitting.have_bells(shares, Dataset.new(points), won.attempt.shape, min_points)
+      and have_bells(shares, Dataset.new(points), won.attempt.shape, min_points)
   }
 
   // No group that's returned is a duplicate of an earlier one.
@@ -408,9 +435,7 @@ fn fit_all(
 
   // Each attempt has its real score, verdict and count of groups.
   claim if succeeds {
-    every attempt in result.attempts {
-      fitting.is_truthful(attempt, points.size, points[0].size, options)
-    }
+    every attempt in result.attempts { is_truthful(attempt, points.size, points[0].size, options) }
   }
 
   // Malformed input is never fitted, and a refusal names a fault that's really there.
@@ -454,22 +479,22 @@ fn fit_all(
   groups = components.map(component => to_group(standardized, component))
   memberships = memberships_of(standardized, components)
   prove groups.map(group => group.id) == components.map(component => component.id)
-  prove fitting.is_consistent(fits[winner], standardized, options)
+  prove is_consistent(fits[winner], standardized, options)
 
   // The memberships are the shares that the winner's last iteration found to be sound.
   prove every column in sharing.explain(standardized, components).shares {
     gaussian.makes_a_group(column, points[0].size, attempts[winner].shape, min_points)
   } by {
-    unfold fitting.is_explained(fits[winner], standardized, min_points)
+    unfold is_explained(fits[winner], standardized, min_points)
   }
 
-  prove fitting.have_bells(
+  prove have_bells(
     sharing.explain(standardized, components).shares,
     standardized,
     attempts[winner].shape,
     min_points,
   ) by {
-    unfold fitting.is_explained(fits[winner], standardized, min_points)
+    unfold is_explained(fits[winner], standardized, min_points)
   }
 
   Selection { groups, memberships, attempts, winner, ranking, set_aside: [], skipped }

@@ -1,6 +1,7 @@
 // One run of expectation-maximization from one starting guess, and its score.
 
 import math
+import ../gmm { Options }
 import ./bells { fit_bells }
 import ./dataset { Dataset }
 import ./gaps { Cut }
@@ -13,42 +14,7 @@ import ./seeding { starting_shares }
 import ./shape { Shape }
 import ./sharing { Component, explain, share }
 
-pub type Count = Int where it >= 1
-pub type Percent = Int where 0 <= it <= 100
-pub type Tolerance = F64 where it >= 0.0
 pub type Score = F64 where it.is_finite()
-
-pub data Options {
-  // How many starting guesses are tried for each count of groups.
-  starts: Count = 5,
-  // A fit has converged once an iteration with no collapse changes the mean log-likelihood of the
-  // points by no more than this, and leaves no group about to collapse.
-  tolerance: Tolerance = 1e-6,
-  // A fit that hasn't converged after this many iterations is given up, and can't win.
-  max_iterations: Count = 1000,
-  // A group with fewer points than this has collapsed. It always needs 2, and a full one needs one
-  // more than there are dimensions. In a small sample, raise this so that a few points that line up
-  // by chance don't win a group of their own.
-  min_points: Size = 0,
-  // The same as a percentage of the points, rounded up. The larger of the two numbers applies.
-  min_percent: Percent = 0,
-  // How often a group is restarted in one fit. If it collapses again, it's removed.
-  max_restarts: Size = 2,
-  // Whether points that lie far from the rest are left out of the fit, if together they couldn't
-  // make a group. README.md has the rule.
-  set_aside_far_points: Bool = true,
-  // The shapes of group that compete, in the order that they're tried.
-  shapes: List<Shape> = [:full],
-}
-
-// The fewest points that the caller allows in a group, in a sample of this size.
-pub fn Options.min_points_among(self, points: Size) -> Size {
-  // It's the least number that meets both options.
-  claim result >= @min_points and 100 * result >= @min_percent * points
-  claim result == @min_points or 100 * (result - 1) < @min_percent * points
-
-  max(@min_points, (@min_percent * points).ceil_div(100))
-}
 
 // How one fit went.
 pub data Attempt {

@@ -1,6 +1,7 @@
 // Runs every start of every count, for each shape that can take the points.
 
-import ./attempt { Attempt, Fit, Options, is_consistent, run }
+import ../gmm { Options }
+import ./attempt { Attempt, Fit, is_consistent, run }
 import ./dataset { Dataset }
 import ./gaps { cuts_at_gaps }
 import ./gaussian { Gaussian, is_diagonal }
