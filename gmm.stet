@@ -5,7 +5,7 @@ pub module
 
 import ./fitting/attempt { are_survivors, have_bells, is_consistent, is_explained, is_truthful }
 import ./fitting/dataset { Dataset }
-import ./fitting/far { far_positions }
+import ./fitting/far { is_accepted, positions_to_set_aside, unlisted, without }
 import ./fitting/gaussian
 import ./fitting/membership
 import ./fitting/mixture { Mixture }
@@ -223,77 +223,6 @@ spec fn is_same_fit(found: Selection, alone: Selection) -> Bool {
 }
 
 spec fn is_about_spread(reason: Problem) -> Bool { reason is :too_few_points(_) | :flat(_) }
-
-// The items whose positions aren't listed, in order.
-spec fn unlisted<T: Exact>(items: [T], positions: [Int]) -> [T] {
-  claim result.size <= items.size
-  claim if positions.size == 0 { identical(result, items) }
-
-  last = items.last() else return []
-  earlier = unlisted(items[..items.size - 1], positions)
-  if positions.has(items.size - 1) { earlier } else { earlier + [last] }
-}
-
-// The far points are set aside together, if they're too few or flat and the others aren't.
-// They're judged as a full group, since any two wild points could make one of another shape.
-fn positions_to_set_aside(points: [List<F64>], options: Options) -> List<Int> {
-  spec least = options.min_points_among(points.size)
-
-  claim result
-    == if options.set_aside_far_points
-        and dataset.are_well_formed(points)
-        and not is_accepted(far_positions(points).map(at => points[at]), [:full], least)
-        and is_accepted(without(points, far_positions(points)), options.shapes, least) {
-          far_positions(points)
-        } else {
-          []
-        }
-
-  claim every at in result { 0 <= at < points.size }
-  claim every i in 1..result.size { result[i - 1] < result[i] }
-
-  if not options.set_aside_far_points { return [] }
-
-  // Malformed points all stay, so that the refusal numbers them as the caller did.
-  dataset.check_well_formed(points) catch _ { return [] }
-
-  // Both lots are held to the percentage of all the points, since any lot would meet its own.
-  min_points = options.min_points_among(points.size)
-  far = far_positions(points)
-  if far.is_empty() or is_accepted(far.map(at => points[at]), [:full], min_points) { return [] }
-
-  if is_accepted(without(points, far), options.shapes, min_points) { far } else { [] }
-}
-
-// Says whether any of the shapes finds these points neither too few nor flat, whatever their scale.
-fn is_accepted(points: [List<F64>], shapes: [Shape], min_points: Size) -> Bool {
-  points.size >= min_points and has_spread(points, shapes)
-}
-
-// Says whether any of the shapes has a bell for all of these points together.
-fn has_spread(points: [List<F64>], shapes: [Shape]) -> Bool {
-  // Unless the scale is extreme, it's the verdict on the points as they are.
-  claim if Dataset.new(points) returns given {
-    result == any shape in shapes { search.has_whole_bell(given, shape) }
-  }
-
-  claim if Dataset.new(points) fails Problem.flat(_) { not result }
-
-  standardized = Dataset.at_any_scale(points) catch _ { return false }
-  shapes.any(shape => search.has_whole_bell(standardized, shape))
-}
-
-fn without(points: [List<F64>], positions: [Int]) -> List<List<F64>> {
-  claim identical(result, unlisted(points, positions))
-
-  left_out = Set.of(positions)
-  var kept = List<List<F64>>()
-  for at, point in points {
-    if not left_out.has(at) { kept.push(point) }
-  }
-
-  kept
-}
 
 // Returns a membership for each point, where `found` is the fit of those that weren't set aside.
 fn all_memberships(points: [List<F64>], set_aside: [Int], found: Selection) -> List<Membership> {
