@@ -3,12 +3,13 @@
 
 pub module
 
+import ./fitting/arguments { check_arguments }
 import ./fitting/attempt { are_survivors, have_bells, is_consistent, is_explained, is_truthful }
 import ./fitting/dataset { Dataset }
 import ./fitting/far { is_accepted, positions_to_set_aside, unlisted, without }
 import ./fitting/gaussian
 import ./fitting/membership
-import ./fitting/mixture { Mixture }
+import ./fitting/mixture { Mixture, to_group }
 import ./fitting/problem
 import ./fitting/ranking { is_ranking, rank }
 import ./fitting/refitting
@@ -388,9 +389,7 @@ fn fit_all(
     }
   }
 
-  if not (1 <= min_groups <= max_groups) { fail Problem.bad_group_range }
-  check_random_numbers(random_numbers, i128(max_groups) * i128(options.starts))
-  check_shapes(options.shapes)
+  check_arguments(min_groups, max_groups, random_numbers, options)
   standardized = Dataset.new(points)
 
   Search { fits, skipped } = fit_shapes(
@@ -445,42 +444,6 @@ spec fn shares_of(label: Int, memberships: [Membership]) -> [F64] {
 
 spec fn are_shares(memberships: [Membership], shares: [List<F64>]) -> Bool {
   every label, column in shares { identical(shares_of(label, memberships), column) }
-}
-
-fn check_random_numbers(random_numbers: [F64], needed: i128) {
-  if random_numbers.size < needed { fail Problem.too_few_random_numbers(needed) }
-  if random_numbers.find_where(number => not (0.0 <= number < 1.0)) is some(position) {
-    fail Problem.bad_random_number(position)
-  }
-}
-
-fn check_shapes(shapes: [Shape]) {
-  claim if succeeds {
-    shapes.size >= 1 and every at, shape in shapes { not shapes[..at].has(shape) }
-  }
-
-  claim if fails Problem(reason) {
-    (reason is :no_shapes and shapes.size == 0)
-      or (reason is :repeated_shape(shape) and shapes.count_of(shape) >= 2)
-  }
-
-  if shapes.is_empty() { fail Problem.no_shapes }
-  for at, shape in shapes {
-    if shapes[..at].has(shape) { fail Problem.repeated_shape(shape) }
-  }
-}
-
-fn to_group(points: Dataset, component: Component) -> Group {
-  axes = points.axes
-  bell = component.bell
-  Group {
-    id: component.id,
-    weight: component.weight,
-    center: List.filled_by(axes.size, i => axes[i].restored(bell.center[i])),
-    covariance: List.filled_by(axes.size, i => {
-      List.filled_by(axes.size, j => axes[i].scale * axes[j].scale * bell.covariance(i, j))
-    }),
-  }
 }
 
 fn memberships_of(points: Dataset, components: [Component]) -> List<Membership> {

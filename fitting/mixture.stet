@@ -1,11 +1,14 @@
-// The mixture that's returned, and its probabilities for points that took no part in the fit.
+// The mixture that's returned, in the caller's units, and its probabilities for points that took no
+// part in the fit.
 //
 // The expectation step can't serve for those. Such a point may not fit in an F64 in standard units,
 // its squared distances may overflow, and they may be too alike for a rounded one to tell apart.
 
 import math { ExactSum }
+import ./dataset { Dataset }
 import ./membership { Membership }
 import ./shape { Shape }
+import ./sharing { Component }
 
 // These are distances, as powers of 2 times a group's width. The square of the farthest still fits
 // in an F64 for a group that's far thinner, and a modest one is lost in rounding beside it.
@@ -26,6 +29,20 @@ data Contour { widths: List<F64>, factor: List<List<F64>>? }
 // A point and a group's center, whitened by that group's contour. They're kept apart, since
 // subtracting the center from a very far point wouldn't change it.
 data Separation { point: List<F64>, center: List<F64> }
+
+// Converts a group that was fitted in the standard units of these points to the caller's units.
+pub fn to_group(points: Dataset, component: Component) -> Group {
+  axes = points.axes
+  bell = component.bell
+  Group {
+    id: component.id,
+    weight: component.weight,
+    center: List.filled_by(axes.size, i => axes[i].restored(bell.center[i])),
+    covariance: List.filled_by(axes.size, i => {
+      List.filled_by(axes.size, j => axes[i].scale * axes[j].scale * bell.covariance(i, j))
+    }),
+  }
+}
 
 pub fn Mixture.new(groups: [Group], shape: Shape) -> Mixture {
   Mixture {
