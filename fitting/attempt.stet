@@ -5,7 +5,8 @@ import ../gmm { Options }
 import ./bells { fit_bells }
 import ./dataset { Dataset }
 import ./gaps { Cut }
-import ./gaussian { Gaussian, is_diagonal, makes_a_group }
+import ./gaussian { Gaussian, makes_a_group }
+import ./matrix { is_diagonal }
 import ./refitting {
   Collapse, Recovery, has_no_duplicates, has_shape, is_logged, logs_collapses, refit, removals,
   removals_of,

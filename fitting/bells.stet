@@ -1,9 +1,8 @@
 // Fits the bells of all the groups together, and finds the groups that have collapsed.
 
 import ./dataset { Axis, Dataset }
-import ./gaussian {
-  Cause, Gaussian, Moments, average_covariance, is_diagonal, makes_a_group, moments_of,
-}
+import ./gaussian { Cause, Gaussian, Moments, average_covariance, makes_a_group, moments_of }
+import ./matrix { is_diagonal }
 import ./shape { Shape }
 
 // A duplicate's center and widths are within this fraction of an earlier group's standard

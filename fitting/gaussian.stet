@@ -2,6 +2,7 @@
 
 import math { pi, tau }
 import ./dataset { Axis, Dataset }
+import ./matrix { cholesky_above, first_column, is_diagonal, is_positive_definite, row_size, solve }
 import ./shape { Shape }
 import ./ties { first_tied_with }
 
@@ -24,8 +25,7 @@ const block_size = 256
 // earlier dimensions explain. A duplicate has all but the same bell as an earlier group.
 pub type Cause = too_few_points | flat(dimension: Int) | duplicate
 
-// Row i of the covariance and of its Cholesky factor has only the columns up to i. In a diagonal
-// bell it has column i alone, so that the work grows with the dimensions and not with their square.
+// The covariance and its Cholesky factor are laid out as matrix.stet says.
 pub type Gaussian {
   pub readonly center: List<F64>,
   pub readonly lower_covariance: List<List<F64>>,
@@ -34,12 +34,7 @@ pub type Gaussian {
   limits: List<F64>,
 }
   // No bell is flat, and its densities come from the covariance that it reports.
-  claim cholesky(@lower_covariance, @limits) returns factor and identical(factor, @factor)
-
-// It holds the variances and nothing else.
-pub spec fn is_diagonal(covariance: [List<F64>]) -> Bool {
-  every row in covariance { row.size == 1 }
-}
+  claim factor_unless_flat(@lower_covariance, @limits) returns factor and identical(factor, @factor)
 
 // A group's weight, center and spread, before it's judged for flatness. The covariance's rows are
 // laid out as a bell's are.
@@ -90,7 +85,12 @@ pub fn Gaussian.new(
   claim if succeeds { identical(result.lower_covariance, old covariance) }
 
   limits = dataset.axes.map(thinnest_along)
-  Gaussian { center, factor: cholesky(covariance, limits), lower_covariance: covariance, limits }
+  Gaussian {
+    center,
+    factor: factor_unless_flat(covariance, limits),
+    lower_covariance: covariance,
+    limits,
+  }
 }
 
 // Returns the likeliest bell of this shape for one group by itself.
@@ -111,12 +111,6 @@ fn total_of(shares: [F64]) -> F64 { math.sum(shares) }
 // Says whether a group's shares add up to enough points. They're fractions, so the total is
 // rounded.
 fn is_enough(total: F64, needed: Int) -> Bool { total.round() >= F64(needed) }
-
-fn row_size(i: Size, shape: Shape) -> Int {
-  if shape.is_diagonal { 1 } else { i + 1 }
-}
-
-fn first_column(i: Int, row: [F64]) -> Int { i + 1 - row.size }
 
 // Returns a block for each entry of the longest row, so a diagonal bell reuses one.
 fn blocks_for(rows: [List<F64>]) -> List<[F64; block_size]> {
@@ -143,45 +137,16 @@ simd fn scatter(dataset: Dataset, shares: [F64], center: [F64], shape: Shape) ->
   sums
 }
 
-fn cholesky(covariance: [List<F64>], limits: [F64]) -> List<List<F64>> fails Cause {
+// A covariance has to be more than positive definite, or its spread could be mere rounding.
+fn factor_unless_flat(covariance: [List<F64>], limits: [F64]) -> List<List<F64>> fails Cause {
   claim if fails cause { cause is :flat(_) }
 
-  var factor = List<List<F64>>()
-  for i, entries in covariance {
-    first = first_column(i, entries)
-    var row = explained_by(factor[first..], entries)
-    unexplained = entries[i - first] - math.dot(row, row)
-    least = least_variance(covariance[first..], limits[first..], factor[first..], row)
-    if not (unexplained > least) { fail Cause.flat(i) }
-    row.push(unexplained.sqrt())
-    factor.push(row)
+  cholesky_above(covariance, (factor, row) => {
+    first = factor.size - row.size
+    least_variance(covariance[first..], limits[first..], factor[first..], row)
+  }) catch e {
+    fail Cause.flat(e.dimension)
   }
-
-  factor
-}
-
-// Unlike `cholesky`, it accepts a matrix that's flat.
-fn is_positive_definite(matrix: [List<F64>]) -> Bool {
-  var factor = List<List<F64>>()
-  for i, entries in matrix {
-    first = first_column(i, entries)
-    row = explained_by(factor[first..], entries)
-    unexplained = entries[i - first] - math.dot(row, row)
-    if not (unexplained > 0.0) { return false }
-    factor.push(row + [unexplained.sqrt()])
-  }
-
-  true
-}
-
-// Returns the row of a Cholesky factor that follows these, up to its diagonal.
-fn explained_by(factor: [List<F64>], entries: [F64]) -> List<F64> {
-  var row = List<F64>()
-  for j, above in factor {
-    row.push((entries[j] - math.dot(row, above[..j])) / above[j])
-  }
-
-  row
 }
 
 // Returns the least unexplained variance that isn't flat, for the dimension that follows those in
@@ -216,13 +181,7 @@ pub fn Gaussian.covariance(self, i: Int, j: Int) -> F64 {
 // Returns how far the point is from the center, in the bell's standard deviations in that
 // direction.
 pub fn Gaussian.distance_to(self, point: [F64]) -> F64 {
-  var solved = List<F64>()
-  for i, row in @factor {
-    first = first_column(i, row)
-    explained = math.dot(solved[first..], row[..i - first])
-    solved.push((point[i] - @center[i] - explained) / row[i - first])
-  }
-
+  solved = solve(@factor, List.filled_by(point.size, i => point[i] - @center[i]))
   math.dot(solved, solved).sqrt()
 }
 
@@ -259,7 +218,7 @@ pub fn Gaussian.split(self) -> (Gaussian, Gaussian) {
   // A bell that's all but flat can't get any narrower, so its halves keep its covariance.
   half = Gaussian {
     ..self,
-    factor: cholesky(narrowed, @limits),
+    factor: factor_unless_flat(narrowed, @limits),
     lower_covariance: narrowed,
   } catch _ {
     copy self
@@ -283,6 +242,8 @@ pub simd fn Gaussian.log_densities(self, dataset: Dataset, weight: F64, edit out
   out.fill(peak)
 
   // Solving factor * z = offset gives coordinates in which the bell is round, with a variance of 1.
+  // This is `solve` for a block of points at once, so that it's vectorized, since a fit spends much
+  // of its time here.
   var solved = blocks_for(@factor), rest = [0.0; block_size]
   for from in 0..dataset.size by block_size {
     edit block_out = out[from..min(from + block_size, dataset.size)]

@@ -6,6 +6,7 @@
 
 import math { ExactSum }
 import ./dataset { Dataset }
+import ./matrix { cholesky, row_size, solve }
 import ./membership { Membership }
 import ./shape { Shape }
 import ./sharing { Component }
@@ -22,9 +23,10 @@ pub data Group { id: Int, weight: F64, center: List<F64>, covariance: List<List<
 // It doesn't keep the groups themselves, since their covariances are whole matrices.
 pub type Mixture { weights: List<F64>, centers: List<List<F64>>, contours: List<Contour> }
 
-// A group's covariance, as its standard deviations and the Cholesky factor of its correlations. A
-// diagonal one has no factor, so that the work grows only in proportion to the dimensions.
-data Contour { widths: List<F64>, factor: List<List<F64>>? }
+// A group's covariance, as its standard deviations and the Cholesky factor of its correlations.
+// A Gaussian is in standard units, but this is in the caller's. So the widths are divided out
+// first, to keep the factor's entries within 1 at any scale.
+data Contour { widths: List<F64>, factor: List<List<F64>> }
 
 // A point and a group's center, whitened by that group's contour. They're kept apart, since
 // subtracting the center from a very far point wouldn't change it.
@@ -99,39 +101,23 @@ fn pulled_in(offset: [F64], widths: [F64]) -> List<F64> {
   })
 }
 
-// A returned group isn't flat, so what's under each square root is well above 0.
 fn Contour.new(covariance: [List<F64>], shape: Shape) -> Contour {
   widths = List.filled_by(covariance.size, i => covariance[i][i].sqrt())
-  if shape.is_diagonal { return Contour { widths, factor: none } }
+  correlations = List.filled_by(widths.size, i => {
+    List.filled_by(row_size(i, shape) - 1, j => covariance[i][j] / widths[i] / widths[j]) + [1.0]
+  })
 
-  var factor = List<List<F64>>()
-  for i, entries in covariance {
-    row = solve(factor, List.filled_by(i, j => entries[j] / widths[i] / widths[j]))
-    factor.push(row + [(1.0 - math.dot(row, row)).sqrt()])
-  }
-
+  factor = cholesky(correlations) catch _ { panic("a returned group isn't flat") }
   Contour { widths, factor }
 }
 
 fn Contour.log_volume(self) -> F64 {
-  factor = @factor else return math.sum_of(@widths, width => width.ln())
-  math.sum_of_pairs(@widths, factor, (width, row) => (width * row[row.size - 1]).ln())
+  math.sum_of_pairs(@widths, @factor, (width, row) => (width * row[row.size - 1]).ln())
 }
 
 // Returns the offset in coordinates where this contour is round, with a variance of 1.
 fn Contour.whitened(self, offset: [F64]) -> List<F64> {
-  scaled = List.filled_by(offset.size, i => offset[i] / @widths[i])
-  if @factor is some(factor) { solve(factor, scaled) } else { scaled }
-}
-
-// Solves factor * result = values, where row i of the factor has only the columns up to i.
-fn solve(factor: [List<F64>], values: [F64]) -> List<F64> {
-  var solved = List<F64>()
-  for i, row in factor {
-    solved.push((values[i] - math.dot(solved, row[..i])) / row[i])
-  }
-
-  solved
+  solve(@factor, List.filled_by(offset.size, i => offset[i] / @widths[i]))
 }
 
 // Returns this squared distance less the other. Only the answer is rounded.

@@ -3,7 +3,8 @@
 import math
 import ./bells { differs_from, fit_bells }
 import ./dataset { Dataset }
-import ./gaussian { Cause, Gaussian, Moments, average_covariance, is_diagonal }
+import ./gaussian { Cause, Gaussian, Moments, average_covariance }
+import ./matrix { is_diagonal }
 import ./shape { Shape }
 import ./sharing { Component }
 import ./ties { is_tied_with }

@@ -4,7 +4,8 @@ import ../gmm { Options }
 import ./attempt { Attempt, Fit, is_consistent, run }
 import ./dataset { Dataset }
 import ./gaps { cuts_at_gaps }
-import ./gaussian { Gaussian, is_diagonal }
+import ./gaussian { Gaussian }
+import ./matrix { is_diagonal }
 import ./problem { Problem }
 import ./shape { Shape }
 
