@@ -55,7 +55,8 @@ test "each attempt is the fit that its own random numbers give, and the winner's
   for at in 0..found.attempts.size {
     (count, start) = (2 + at / 3, at % 3)
 
-    // An odd start also follows the gaps, so it needs start 0 before it.
+    // An odd start also follows the gaps, so it needs start 0 before it. If it loses to that,
+    // its score is left to fitting/search.tests.
     starts: List<Int> = if start == 1 { [0, 1] } else { [start] }
     own = List
       .filled_by(count, group => starts.map(kept => numbers[3 * group + kept]))
