@@ -4,14 +4,13 @@ import math
 import ../gmm { Options }
 import ./bells { fit_bells }
 import ./dataset { Dataset }
-import ./gaps { Cut }
 import ./gaussian { Gaussian, makes_a_group }
 import ./matrix { is_diagonal }
 import ./refitting {
   Collapse, Recovery, has_no_duplicates, has_shape, is_logged, logs_collapses, refit, removals,
   removals_of,
 }
-import ./seeding { starting_shares }
+import ./seeding { Start, starting_shares }
 import ./shape { Shape }
 import ./sharing { Component, explain, share }
 
@@ -123,19 +122,13 @@ pub spec fn have_bells(
   }
 }
 
-// Fits one group for each random number. `whole` is this shape's bell for all the points, and the
-// starting guess follows any `cuts`.
-pub fn run(
-  dataset: Dataset,
-  shape: Shape,
-  whole: Gaussian,
-  random_numbers: [F64],
-  options: Options,
-  cuts: [Cut] = [],
-) -> Fit {
-  require random_numbers.size >= 1
+// Fits one group for each of the start's random numbers. `whole` is this shape's bell for all the
+// points.
+pub fn run(dataset: Dataset, shape: Shape, whole: Gaussian, start: Start, options: Options) -> Fit {
+  require start.random_numbers.size >= 1
   proved require if shape.is_diagonal { is_diagonal(whole.lower_covariance) }
-  claim result.attempt.shape == shape and result.attempt.starting_groups == random_numbers.size
+  claim result.attempt.shape == shape
+    and result.attempt.starting_groups == start.random_numbers.size
   claim is_consistent(result, dataset, options)
 
   // The mixture has its shape in every iteration, even just after a restart.
@@ -164,16 +157,17 @@ pub fn run(
   claim every refit(log: log) returned _ { log.is_prefix_of(result.attempt.collapses) }
   claim any refit(log: log) returned _ { log == result.attempt.collapses }
 
+  starting_groups = start.random_numbers.size
   min_points = options.min_points_among(dataset.size)
   recovery = Recovery { shape, min_points, max_restarts: options.max_restarts, whole }
 
-  var shares = starting_shares(dataset, random_numbers, cuts)
-  var ids = List.filled_by(random_numbers.size, id => id), collapses = List<Collapse>()
+  var shares = starting_shares(dataset, start)
+  var ids = List.filled_by(starting_groups, id => id), collapses = List<Collapse>()
   var iterations = 0, previous = 0.0
   loop {
-    invariant ids.size + removals(collapses) == random_numbers.size
+    invariant ids.size + removals(collapses) == starting_groups
     invariant every id: Int {
-      ids.count_of(id) + removals_of(id, collapses) == Int(0 <= id < random_numbers.size)
+      ids.count_of(id) + removals_of(id, collapses) == Int(0 <= id < starting_groups)
     }
 
     invariant ids.is_sorted()
@@ -210,7 +204,7 @@ pub fn run(
       log_likelihood = in_original_units(dataset, current)
       attempt = Attempt {
         shape,
-        starting_groups: random_numbers.size,
+        starting_groups,
         groups: components.size,
         iterations,
         converged,

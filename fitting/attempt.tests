@@ -2,13 +2,8 @@ import math { tau }
 
 fn run_on(values: [F64], random_numbers: [F64], options: Options = Options {}) -> Fit {
   dataset = Dataset.new(values.map(x => [x]))
-  run(
-    dataset,
-    :full,
-    Gaussian.fit(dataset, List.filled(values.size, 1.0), :full),
-    random_numbers,
-    options,
-  )
+  whole = Gaussian.fit(dataset, List.filled(values.size, 1.0), :full)
+  run(dataset, :full, whole, Start { random_numbers, cuts: [] }, options)
 }
 
 const overlapping = [0.0, 1.0, 1.5, 2.0, 2.5, 3.0, 4.0, 5.0, 6.0, 6.5, 7.0, 7.5, 8.0, 9.5]

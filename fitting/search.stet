@@ -3,10 +3,11 @@
 import ../gmm { Options }
 import ./attempt { Attempt, Fit, is_consistent, run }
 import ./dataset { Dataset }
-import ./gaps { cuts_at_gaps }
+import ./gaps { Cut, cuts_at_gaps }
 import ./gaussian { Gaussian }
 import ./matrix { is_diagonal }
 import ./problem { Problem }
+import ./seeding { Start }
 import ./shape { Shape }
 
 // What each shape is tried with.
@@ -21,6 +22,26 @@ pub data Search { fits: List<Fit>, skipped: List<Skipped> }
 // A plan leaves out the list of shapes, so that no shape's fits can depend on what else is listed.
 pub fn Plan.new(min_groups: Int, max_groups: Int, random_numbers: [F64], options: Options) -> Plan {
   Plan { min_groups, max_groups, random_numbers, options: Options { ..options, shapes: [] } }
+}
+
+// Only the odd starts follow the gaps, so that the others can find what a wrong cut would hide.
+fn follows_gaps(start_number: Int) -> Bool { start_number % 2 == 1 }
+
+// Returns the cuts for the plan's largest count, unless none of its starts would follow them.
+fn Plan.cuts_to_follow(self, dataset: Dataset) -> List<Cut> {
+  are_needed = any number in 0..@options.starts { follows_gaps(number) }
+  if are_needed { cuts_at_gaps(dataset, @max_groups - 1) } else { [] }
+}
+
+// The random numbers are laid out so that a count gets the same starts whatever range it's part of.
+fn Plan.start(self, groups: Int, number: Int, cuts: [Cut]) -> Start {
+  Start {
+    random_numbers: List.filled_by(
+      groups,
+      group => @random_numbers[group * @options.starts + number],
+    ),
+    cuts: if follows_gaps(number) { cuts } else { [] },
+  }
 }
 
 pub spec fn attempts_of(fits: [Fit]) -> [Attempt] { fits.map(fit => fit.attempt) }
@@ -134,17 +155,18 @@ fn fit_shape(dataset: Dataset, shape: Shape, plan: Plan) -> List<Fit> fails Prob
   }
 
   // Every run is given these points, this shape and the caller's options.
-  claim before run(given_points, given_shape, _, _, given_options, _) {
+  claim before run(given_points, given_shape, _, _, given_options) {
     identical(given_points, dataset)
       and given_shape == shape
       and identical(given_options, plan.options)
   }
 
   // The runs go by count and then by start, and no two starts of a count share a random number.
-  claim before run(_, _, _, seeds, _, _) {
-    seeds.size == plan.min_groups + run.calls.size / starts and every group, seed in seeds {
-      identical(seed, plan.random_numbers[group * starts + run.calls.size % starts])
-    }
+  claim before run(_, _, _, start, _) {
+    start.random_numbers.size == plan.min_groups + run.calls.size / starts
+      and every group, drawn in start.random_numbers {
+        identical(drawn, plan.random_numbers[group * starts + run.calls.size % starts])
+      }
   }
 
   options = plan.options
@@ -152,9 +174,7 @@ fn fit_shape(dataset: Dataset, shape: Shape, plan: Plan) -> List<Fit> fails Prob
   if dataset.size < min_points { fail too_few_for(dataset, shape, min_points) }
 
   whole = fit_whole(dataset, shape)
-
-  // Only the odd starts follow the cuts, so that the others can find what a wrong cut would hide.
-  cuts = cuts_at_gaps(dataset, if options.starts > 1 { plan.max_groups - 1 } else { 0 })
+  cuts = plan.cuts_to_follow(dataset)
   var fits = List<Fit>()
   for groups in plan.min_groups..plan.max_groups + 1 {
     invariant fits.size == (groups - plan.min_groups) * starts
@@ -164,15 +184,12 @@ fn fit_shape(dataset: Dataset, shape: Shape, plan: Plan) -> List<Fit> fails Prob
 
     invariant are_results_of_runs(fits)
 
-    for start in 0..options.starts {
+    for number in 0..options.starts {
       invariant are_results_of_runs(fits)
 
-      // Laid out this way, a count gets the same starting guesses whatever range it's part of.
-      seeds = List.filled_by(groups, group => plan.random_numbers[group * options.starts + start])
-      prove fits.size == (groups - plan.min_groups) * starts + start
-      prove fits.size / starts == groups - plan.min_groups and fits.size % starts == start
-      followed = if start % 2 == 1 { cuts[..] } else { cuts[..0] }
-      fits.push(run(dataset, shape, whole, seeds, options, followed))
+      prove fits.size == (groups - plan.min_groups) * starts + number
+      prove fits.size / starts == groups - plan.min_groups and fits.size % starts == number
+      fits.push(run(dataset, shape, whole, plan.start(groups, number, cuts), options))
     }
   }
 

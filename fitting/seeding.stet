@@ -8,26 +8,26 @@ import ./ties { first_tied_with }
 
 const candidates_per_seed = 3
 
+// What one starting guess is made from. There's a random number for each group. A start that
+// doesn't follow gaps has no cuts.
+pub data Start { random_numbers: List<F64>, cuts: [Cut] }
+
 // Each point's part. Distances are only measured within a part, where a squared offset in dimension
 // i counts weights[part][i] times.
 data Parts { of_point: List<Int>, weights: List<List<F64>> }
 
-// Returns shares[group][point], which gives each point wholly to one group. There's a group for
-// each random number. The earliest cuts give the groups, or if they're too few, parts to seed.
-pub fn starting_shares(
-  dataset: Dataset,
-  random_numbers: [F64],
-  cuts: [Cut] = [],
-) -> List<List<F64>> {
-  require random_numbers.size >= 1
-  claim result.size == random_numbers.size
+// Returns shares[group][point], which gives each point wholly to one group. The earliest cuts give
+// the groups, or if they're too few, parts to seed.
+pub fn starting_shares(dataset: Dataset, start: Start) -> List<List<F64>> {
+  require start.random_numbers.size >= 1
+  claim result.size == start.random_numbers.size
   claim every column in result { column.size == dataset.size }
 
-  groups = random_numbers.size
-  owners = if cuts.size >= groups - 1 {
-    parts_after(cuts[..groups - 1], dataset.size)
+  groups = start.random_numbers.size
+  owners = if start.cuts.size >= groups - 1 {
+    parts_after(start.cuts[..groups - 1], dataset.size)
   } else {
-    seeded_owners(dataset, Parts.new(dataset, cuts), random_numbers)
+    seeded_owners(dataset, Parts.new(dataset, start.cuts), start.random_numbers)
   }
 
   List.filled_by(groups, group => shares_of(group, owners))

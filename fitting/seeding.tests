@@ -1,5 +1,9 @@
 import ./helpers { unscaled }
 
+fn guess(dataset: Dataset, random_numbers: [F64], cuts: [Cut] = []) -> List<List<F64>> {
+  starting_shares(dataset, Start { random_numbers, cuts })
+}
+
 test pick {
   [0.0, 1.0, 0.0, 3.0, 0.0], 0.0                => 1
   [0.0, 1.0, 0.0, 3.0, 0.0], 0.24               => 1
@@ -10,8 +14,8 @@ test pick {
 
 test "the first seed may be any point, and each point goes to its nearest seed" {
   dataset = unscaled([[0.0, 0.0], [1.0, 0.0], [0.0, 3.0], [0.0, 4.0]])
-  expect starting_shares(dataset, [0.49, 0.0]) == [[1.0, 1.0, 0.0, 0.0], [0.0, 0.0, 1.0, 1.0]]
-  expect starting_shares(dataset, [0.5, 0.0]) == [[0.0, 0.0, 1.0, 1.0], [1.0, 1.0, 0.0, 0.0]]
+  expect guess(dataset, [0.49, 0.0]) == [[1.0, 1.0, 0.0, 0.0], [0.0, 0.0, 1.0, 1.0]]
+  expect guess(dataset, [0.5, 0.0]) == [[0.0, 0.0, 1.0, 1.0], [1.0, 1.0, 0.0, 0.0]]
 }
 
 test "a later seed is the best of three candidates, which favor distant points" {
@@ -27,11 +31,11 @@ test "a later seed is the best of three candidates, which favor distant points" 
 
 test "a point midway between two seeds goes to the earlier one" {
   dataset = unscaled([[0.0], [1.0], [2.0]])
-  expect starting_shares(dataset, [0.0, 0.9]) == [[1.0, 1.0, 0.0], [0.0, 0.0, 1.0]]
+  expect guess(dataset, [0.0, 0.9]) == [[1.0, 1.0, 0.0], [0.0, 0.0, 1.0]]
 }
 
 test "groups beyond the number of distinct points start empty" {
-  shares = starting_shares(unscaled([[0.0], [5.0], [0.0]]), [0.0, 0.0, 0.0])
+  shares = guess(unscaled([[0.0], [5.0], [0.0]]), [0.0, 0.0, 0.0])
   expect shares == [[1.0, 0.0, 1.0], [0.0, 1.0, 0.0], [0.0, 0.0, 0.0]]
 }
 
@@ -44,7 +48,7 @@ test "each seed is drawn by its own random number" {
   // The points are all equally far apart, so the first candidate is as good as any.
   dataset = unscaled(List.filled_by(6, at => List.filled_by(6, i => F64(Int(i == at)))))
   (second, third) = (each(0..5), each(0..4))
-  shares = starting_shares(dataset, [0.0, (F64(second) + 0.5) / 5.0, (F64(third) + 0.5) / 4.0])
+  shares = guess(dataset, [0.0, (F64(second) + 0.5) / 5.0, (F64(third) + 0.5) / 4.0])
 
   var unused: List<Int> = [1, 2, 3, 4, 5]
   expect shares[1].find(1.0) == unused.remove(second)
@@ -54,9 +58,9 @@ test "each seed is drawn by its own random number" {
 test "the earliest cuts give the groups" {
   dataset = unscaled(List.filled_by(6, at => [F64(at)]))
   cuts: List<Cut> = [Cut { taken: [2, 3, 4, 5] }, Cut { taken: [4, 5] }]
-  expect starting_shares(dataset, [0.5], cuts) == [[1.0, 1.0, 1.0, 1.0, 1.0, 1.0]]
-  expect starting_shares(dataset, [0.5, 0.5], cuts)[1] == [0.0, 0.0, 1.0, 1.0, 1.0, 1.0]
-  expect starting_shares(dataset, [0.5, 0.5, 0.5], cuts)[1] == [0.0, 0.0, 1.0, 1.0, 0.0, 0.0]
+  expect guess(dataset, [0.5], cuts) == [[1.0, 1.0, 1.0, 1.0, 1.0, 1.0]]
+  expect guess(dataset, [0.5, 0.5], cuts)[1] == [0.0, 0.0, 1.0, 1.0, 1.0, 1.0]
+  expect guess(dataset, [0.5, 0.5, 0.5], cuts)[1] == [0.0, 0.0, 1.0, 1.0, 0.0, 0.0]
 }
 
 test "a distance is in its part's own standard units, and doesn't reach another part" {
@@ -69,6 +73,6 @@ test "a distance is in its part's own standard units, and doesn't reach another 
 test "a group beyond the parts goes to two clumps, rather than to a part that's far wider" {
   values = [0.0, 0.0, 0.0, 1.0, 1.0, 1.0, 1e3, 2e3, 3e3, 4e3]
   cuts: List<Cut> = [Cut { taken: [6, 7, 8, 9] }]
-  shares = starting_shares(unscaled(values.map(x => [x])), [0.0, 0.3, each(0.1, 0.5, 0.9)], cuts)
+  shares = guess(unscaled(values.map(x => [x])), [0.0, 0.3, each(0.1, 0.5, 0.9)], cuts)
   expect shares[2] == values.map(x => F64(Int(x == 1.0)))
 }
