@@ -7,13 +7,13 @@ import ./dataset { Dataset }
 // counted. That's much quicker than a sort, and a few values that are close by chance gain nothing.
 const steps = 64
 
-// A value halfway between two steps goes up, however the caller's units round it.
+// A value halfway between two steps goes to the later one, however the caller's units round it.
 const halfway = 0.5 + 1e-6
 
 // The positions of the points that a cut takes from one part, to make a new one.
 pub data Cut { taken: List<Int> }
 
-// A gap lies just above this step of this dimension. Its clarity is above 0.
+// A gap lies just after this step of its ruler. Its clarity is above 0.
 data Gap { dimension: Int, ruler: Ruler, step: Int, clarity: F64 }
 
 // Some of the points, and their clearest gap in any dimension.
@@ -37,12 +37,12 @@ pub fn cuts_at_gaps(dataset: Dataset, most: Int) -> List<Cut> {
     gap = parts[at].gap else return cuts
 
     (members, column) = (parts[at].members, dataset.columns[gap.dimension])
-    left = members.filter(member => gap.is_below(column[member]))
-    taken = members.filter(member => not gap.is_below(column[member]))
+    staying = members.filter(member => not gap.comes_before(column[member]))
+    taken = members.filter(member => gap.comes_before(column[member]))
     cuts.push(Cut { taken })
     if cuts.size == most { return cuts }
 
-    parts[at] = Part.new(dataset, left)
+    parts[at] = Part.new(dataset, staying)
     parts.push(Part.new(dataset, taken))
   }
 }
@@ -73,11 +73,11 @@ fn clearest_gap(values: [F64], dimension: Int) -> Gap? {
   var counts = [0.0; steps + 1]
   for x in values { counts[ruler.step_of(x)] += 1.0 }
 
-  var below = Side {}, above = Side {}
-  for step, count in counts { above.add(step, count) }
+  var before = Side {}, after = Side {}
+  for step, count in counts { after.add(step, count) }
 
   // The second bell has a weight, a center and a variance to pay for.
-  to_beat = above.cost() - 3.0 * above.count.ln()
+  to_beat = after.cost() - 3.0 * after.count.ln()
 
   // A side that's all one value would make a flat group, as the answers to a yes-or-no question do.
   at_start = F64(values.count(x => x == ruler.from))
@@ -86,16 +86,16 @@ fn clearest_gap(values: [F64], dimension: Int) -> Gap? {
   var best: Gap? = none
   for step, count in counts {
     if count == 0.0 { continue }
-    below.add(step, count)
-    above.add(step, -count)
-    if below.count <= at_start or above.count <= at_end { continue }
+    before.add(step, count)
+    after.add(step, -count)
+    if before.count <= at_start or after.count <= at_end { continue }
 
-    gain = to_beat - below.cost() - above.cost()
+    gain = to_beat - before.cost() - after.cost()
     if gain <= 0.0 { continue }
 
     // A side with several populations has so wide a bell that it gains a little by taking the other
     // side's tail. Counting the empty steps in a gap's favor keeps the cut out of that tail.
-    empty = counts[step + 1..].find_where(next => next > 0.0) else panic("some values are above")
+    empty = counts[step + 1..].find_where(next => next > 0.0) else panic("some values come after")
     clarity = gain + F64(empty)
     if clarity > clarity_of(best) { best = Gap { dimension, ruler, step, clarity } }
   }
@@ -105,7 +105,8 @@ fn clearest_gap(values: [F64], dimension: Int) -> Gap? {
 
 fn clarity_of(gap: Gap?) -> F64 { gap?.clarity else 0.0 }
 
-fn Gap.is_below(self, value: F64) -> Bool { @ruler.step_of(value) <= @step }
+// The order is that of the gap's ruler, which may run from high values to low ones.
+fn Gap.comes_before(self, value: F64) -> Bool { @step < @ruler.step_of(value) }
 
 // Returns none if the values are all the same.
 fn Ruler.along(values: [F64]) -> Ruler? {

@@ -12,9 +12,9 @@ const candidates_per_seed = 3
 // doesn't follow gaps has no cuts.
 pub data Start { random_numbers: List<F64>, cuts: [Cut] }
 
-// Each point's part. Distances are only measured within a part, where a squared offset in dimension
-// i counts weights[part][i] times.
-data Parts { of_point: List<Int>, weights: List<List<F64>> }
+// How distances are measured between points. That's only done within a part, where a squared offset
+// in dimension i counts weights[part][i] times.
+data Metric { part_of: List<Int>, weights: List<List<F64>> }
 
 // Returns shares[group][point], which gives each point wholly to one group. The earliest cuts give
 // the groups, or if they're too few, parts to seed.
@@ -27,7 +27,7 @@ pub fn starting_shares(dataset: Dataset, start: Start) -> List<List<F64>> {
   owners = if start.cuts.size >= groups - 1 {
     parts_after(start.cuts[..groups - 1], dataset.size)
   } else {
-    seeded_owners(dataset, Parts.new(dataset, start.cuts), start.random_numbers)
+    seeded_owners(dataset, Metric.new(dataset, start.cuts), start.random_numbers)
   }
 
   List.filled_by(groups, group => shares_of(group, owners))
@@ -39,37 +39,37 @@ fn shares_of(group: Int, owners: [Int]) -> List<F64> {
 
 // Each part is measured in its own standard units, so that a wide one doesn't draw all the seeds.
 // Points that aren't cut are in theirs already.
-fn Parts.new(dataset: Dataset, cuts: [Cut]) -> Parts {
-  of_point = parts_after(cuts, dataset.size)
+fn Metric.new(dataset: Dataset, cuts: [Cut]) -> Metric {
+  part_of = parts_after(cuts, dataset.size)
   if cuts.is_empty() {
-    return Parts { of_point, weights: [dataset.columns.map(_ => 1.0)] }
+    return Metric { part_of, weights: [dataset.columns.map(_ => 1.0)] }
   }
 
   weights = List.filled_by(cuts.size + 1, part => {
-    moments = moments_of(dataset, shares_of(part, of_point), :diagonal, 0)
+    moments = moments_of(dataset, shares_of(part, part_of), :diagonal, 0)
       else panic("a cut leaves at least two points on each side")
 
     // A part may be flat in a dimension, and its rounding mustn't be magnified.
     moments.covariance.map(row => 1.0 / max(row[0], thinnest * thinnest))
   })
 
-  Parts { of_point, weights }
+  Metric { part_of, weights }
 }
 
 // Picks one point as a seed for each random number, by greedy k-means++ with a first seed in every
 // part, and returns each point's nearest seed. Once every distinct point is a seed, the remaining
 // groups are left empty, so they collapse in the first iteration.
-fn seeded_owners(dataset: Dataset, parts: Parts, random_numbers: [F64]) -> List<Int> {
+fn seeded_owners(dataset: Dataset, metric: Metric, random_numbers: [F64]) -> List<Int> {
   var owners = List.filled(dataset.size, 0), nearest = List.filled(dataset.size, F64.infinity())
   for group, number in random_numbers {
-    drawn = if group < parts.weights.size {
-      pick(shares_of(group, parts.of_point), number)
+    drawn = if group < metric.weights.size {
+      pick(shares_of(group, metric.part_of), number)
     } else {
-      next_seed(dataset, parts, nearest, number)
+      next_seed(dataset, metric, nearest, number)
     }
 
     seed = drawn else break
-    for at, distance in squared_distances(dataset, parts, seed) {
+    for at, distance in squared_distances(dataset, metric, seed) {
       if distance < nearest[at] { (owners[at], nearest[at]) = (group, distance) }
     }
   }
@@ -80,14 +80,14 @@ fn seeded_owners(dataset: Dataset, parts: Parts, random_numbers: [F64]) -> List<
 // Draws a few candidates, where a point's odds are its squared distance from the nearest seed, and
 // returns the one that leaves the least distance in all. A single draw too often lands in a group
 // that already has a seed. The draws are evenly spaced, so one random number serves for them all.
-fn next_seed(dataset: Dataset, parts: Parts, nearest: [F64], random_number: F64) -> Int? {
+fn next_seed(dataset: Dataset, metric: Metric, nearest: [F64], random_number: F64) -> Int? {
   fractions = List.filled_by(candidates_per_seed, i => {
     (random_number + F64(i) / F64(candidates_per_seed)).floor_mod(1.0)
   })
 
   candidates = fractions.filter_map(fraction => pick(nearest, fraction))
   remaining = candidates.map(candidate => {
-    math.sum_of_pairs(nearest, squared_distances(dataset, parts, candidate), (a, b) => min(a, b))
+    math.sum_of_pairs(nearest, squared_distances(dataset, metric, candidate), (a, b) => min(a, b))
   })
 
   // Two candidates that are only near each other leave the same distance.
@@ -110,11 +110,11 @@ fn pick(odds: [F64], fraction: F64) -> Int? {
 }
 
 // The points of other parts are infinitely far.
-fn squared_distances(dataset: Dataset, parts: Parts, seed: Int) -> List<F64> {
-  own = parts.of_point[seed]
-  var distances = parts.of_point.map(part => if part == own { 0.0 } else { F64.infinity() })
+fn squared_distances(dataset: Dataset, metric: Metric, seed: Int) -> List<F64> {
+  own = metric.part_of[seed]
+  var distances = metric.part_of.map(part => if part == own { 0.0 } else { F64.infinity() })
   for i, column in dataset.columns {
-    (from, weight) = (column[seed], parts.weights[own][i])
+    (from, weight) = (column[seed], metric.weights[own][i])
     for at, x in column { distances[at] += weight * (x - from) * (x - from) }
   }
 

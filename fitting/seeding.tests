@@ -20,13 +20,13 @@ test "the first seed may be any point, and each point goes to its nearest seed" 
 
 test "a later seed is the best of three candidates, which favor distant points" {
   dataset = unscaled([[0.0], [1.0], [3.0], [4.0], [5.0], [7.0]])
-  whole = Parts.new(dataset, [])
-  nearest = squared_distances(dataset, whole, 0)
+  metric = Metric.new(dataset, [])
+  nearest = squared_distances(dataset, metric, 0)
   expect nearest == [0.0, 1.0, 9.0, 16.0, 25.0, 49.0]
 
-  expect next_seed(dataset, whole, nearest, 0.0) == 4  // The candidates are 1, 4 and 5.
-  expect next_seed(dataset, whole, nearest, 0.2) == 3  // They're 3, 5 and 5.
-  expect next_seed(dataset, whole, nearest, 0.6) == 4  // They're 5, 5 and 4.
+  expect next_seed(dataset, metric, nearest, 0.0) == 4  // The candidates are 1, 4 and 5.
+  expect next_seed(dataset, metric, nearest, 0.2) == 3  // They're 3, 5 and 5.
+  expect next_seed(dataset, metric, nearest, 0.6) == 4  // They're 5, 5 and 4.
 }
 
 test "a point midway between two seeds goes to the earlier one" {
@@ -41,7 +41,7 @@ test "groups beyond the number of distinct points start empty" {
 
 test "distance counts every dimension" {
   dataset = unscaled([[1.0, 1.0, 1.0, 1.0], [2.0, 3.0, 5.0, 9.0]])
-  expect squared_distances(dataset, Parts.new(dataset, []), 0) == [0.0, 85.0]
+  expect squared_distances(dataset, Metric.new(dataset, []), 0) == [0.0, 85.0]
 }
 
 test "each seed is drawn by its own random number" {
@@ -65,9 +65,9 @@ test "the earliest cuts give the groups" {
 
 test "a distance is in its part's own standard units, and doesn't reach another part" {
   dataset = unscaled([[0.0, 7.0], [2.0, 7.0], [100.0, 1.0], [300.0, 5.0]])
-  parts = Parts.new(dataset, [Cut { taken: [2, 3] }])
-  expect squared_distances(dataset, parts, 0) == [0.0, 4.0, F64.infinity(), F64.infinity()]
-  expect squared_distances(dataset, parts, 2)[3].is_near(8.0, 1e-12)
+  metric = Metric.new(dataset, [Cut { taken: [2, 3] }])
+  expect squared_distances(dataset, metric, 0) == [0.0, 4.0, F64.infinity(), F64.infinity()]
+  expect squared_distances(dataset, metric, 2)[3].is_near(8.0, 1e-12)
 }
 
 test "a group beyond the parts goes to two clumps, rather than to a part that's far wider" {
