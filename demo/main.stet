@@ -42,10 +42,10 @@ fn print_scores(attempts: [Attempt]) {
 fn print_groups(found: Selection) {
   Console.print("The winning mixture:")
   for label, group in found.groups {
-    share = (100.0 * group.weight).to_fixed(0)
+    percent = (100.0 * group.weight).to_fixed(0)
     length = "{group.center[0].to_fixed(1)} ± {group.covariance[0][0].sqrt().to_fixed(1)} cm"
     weight = "{group.center[1].to_fixed(0)} ± {group.covariance[1][1].sqrt().to_fixed(0)} g"
-    Console.print("  group {label}: {share}% of the fish, {length}, {weight}")
+    Console.print("  group {label}: {percent}% of the fish, {length}, {weight}")
   }
 }
 

@@ -17,7 +17,7 @@ spec fn are_diagonal(outcomes: [Outcome]) -> Bool {
   }
 }
 
-spec fn share_a_covariance(outcomes: [Outcome]) -> Bool {
+spec fn have_one_covariance(outcomes: [Outcome]) -> Bool {
   every a in outcomes {
     every b in outcomes {
       if a is :sound(first) and b is :sound(second) {
@@ -54,7 +54,7 @@ pub fn fit_bells(
 ) -> List<Outcome> {
   claim result.size == shares.size and all_differ(dataset.axes, result)
   claim if shape.is_diagonal { are_diagonal(result) }
-  claim if shape.is_shared { share_a_covariance(result) }
+  claim if shape.is_shared { have_one_covariance(result) }
   claim every at, column in shares {
     (result[at] is :collapsed(:too_few_points))
       != makes_a_group(column, dataset.dimensions(), shape, min_points)
@@ -62,7 +62,7 @@ pub fn fit_bells(
 
   groups = shares.map(column => moments_of(dataset, column, shape, min_points))
   var outcomes = if shape.is_shared {
-    fit_sharing(dataset, groups, shape)
+    fit_pooled(dataset, groups, shape)
   } else {
     groups.map(group => outcome_of(dataset, group))
   }
@@ -71,9 +71,10 @@ pub fn fit_bells(
   outcomes
 }
 
-// A group that's none has too few points, so it's left out of the average.
-fn fit_sharing(dataset: Dataset, groups: [Moments?], shape: Shape) -> List<Outcome> {
-  claim result.size == groups.size and share_a_covariance(result)
+// Gives every group the pooled covariance, which is the average of their own. A group that's none
+// has too few points, so it's left out of the average.
+fn fit_pooled(dataset: Dataset, groups: [Moments?], shape: Shape) -> List<Outcome> {
+  claim result.size == groups.size and have_one_covariance(result)
   claim if shape.is_diagonal { are_diagonal(result) }
   claim every at, group in groups {
     (result[at] is :collapsed(:too_few_points)) == (group is none)

@@ -13,7 +13,7 @@ fn sound(center: F64, variance: F64) -> Outcome {
   :sound(Gaussian.new(unscaled([[0.0]]), [center], [[variance]]))
 }
 
-test "groups share the average of their covariances by weight, so one may be flat by itself" {
+test "groups pool their covariances by weight, so one may be flat by itself" {
   groups: List<List<F64>> = [[-2.0, 2.0], List.filled(6, 9.0)]
   expect fit_on_line(groups, each(:shared, :shared_diagonal)) == [sound(0.0, 1.0), sound(9.0, 1.0)]
   expect fit_on_line(groups, each(:full, :diagonal)) == [sound(0.0, 4.0), :collapsed(:flat(0))]
@@ -75,7 +75,7 @@ fn expect_rule_for_duplicates(edit rng: random.Rng, shape: Shape) {
   outcomes = fit_bells(dataset, shares, shape, 0)
   earlier = as_given(dataset, outcomes[0]) else return
 
-  // By itself, the second group is no duplicate. If it shares, the first supplies its covariance.
+  // By itself, the second group is no duplicate. If they pool, it has the first's covariance.
   own = as_given(dataset, fit_bells(dataset, shares[1..], shape, 0)[0]) else return
   later = if shape.is_shared { Bell { ..own, covariance: earlier.covariance } } else { own }
 

@@ -79,8 +79,8 @@ pub spec fn has_shape(components: [Component], shape: Shape) -> Bool {
   match shape {
     :full => true
     :diagonal => are_diagonal(components)
-    :shared => share_a_covariance(components)
-    :shared_diagonal => are_diagonal(components) and share_a_covariance(components)
+    :shared => have_one_covariance(components)
+    :shared_diagonal => are_diagonal(components) and have_one_covariance(components)
   }
 }
 
@@ -99,7 +99,7 @@ spec fn are_diagonal(components: [Component]) -> Bool {
   every component in components { is_diagonal(component.bell.lower_covariance) }
 }
 
-spec fn share_a_covariance(components: [Component]) -> Bool {
+spec fn have_one_covariance(components: [Component]) -> Bool {
   every a in components {
     every b in components { identical(a.bell.lower_covariance, b.bell.lower_covariance) }
   }
@@ -197,7 +197,7 @@ pub fn refit(
     invariant log.size == old log.size + done
     invariant if ids.is_sorted() and done == 0 { has_no_duplicates(dataset, components) }
     invariant if recovery.shape.is_diagonal { are_diagonal(components) }
-    invariant if recovery.shape.is_shared and done == 0 { share_a_covariance(components) }
+    invariant if recovery.shape.is_shared and done == 0 { have_one_covariance(components) }
 
     restarts = log.count(entry => entry.group == id)
     action = recover(edit components, id, restarts, recovery)
@@ -205,7 +205,7 @@ pub fn refit(
   }
 
   if recovery.shape.is_shared and not collapsed.is_empty() {
-    share_again(dataset, edit components, recovery.shape)
+    pool_again(dataset, edit components, recovery.shape)
   }
 
   prove has_shape(components, recovery.shape)
@@ -275,8 +275,8 @@ spec fn is_first_of_heaviest(at: Int, components: [Component]) -> Bool {
 }
 
 // A restart leaves two halves narrower than the rest, so their covariances are averaged again.
-fn share_again(dataset: Dataset, edit components: List<Component>, shape: Shape) {
-  claim share_a_covariance(components)
+fn pool_again(dataset: Dataset, edit components: List<Component>, shape: Shape) {
+  claim have_one_covariance(components)
   claim if shape.is_diagonal and are_diagonal(old components) { are_diagonal(components) }
   claim every id: Int { copies_of(id, components) == copies_of(id, old components) }
 

@@ -94,7 +94,7 @@ test "the halves from an earlier restart in the iteration are cut by id too" {
   expect components.map(component => component.weight) == [0.25, 0.5, 0.25]
 }
 
-test "after a restart, the halves and the other groups share one covariance again" {
+test "after a restart, the halves and the other groups have one covariance again" {
   var log = List<Collapse>()
   components = refit_groups([0, 2, 3], 1, edit log, each(:shared, :shared_diagonal))
   expect log == [Collapse { iteration: 7, group: 3, cause: :too_few_points, action: :restarted }]

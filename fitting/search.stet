@@ -161,7 +161,7 @@ fn fit_shape(dataset: Dataset, shape: Shape, plan: Plan) -> List<Fit> fails Prob
       and identical(given_options, plan.options)
   }
 
-  // The runs go by count and then by start, and no two starts of a count share a random number.
+  // The runs go by count and then by start, and no random number serves two starts of a count.
   claim before run(_, _, _, start, _) {
     start.random_numbers.size == plan.min_groups + run.calls.size / starts
       and every group, drawn in start.random_numbers {
@@ -242,7 +242,7 @@ fn fit_whole(dataset: Dataset, shape: Shape) -> Gaussian fails Problem {
   }
 }
 
-// One group has nobody to share with, so it has to span the dimensions by itself.
+// One group has no others to pool with, so it has to span the dimensions by itself.
 fn alone(shape: Shape) -> Shape {
   if shape == :shared { :full } else { shape }
 }

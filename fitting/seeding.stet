@@ -30,11 +30,12 @@ pub fn starting_shares(dataset: Dataset, start: Start) -> List<List<F64>> {
     seeded_owners(dataset, Metric.new(dataset, start.cuts), start.random_numbers)
   }
 
-  List.filled_by(groups, group => shares_of(group, owners))
+  List.filled_by(groups, group => owned_by(group, owners))
 }
 
-fn shares_of(group: Int, owners: [Int]) -> List<F64> {
-  owners.map(owner => F64(Int(owner == group)))
+// Returns 1 for each point that has this owner, and 0 for the others.
+fn owned_by(owner: Int, owners: [Int]) -> List<F64> {
+  owners.map(other => F64(Int(other == owner)))
 }
 
 // Each part is measured in its own standard units, so that a wide one doesn't draw all the seeds.
@@ -46,7 +47,7 @@ fn Metric.new(dataset: Dataset, cuts: [Cut]) -> Metric {
   }
 
   weights = List.filled_by(cuts.size + 1, part => {
-    moments = moments_of(dataset, shares_of(part, part_of), :diagonal, 0)
+    moments = moments_of(dataset, owned_by(part, part_of), :diagonal, 0)
       else panic("a cut leaves at least two points on each side")
 
     // A part may be flat in a dimension, and its rounding mustn't be magnified.
@@ -63,7 +64,7 @@ fn seeded_owners(dataset: Dataset, metric: Metric, random_numbers: [F64]) -> Lis
   var owners = List.filled(dataset.size, 0), nearest = List.filled(dataset.size, F64.infinity())
   for group, number in random_numbers {
     drawn = if group < metric.weights.size {
-      pick(shares_of(group, metric.part_of), number)
+      pick(owned_by(group, metric.part_of), number)
     } else {
       next_seed(dataset, metric, nearest, number)
     }

@@ -77,7 +77,7 @@ pub fn fit_all(
     every label in 0..result.groups.size {
       shape = result.attempts[result.winner].shape
       gaussian.makes_a_group(
-        shares_of(label, result.memberships),
+        probabilities_for(label, result.memberships),
         points[0].size,
         shape,
         min_points,
@@ -192,12 +192,12 @@ spec fn is_best(attempts: [Attempt], winner: Int) -> Bool {
 }
 
 // Each point's probability for one group.
-spec fn shares_of(label: Int, memberships: [Membership]) -> [F64] {
+spec fn probabilities_for(label: Int, memberships: [Membership]) -> [F64] {
   memberships.map(member => F64(member.probabilities.get(label) else 0.0))
 }
 
 spec fn are_shares(memberships: [Membership], shares: [List<F64>]) -> Bool {
-  every label, column in shares { identical(shares_of(label, memberships), column) }
+  every label, column in shares { identical(probabilities_for(label, memberships), column) }
 }
 
 fn memberships_of(points: Dataset, components: [Component]) -> List<Membership> {

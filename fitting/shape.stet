@@ -1,7 +1,8 @@
 // The shapes that a mixture's groups can have.
 
 // A diagonal covariance has variances, and exactly 0 elsewhere. A shared one serves every group,
-// and is the average of their own, by weight.
+// and is the average of their own, by weight. The code calls that pooling, since a share is a
+// point's probability for a group.
 pub table Shape   | is_diagonal: Bool | is_shared: Bool {
   full            | false             | false
   diagonal        | true              | false

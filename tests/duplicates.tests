@@ -47,7 +47,7 @@ test "groups with one center aren't duplicates if they're tilted differently" {
   expect found.groups.all(group => group.center.all(x => x.is_near(0.0, 1e-3)))
 }
 
-test "groups that share aren't returned twice on one value" {
+test "a shared shape doesn't return a group twice on one value" {
   points: List<List<F64>> = (List.filled(20, 0.0) + [9.0, 11.0]).map(x => [x])
   found = fit(points, 3, 3, each(:shared, :shared_diagonal))
   expect found.groups.size == 2

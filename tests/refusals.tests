@@ -64,7 +64,7 @@ test "a dimension that's constant apart from rounding is refused" {
 type Parts = Int where 2 <= it <= 20
 type Exponent = Int where -100 <= it <= 100
 
-test "the total of some shares of a fixed amount is flat, whatever the amount" (
+test "the total of some parts of a fixed amount is flat, whatever the amount" (
   seed: Int,
   parts: Parts,
   exponent: Exponent,

@@ -79,7 +79,7 @@ test "diagonal wins if the groups are stretched along different dimensions" {
   expect_group(found, 0.5, [50.0, 50.0], diagonal([2.0, 18.0]))
 }
 
-test "a population that always reads 0 in one dimension keeps its group if it shares" {
+test "a population that always reads 0 in one dimension keeps its group under a shared shape" {
   line: List<List<F64>> = List.filled_by(5, i => [F64(i - 2), 0.0])
   points = line + patch((a, b) => [20.0 + a, 20.0 + b])
   found = fit(points, 1, 2, Shape.all)
