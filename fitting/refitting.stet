@@ -1,7 +1,7 @@
 // The maximization step, which refits each group to its shares, and recovers from collapses.
 
 import math
-import ./bells { differs_from, fit_bells }
+import ./bells { Outcome, differs_from, fit_bells }
 import ./dataset { Dataset }
 import ./gaussian { Cause, Gaussian, Moments, average_covariance }
 import ./matrix { is_diagonal }
@@ -28,6 +28,9 @@ pub Collapse is Shown {
 
 // When a group has collapsed, and what to do then. `whole` is the bell of all the points together.
 pub data Recovery { shape: Shape, min_points: Size, max_restarts: Size, whole: Gaussian }
+
+// A group that has collapsed, and is still to be restarted or removed.
+data Casualty { id: Int, cause: Cause }
 
 pub spec fn removals(log: [Collapse]) -> Int { log.count(entry => entry.action == :removed) }
 
@@ -146,74 +149,99 @@ pub fn refit(
   }
 
   outcomes = fit_bells(dataset, shares, recovery.shape, recovery.min_points)
-  var components = List<Component>(), collapsed = List<(Int, Cause)>()
-  for at, id in ids {
-    invariant components.size + collapsed.size == at
-    invariant every component in components {
-      any outcome in outcomes { outcome is :sound(bell) and identical(bell, component.bell) }
-    }
-
-    invariant every component in components {
-      any earlier in 0..at {
-        ids[earlier] == component.id
-          and outcomes[earlier] is :sound(bell)
-          and identical(bell, component.bell)
-      }
-    }
-
-    invariant every other: Int {
-      copies_of(other, components) + collapsed.count(pair => pair.0 == other)
-        == ids[..at].count_of(other)
-    }
-
-    invariant every earlier in 0..at {
-      if outcomes[earlier] is :collapsed(cause) { collapsed.has((ids[earlier], cause)) }
-    }
-
-    invariant every pair in collapsed {
-      any earlier in 0..at {
-        ids[earlier] == pair.0 and outcomes[earlier] is :collapsed(cause) and cause == pair.1
-      }
-    }
-
-    match outcomes[at] {
-      :sound(bell) => components.push(Component { id, weight: math.sum(shares[at]), bell })
-      :collapsed(cause) => collapsed.push((id, cause))
-    }
-  }
-
-  for done, (id, cause) in collapsed {
-    invariant components.size + removals(log) + collapsed.size - done
-      == ids.size + removals(old log)
-    invariant every other: Int {
-      copies_of(other, components)
-          + removals_of(other, log)
-          + collapsed[done..].count(pair => pair.0 == other)
-        == ids.count_of(other) + removals_of(other, old log)
-    }
-
-    invariant every pair in collapsed[..done] { is_logged(log, iteration, pair.0, pair.1) }
-
-    invariant log.size == old log.size + done
-    invariant if ids.is_sorted() and done == 0 { has_no_duplicates(dataset, components) }
-    invariant if recovery.shape.is_diagonal { are_diagonal(components) }
-    invariant if recovery.shape.is_shared and done == 0 { have_one_covariance(components) }
-
-    restarts = log.count(entry => entry.group == id)
-    action = recover(edit components, id, restarts, recovery)
-    log.push(Collapse { iteration, group: id, cause, action })
-  }
-
+  var (components, collapsed) = sort_out(ids, shares, outcomes)
+  prove if ids.is_sorted() { has_no_duplicates(dataset, components) }
+  recover_all(edit components, collapsed, recovery, iteration, edit log)
   if recovery.shape.is_shared and not collapsed.is_empty() {
     pool_again(dataset, edit components, recovery.shape)
   }
 
-  prove has_shape(components, recovery.shape)
-  total = math.sum_of(components, component => component.weight)
-  for edit component in components { component.weight /= total }
-  prove has_shape(components, recovery.shape)
+  scale_weights(edit components)
   components.sort_by(component => component.id)
   components
+}
+
+// Returns the groups that are sound, and those that have collapsed. A sound one's weight is the sum
+// of its shares, until the weights are scaled.
+fn sort_out(
+  ids: [Int],
+  shares: [List<F64>],
+  outcomes: [Outcome],
+) -> (List<Component>, List<Casualty>) {
+  proved require shares.size == ids.size, outcomes.size == ids.size
+
+  // Each group is in just one of the lists, with its own bell or its own cause.
+  claim result.0.size + result.1.size == ids.size
+  claim every id: Int {
+    copies_of(id, result.0) + result.1.count(group => group.id == id) == ids.count_of(id)
+  }
+
+  claim every component in result.0 {
+    any at in 0..ids.size {
+      ids[at] == component.id and outcomes[at] is :sound(bell) and identical(bell, component.bell)
+    }
+  }
+
+  claim every at, id in ids {
+    if outcomes[at] is :collapsed(cause) { result.1.has(Casualty { id, cause }) }
+  }
+
+  claim every group in result.1 {
+    any at in 0..ids.size {
+      ids[at] == group.id and outcomes[at] is :collapsed(cause) and cause == group.cause
+    }
+  }
+
+  var sound = List<Component>(), collapsed = List<Casualty>()
+  for at, id in ids {
+    match outcomes[at] {
+      :sound(bell) => sound.push(Component { id, weight: math.sum(shares[at]), bell })
+      :collapsed(cause) => collapsed.push(Casualty { id, cause })
+    }
+  }
+
+  (sound, collapsed)
+}
+
+// Restarts or removes each group that has collapsed, and logs which it was.
+fn recover_all(
+  edit components: List<Component>,
+  collapsed: [Casualty],
+  recovery: Recovery,
+  iteration: Int,
+  edit log: List<Collapse>,
+) {
+  claim if collapsed.is_empty() {
+    identical(components, old components)
+  } else {
+    components.size >= 1
+  }
+
+  claim if are_diagonal(old components) and is_diagonal(recovery.whole.lower_covariance) {
+    are_diagonal(components)
+  }
+
+  // Each of them is back among the components, or else its removal is logged.
+  claim components.size + removals(log) == old components.size + removals(old log) + collapsed.size
+  claim every id: Int {
+    copies_of(id, components) + removals_of(id, log)
+      == copies_of(id, old components)
+        + removals_of(id, old log)
+        + collapsed.count(group => group.id == id)
+  }
+
+  // The log gains an entry for each of them, in order.
+  claim (old log).is_prefix_of(log) and log.size == old log.size + collapsed.size
+  claim every at, group in collapsed {
+    entry = log[old log.size + at]
+    entry.iteration == iteration and entry.group == group.id and entry.cause == group.cause
+  }
+
+  for group in collapsed {
+    restarts = log.count(entry => entry.group == group.id)
+    action = recover(edit components, group.id, restarts, recovery)
+    log.push(Collapse { iteration, group: group.id, cause: group.cause, action })
+  }
 }
 
 // Restarts a group as half of the heaviest one, which is the least likely to collapse in turn. If
@@ -293,4 +321,15 @@ fn pool_again(dataset: Dataset, edit components: List<Component>, shape: Shape) 
   }
 
   for edit component in components { component.bell = common.moved_to(component.bell.center) }
+}
+
+// Makes the weights add up to 1.
+fn scale_weights(edit components: List<Component>) {
+  claim components.size == old components.size
+  claim every at, component in components {
+    identical(component, Component { ..(old components)[at], weight: component.weight })
+  }
+
+  total = math.sum_of(components, component => component.weight)
+  for edit component in components { component.weight /= total }
 }
