@@ -11,20 +11,18 @@ const likeness = 0.01
 
 pub type Outcome = sound(Gaussian) | collapsed(Cause)
 
-spec fn are_diagonal(outcomes: [Outcome]) -> Bool {
-  every outcome in outcomes {
-    if outcome is :sound(bell) { is_diagonal(bell.lower_covariance) }
+pub spec fn are_diagonal(bells: [Gaussian]) -> Bool {
+  every bell in bells { is_diagonal(bell.lower_covariance) }
+}
+
+pub spec fn have_one_covariance(bells: [Gaussian]) -> Bool {
+  every a in bells {
+    every b in bells { identical(a.lower_covariance, b.lower_covariance) }
   }
 }
 
-spec fn have_one_covariance(outcomes: [Outcome]) -> Bool {
-  every a in outcomes {
-    every b in outcomes {
-      if a is :sound(first) and b is :sound(second) {
-        identical(first.lower_covariance, second.lower_covariance)
-      }
-    }
-  }
+spec fn sound_bells(outcomes: [Outcome]) -> [Gaussian] {
+  outcomes.filter_map(outcome => if outcome is :sound(bell) { some(bell) } else { none })
 }
 
 pub spec fn differs_from(axes: [Axis], bell: Gaussian, earlier: Gaussian) -> Bool {
@@ -53,8 +51,8 @@ pub fn fit_bells(
   min_points: Size,
 ) -> List<Outcome> {
   claim result.size == shares.size and all_differ(dataset.axes, result)
-  claim if shape.is_diagonal { are_diagonal(result) }
-  claim if shape.is_shared { have_one_covariance(result) }
+  claim if shape.is_diagonal { are_diagonal(sound_bells(result)) }
+  claim if shape.is_shared { have_one_covariance(sound_bells(result)) }
   claim every at, column in shares {
     (result[at] is :collapsed(:too_few_points))
       != makes_a_group(column, dataset.dimensions(), shape, min_points)
@@ -74,8 +72,8 @@ pub fn fit_bells(
 // Gives every group the pooled covariance, which is the average of their own. A group that's none
 // has too few points, so it's left out of the average.
 fn fit_pooled(dataset: Dataset, groups: [Moments?], shape: Shape) -> List<Outcome> {
-  claim result.size == groups.size and have_one_covariance(result)
-  claim if shape.is_diagonal { are_diagonal(result) }
+  claim result.size == groups.size and have_one_covariance(sound_bells(result))
+  claim if shape.is_diagonal { are_diagonal(sound_bells(result)) }
   claim every at, group in groups {
     (result[at] is :collapsed(:too_few_points)) == (group is none)
   }

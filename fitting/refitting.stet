@@ -1,7 +1,7 @@
 // The maximization step, which refits each group to its shares, and recovers from collapses.
 
 import math
-import ./bells { Outcome, differs_from, fit_bells }
+import ./bells { Outcome, are_diagonal, differs_from, fit_bells, have_one_covariance }
 import ./dataset { Dataset }
 import ./gaussian { Cause, Gaussian, Moments, average_covariance }
 import ./matrix { is_diagonal }
@@ -81,9 +81,10 @@ pub proof fn stays_logged(
 pub spec fn has_shape(components: [Component], shape: Shape) -> Bool {
   match shape {
     :full => true
-    :diagonal => are_diagonal(components)
-    :shared => have_one_covariance(components)
-    :shared_diagonal => are_diagonal(components) and have_one_covariance(components)
+    :diagonal => are_diagonal(bells_of(components))
+    :shared => have_one_covariance(bells_of(components))
+    :shared_diagonal =>
+      are_diagonal(bells_of(components)) and have_one_covariance(bells_of(components))
   }
 }
 
@@ -98,14 +99,8 @@ pub spec fn has_no_duplicates(dataset: Dataset, components: [Component]) -> Bool
   }
 }
 
-spec fn are_diagonal(components: [Component]) -> Bool {
-  every component in components { is_diagonal(component.bell.lower_covariance) }
-}
-
-spec fn have_one_covariance(components: [Component]) -> Bool {
-  every a in components {
-    every b in components { identical(a.bell.lower_covariance, b.bell.lower_covariance) }
-  }
+spec fn bells_of(components: [Component]) -> [Gaussian] {
+  components.map(component => component.bell)
 }
 
 // Returns the groups that have these ids and shares, in order of id, without those that it removes.
@@ -217,8 +212,8 @@ fn recover_all(
     components.size >= 1
   }
 
-  claim if are_diagonal(old components) and is_diagonal(recovery.whole.lower_covariance) {
-    are_diagonal(components)
+  claim if are_diagonal(bells_of(old components)) and is_diagonal(recovery.whole.lower_covariance) {
+    are_diagonal(bells_of(components))
   }
 
   // Each of them is back among the components, or else its removal is logged.
@@ -249,8 +244,8 @@ fn recover_all(
 fn recover(edit components: List<Component>, id: Int, restarts: Int, recovery: Recovery) -> Action {
   claim components.size == old components.size + Int(result == :restarted)
   claim components.size >= 1
-  claim if are_diagonal(old components) and is_diagonal(recovery.whole.lower_covariance) {
-    are_diagonal(components)
+  claim if are_diagonal(bells_of(old components)) and is_diagonal(recovery.whole.lower_covariance) {
+    are_diagonal(bells_of(components))
   }
 
   claim every other: Int {
@@ -304,8 +299,11 @@ spec fn is_first_of_heaviest(at: Int, components: [Component]) -> Bool {
 
 // A restart leaves two halves narrower than the rest, so their covariances are averaged again.
 fn pool_again(dataset: Dataset, edit components: List<Component>, shape: Shape) {
-  claim have_one_covariance(components)
-  claim if shape.is_diagonal and are_diagonal(old components) { are_diagonal(components) }
+  claim have_one_covariance(bells_of(components))
+  claim if shape.is_diagonal and are_diagonal(bells_of(old components)) {
+    are_diagonal(bells_of(components))
+  }
+
   claim every id: Int { copies_of(id, components) == copies_of(id, old components) }
 
   groups = components.map(component => Moments {
