@@ -30,6 +30,7 @@ pub fn cholesky(matrix: [List<F64>]) -> List<List<F64>> fails NoFactor {
 pub fn cholesky_above(matrix: [List<F64>], least: fn([List<F64>], [F64]) -> F64) -> List<List<F64>>
     fails NoFactor {
   var factor = List<List<F64>>()
+  factor.reserve(matrix.size)
   for i, entries in matrix {
     first = first_column(i, entries)
     var row = solve(factor[first..], entries[..i - first])
@@ -48,13 +49,14 @@ pub fn is_positive_definite(matrix: [List<F64>]) -> Bool {
 }
 
 // Solves factor * result = values, by forward substitution.
-pub fn solve(factor: [List<F64>], values: [F64]) -> List<F64> {
+pub inline fn solve(factor: [List<F64>], values: [F64]) -> List<F64> {
   var solved = List<F64>()
   solved.reserve(factor.size + 1)  // `cholesky_above` adds a diagonal entry.
   for i, row in factor {
-    first = first_column(i, row)
-    explained = math.dot(solved[first..], row[..i - first])
-    solved.push((values[i] - explained) / row[i - first])
+    // A diagonal row has nothing to add up, and skipping the sum keeps it quick.
+    last = row.size - 1
+    explained = if last == 0 { 0.0 } else { math.dot(solved, row[..last]) }
+    solved.push((values[i] - explained) / row[last])
   }
 
   solved

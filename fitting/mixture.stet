@@ -20,17 +20,23 @@ const modest_exponent = 100
 // collapses, which differs from its position if an earlier group was removed.
 pub data Group { id: Int, weight: F64, center: List<F64>, covariance: List<List<F64>> }
 
-// It doesn't keep the groups themselves, since their covariances are whole matrices.
-pub type Mixture { weights: List<F64>, centers: List<List<F64>>, contours: List<Contour> }
+// It doesn't keep the groups themselves, since their covariances are whole matrices. Each center
+// is an offset from the origin, whitened by its own group's contour.
+pub type Mixture {
+  origin: List<F64>,
+  weights: List<F64>,
+  contours: List<Contour>,
+  centers: List<List<F64>>,
+}
 
 // A group's covariance, as its standard deviations and the Cholesky factor of its correlations.
 // A Gaussian is in standard units, but this is in the caller's. So the widths are divided out
 // first, to keep the factor's entries within 1 at any scale.
-data Contour { widths: List<F64>, factor: List<List<F64>> }
+data Contour { widths: List<F64>, factor: List<List<F64>>, log_volume: F64 }
 
 // A point and a group's center, whitened by that group's contour. They're kept apart, since
 // subtracting the center from a very far point wouldn't change it.
-data Separation { point: List<F64>, center: List<F64> }
+data Separation { point: List<F64>, center: [F64] }
 
 // Converts a group that was fitted in the standard units of these points to the caller's units.
 pub fn to_group(points: Dataset, component: Component) -> Group {
@@ -47,23 +53,22 @@ pub fn to_group(points: Dataset, component: Component) -> Group {
 }
 
 pub fn Mixture.new(groups: [Group], shape: Shape) -> Mixture {
-  Mixture {
-    weights: groups.map(group => group.weight),
-    centers: groups.map(group => group.center),
-    contours: groups.map(group => Contour.new(group.covariance, shape)),
-  }
+  // Measuring from one of the centers keeps a large offset from costing precision.
+  origin = groups[0].center
+  contours = groups.map(group => Contour.new(group.covariance, shape))
+  centers =
+    List.filled_by(groups.size, at => contours[at].whitened(offset_of(groups[at].center, origin)))
+  Mixture { origin, weights: groups.map(group => group.weight), contours, centers }
 }
 
 // Any finite point has one, however far out it lies.
 pub fn Mixture.membership_of(self, point: [F64]) -> Membership {
   claim result.probabilities.size == @weights.size
 
-  // Measuring from one of the centers keeps a large offset from costing precision.
-  origin = @centers[0]
-  offset = pulled_in(offset_of(point, origin), @contours[0].widths)
+  offset = pulled_in(offset_of(point, @origin), @contours[0].widths)
   separations = List.filled_by(@weights.size, at => Separation {
     point: @contours[at].whitened(offset),
-    center: @contours[at].whitened(offset_of(@centers[at], origin)),
+    center: @centers[at],
   })
 
   // Squared distances are taken relative to the least, so that what they have in common cancels.
@@ -74,7 +79,7 @@ pub fn Mixture.membership_of(self, point: [F64]) -> Membership {
 
   logs = List.filled_by(@weights.size, at => {
     excess = separations[at].excess_over(separations[nearest])
-    @weights[at].ln() - @contours[at].log_volume() - 0.5 * excess
+    @weights[at].ln() - @contours[at].log_volume - 0.5 * excess
   })
 
   highest = logs.max() else panic("there are no groups")
@@ -104,15 +109,14 @@ fn pulled_in(offset: [F64], widths: [F64]) -> List<F64> {
 fn Contour.new(covariance: [List<F64>], shape: Shape) -> Contour {
   widths = List.filled_by(covariance.size, i => covariance[i][i].sqrt())
   correlations = List.filled_by(widths.size, i => {
-    List.filled_by(row_size(i, shape) - 1, j => covariance[i][j] / widths[i] / widths[j]) + [1.0]
+    var row = List.filled(row_size(i, shape), 1.0)
+    for j in 0..row.size - 1 { row[j] = covariance[i][j] / widths[i] / widths[j] }
+    row
   })
 
   factor = cholesky(correlations) catch _ { panic("a returned group isn't flat") }
-  Contour { widths, factor }
-}
-
-fn Contour.log_volume(self) -> F64 {
-  math.sum_of_pairs(@widths, @factor, (width, row) => (width * row[row.size - 1]).ln())
+  log_volume = math.sum_of_pairs(widths, factor, (width, row) => (width * row[row.size - 1]).ln())
+  Contour { widths, factor, log_volume }
 }
 
 // Returns the offset in coordinates where this contour is round, with a variance of 1.
