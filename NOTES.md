@@ -15,7 +15,6 @@
 
 ## Other rules
 - Points, dimensions, groups and attempts are numbered from 0, and iterations from 1.
-- By default a full group needs only enough points to span the dimensions. So one population of 30 points in 2 dimensions gets an extra group about 1 time in 6, or 1 in 4 with all four shapes listed.
 - A group's number of points is the sum of its shares of the points that were kept, rounded to the nearest whole number.
 - A group is flat if, in some direction, it's thinner than about a billionth of the standard deviation of all the points that were kept, or about a millionth of its own, or about 4e-16 of the points' mean, which their own rounding could explain. The points as a whole are held to the same rule.
 - A group is only a duplicate of an earlier one that hasn't itself collapsed in that iteration. Their centers are compared as I'd be given them, rounded to F64s in my units.
@@ -27,7 +26,6 @@
 - No gap is cut that would leave a side with only one value in that dimension, such as a single stray or every "yes".
 - Spare random numbers aren't used, but have to be in range too.
 - Convergence compares two iterations, so nothing converges with `max_iterations: 1`. When nothing converges, the failure carries all the attempts and their logs, but not the points that were set aside or the shapes that were skipped.
-- A dimension whose kept values span less than 1e-130 or more than 1e130 is refused, since its variances might not fit in an F64.
 - Input with several faults is refused for its range of counts first, then its random numbers, then its list of shapes, and then its points. A constant dimension or an extreme scale is named before too few points, under every shape.
 - Distances from the middle are compared as F64s, with no slack. So rounding can decide for a decimal that's exactly 10 widths out on paper.
 - A point that's very far out goes to the group that's widest in its direction, even if only by rounding. Among groups that are exactly as wide, it goes to the nearest.
