@@ -100,6 +100,7 @@ pub fn fit(
   }
 
   // The answer or the failure is that of the points that aren't listed, so fit_all's claims hold.
+  // Those cover the winner, the scores and the log, and are in fitting/selection.stet.
   claim if succeeds {
     kept = unlisted(points, result.set_aside)
     fit_all(kept, min_groups, max_groups, random_numbers, option_off) returns alone
